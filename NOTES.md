@@ -1,0 +1,16 @@
+# Notes
+
+## Open questions
+- SPEC.md doesn't say what the experiment measures. The precision is worked out for a conversion
+  rate, with effects that add up in percentage points.
+- SPEC.md speaks of thousands of variants and gives no limit. Every possible swap is scored, so a
+  study is refused if it has over 4,194,304 combinations or 1,000 effects, or asks for over 1,000
+  variants. Should a larger one be sampled instead?
+
+## Rules that must always hold
+1. A forbidden combination never appears in a chosen variant.
+2. The current checkout is always one of the variants.
+3. The shares add up to exactly 100%, and the visitors to exactly the number that I have.
+4. The fast swap scores match a plain version's, within tolerance.
+5. If the chosen variants can't separate effects that I asked for, the report says so.
+6. The precision that's printed is what the printed variants and split would really give me.
