@@ -1,0 +1,76 @@
+const example: [u8] = embed "../examples/checkout.txt"
+const two_choices = "choice login: required, guest\nchoice button: bottom, top, sticky\n"
+
+fn mistake_in(text: Str) -> Text {
+  _ = parse(text) catch e { return "{e.line else 0}: {e.message}" }
+  "no mistake"
+}
+
+fn allowed_names(study: Study) -> List<Text> {
+  study.allowed_variants().map(variant => {
+    study.choices.map(choice => choice.options[choice.option_in(variant)]).join(" ")
+  })
+}
+
+test "every combination is allowed but the forbidden ones" {
+  study = parse(two_choices + "forbid login = guest, button = top\nforbid button=sticky")
+  expect allowed_names(study) == ["required bottom", "guest bottom", "required top"]
+}
+
+test "the example's rules leave 4,752 of its 9,216 combinations" {
+  study = parse(example.utf8_lossy())
+  expect study.combination_count() == 9216
+  expect study.allowed_variants().size == 9216 * 3 / 4 * 3 / 4 * 11 / 12
+}
+
+test "lines come in any order, with comments, spaces in names and Windows line ends" {
+  study = parse(
+    "\u{feff}forbid\tbutton color = #f00\r\n\r\n  # note\r\nchoice button color : dark blue,#f00, a=b\r\n"
+  )
+  expect allowed_names(study) == ["dark blue", "a=b"]
+}
+
+test "a group interacts in pairs, and a repeated pair counts once" {
+  study = parse(two_choices + "choice c: x, y\ninteract c, login, button\ninteract login, c")
+  expect study.interactions == [(0, 2), (1, 2), (0, 1)]
+}
+
+table Wrong      | line: Str                                  | message: Str {
+  keyword        | "forbids login = guest"                    | `expected choice, forbid or interact, but found "forbids"`
+  no_colon       | "choice c x, y"                            | "expected `choice NAME: OPTION, OPTION`"
+  odd_name       | "choice c=d: x, y"                         | "a choice's name can't have a comma or an equals sign"
+  same_choice    | "choice login: x, y"                       | `the choice "login" is listed twice`
+  one_option     | "choice c: x"                              | `"c" needs at least two options`
+  same_option    | "choice c: x, x"                           | `"x" is listed twice`
+  blank_option   | "choice c: x, y,"                          | "a name is missing"
+  escape         | "choice c: x, \u{1b}y"                     | "a name has a control character in it"
+  empty_rule     | "forbid"                                   | "expected `forbid CHOICE = OPTION, CHOICE = OPTION`"
+  no_such_choice | "forbid logon = guest"                     | `there's no choice "logon"`
+  no_such_option | "forbid login = top"                       | `"login" has no option "top"`
+  never_matches  | "forbid button = top, button = sticky"     | `"button" is named twice: give each combination its own line`
+  current        | "forbid login = required, button = bottom" | "this forbids the current checkout, which has each choice's first option"
+  alone          | "interact login"                           | "an interaction needs at least two choices"
+  with_itself    | "interact login, login"                    | `"login" is listed twice`
+}
+
+test "a mistake is reported with its line" {
+  wrong = each(Wrong.all)
+  expect mistake_in(two_choices + wrong.line) == "3: {wrong.message}"
+}
+
+expect mistake_in("# nothing") == "0: no choices: add a line like `choice login: required, guest`"
+
+test "the limit on combinations is exact" {
+  largest = List.filled_by(22, i => "choice c{i}: off, on\n").join("")
+  expect parse(largest).combination_count() == max_combinations
+  expect mistake_in(largest + "choice x: a, b")
+    == "23: the choices make over 4,194,304 combinations"
+}
+
+test "a damaged file is refused, or else allows the current checkout" (at: u16, byte: u8?) {
+  var bytes = copy example
+  index = Int(at) % bytes.size
+  if byte is some(changed) { bytes[index] = changed } else { bytes.truncate(index) }
+  study = parse(bytes.utf8_lossy()) catch _ { return }
+  expect study.allows(current)
+}
