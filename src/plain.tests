@@ -1,0 +1,37 @@
+// Slow, obvious linear algebra for tests to compare with. It shares nothing with the program.
+import random
+
+pub fn random_rows(seed: Int, count: Size, width: Size, density: F64) -> List<List<Bool>> {
+  var rng = random.new(seed)
+  List.filled_by(count, _ => List.filled_by(width, _ => rng.chance(density)))
+}
+
+pub fn numbers(rows: [List<Bool>]) -> List<List<F64>> {
+  rows.map(row => row.map(is_one => F64(Int(is_one))))
+}
+
+// Gaussian elimination. Returns the size of each pivot that it finds.
+fn pivot_sizes(matrix: [List<F64>]) -> List<F64> {
+  var rows = copy matrix, sizes = List<F64>()
+  for column in 0..(rows.first()?.size else 0) {
+    best = rows.find_max_by(row => row[column].abs()) else break
+    if rows[best][column].abs() < 1e-9 { continue }
+
+    pivot = rows.remove(best)
+    sizes.push(pivot[column].abs())
+    for edit row in rows {
+      factor = row[column] / pivot[column]
+      for k in column..row.size { row[k] -= factor * pivot[k] }
+    }
+  }
+
+  sizes
+}
+
+pub fn rank(rows: [List<Bool>]) -> Int { pivot_sizes(numbers(rows)).size }
+
+// An effect can be measured if a row with it alone is a combination of the variants' rows.
+pub fn is_measurable(rows: [List<Bool>], column: Int) -> Bool {
+  alone = List.filled_by(rows[0].size, k => k == column)
+  rank(rows + [alone]) == rank(rows)
+}

@@ -1,0 +1,90 @@
+// Works out which columns of a matrix of 0s and 1s can be told apart, by row reduction.
+//
+// Floats would need a threshold for "nearly 0", so this counts modulo the prime 2^61 - 1. It agrees
+// with exact fractions unless that prime happens to divide one of the matrix's determinants. Up to
+// 36 rows or columns, none is large enough for that.
+
+const prime = (1 << 61) - 1
+
+type Residue = Int where 0 <= it < prime
+
+fn subtract(a: Residue, b: Residue) -> Residue {
+  if a >= b { a - b } else { a - b + prime }
+}
+
+fn multiply(a: Residue, b: Residue) -> Residue { Int(i128(a) * b % prime) }
+
+// By Fermat's little theorem, this is a to the power of prime - 2.
+fn reciprocal(a: Residue) -> Residue {
+  var power: Residue = 1
+  for bit in reverse 0..61 {
+    power = multiply(power, power)
+    if (((prime - 2) >> bit) & 1) == 1 { power = multiply(power, a) }
+  }
+
+  power
+}
+
+// The rows that have been added, in reduced row echelon form. A column is a pivot if it isn't a
+// combination of the columns before it, and is free otherwise.
+pub type Span {
+  rows: List<List<Residue>?>,  // Each pivot has the row that starts with a 1 in that column.
+  pub readonly free: List<Size>,
+}
+
+pub fn Span.new(column_count: Size) -> Span {
+  Span { rows: List.filled(column_count, none), free: List.filled_by(column_count, at => at) }
+}
+
+pub fn Span.is_full(self) -> Bool { @free.is_empty() }
+
+pub fn Span.pivots(self) -> List<Size> {
+  var pivots = List<Size>()
+  for column, row in @rows {
+    if row is not none { pivots.push(column) }
+  }
+
+  pivots
+}
+
+// Lists the pivots that a free column is a combination of. There are none if it's all 0s.
+pub fn Span.pivots_behind(self, free_column: Size) -> List<Size> {
+  @pivots().filter(pivot => @rows[pivot] is some(row) and row[free_column] != 0)
+}
+
+// Returns false, and changes nothing, if the row is a combination of those already added.
+pub fn Span.add(edit self, ones: [Bool]) -> Bool {
+  require ones.size == @rows.size
+
+  var rest = @remainder(ones)
+  at = @free.find_where(column => rest[column] != 0) else return false
+  pivot = @free[at]
+  scale = reciprocal(rest[pivot])
+  for column in @free { rest[column] = multiply(rest[column], scale) }
+
+  for edit slot in @rows {
+    if edit slot is some(row) and row[pivot] != 0 {
+      factor = row[pivot]
+      for column in @free {
+        row[column] = subtract(row[column], multiply(factor, rest[column]))
+      }
+    }
+  }
+
+  @rows[pivot] = rest
+  _ = @free.remove(at)
+  true
+}
+
+// What's left of a row after the rows of its pivots are subtracted. Only free columns can be left.
+fn Span.remainder(self, ones: [Bool]) -> List<Residue> {
+  var rest = List<Residue>.filled(ones.size, 0)
+  for column in @free { rest[column] = Int(ones[column]) }
+  for pivot, is_one in ones {
+    if is_one and @rows[pivot] is some(row) {
+      for column in @free { rest[column] = subtract(rest[column], row[column]) }
+    }
+  }
+
+  rest
+}
