@@ -35,3 +35,36 @@ pub fn is_measurable(rows: [List<Bool>], column: Int) -> Bool {
   alone = List.filled_by(rows[0].size, k => k == column)
   rank(rows + [alone]) == rank(rows)
 }
+
+// The matrix that sums each row's products with itself, times that row's weight.
+fn information(rows: [List<Bool>], weights: [F64]) -> List<List<F64>> {
+  width = rows[0].size
+  List.filled_by(width, a => List.filled_by(width, b => {
+    var total = 0.0
+    for at, row in rows {
+      if row[a] and row[b] { total += weights[at] }
+    }
+
+    total
+  }))
+}
+
+fn determinant(matrix: [List<F64>]) -> F64 {
+  sizes = pivot_sizes(matrix)
+  if sizes.size < matrix.size { return 0.0 }
+
+  var product = 1.0
+  for size in sizes { product *= size }
+  product
+}
+
+// The determinant of the information matrix, where every row has a weight of 1.
+pub fn volume(rows: [List<Bool>]) -> F64 {
+  determinant(information(rows, List.filled(rows.size, 1.0)))
+}
+
+// The variance of one column's estimate, by Cramer's rule.
+pub fn variance(rows: [List<Bool>], weights: [F64], column: Int) -> F64 {
+  others = rows.map(row => row[..column] + row[column + 1..])
+  determinant(information(others, weights)) / determinant(information(rows, weights))
+}
