@@ -1,0 +1,69 @@
+import ./plain
+
+// Every combination of some on-or-off choices, with a first column for the baseline.
+fn on_or_off(choices: Int) -> List<List<Bool>> {
+  List.filled_by(1 << choices, number => {
+    List.filled_by(choices + 1, column => column == 0 or ((number >> (column - 1)) & 1) == 1)
+  })
+}
+
+// Returns none if the rows don't separate all their columns.
+fn search_rows(rows: [List<Bool>], search: Search) -> List<Size>? {
+  var span = Span.new(rows[0].size), basis = List<Size>()
+  for at, row in rows {
+    if span.add(row) { basis.push(at) }
+  }
+
+  if not span.is_full() { return none }
+  best_design(Candidates.new(rows.size, rows[0].size, at => rows[at]), basis, search)
+}
+
+fn volume_of(rows: [List<Bool>], design: [Size]) -> F64 { plain.volume(design.map(at => rows[at])) }
+
+// Hadamard's bound, which only an orthogonal design reaches.
+fn greatest_volume(size: Int, choices: Int) -> F64 { F64(size) * (F64(size) / 4.0).powi(choices) }
+
+test "it finds orthogonal designs, such as Plackett and Burman's for eleven choices" {
+  set_time_limit(120s)
+  (choices, size) = each((3, 4), (7, 8), (5, 16), (11, 12))
+  rows = on_or_off(choices)
+
+  // As few as 3 starts in 100 reach one of these, so it takes the program's own number of starts.
+  starts = default_starts(Candidates.new(rows.size, choices + 1, at => rows[at]), size)
+  design = search_rows(rows, Search { size, starts, seed: 1 }) else panic("no design")
+  expect (volume_of(rows, design) / greatest_volume(size, choices)).is_near(1.0, 1e-9)
+}
+
+type Width = Int where 1 <= it <= 6
+type Spare = Int where 0 <= it <= 5
+type Others = Int where 0 <= it <= 20
+
+test "no single swap improves the result" (seed: Int, width: Width, spare: Spare, others: Others) {
+  size = width + spare
+  var rows = plain.random_rows(seed, size + others, width, 0.5)
+  for edit row in rows { row[0] = true }
+  found = search_rows(rows, Search { size, starts: 1, seed })
+  expect (found is none) == (plain.rank(rows) < width)
+
+  design = found else return
+  expect design[0] == 0 and Set.of(design).size == size and design.size == size
+  reached = volume_of(rows, design)
+  expect reached > 0.5
+  for slot in 1..size {
+    for candidate in 0..rows.size {
+      if design.has(candidate) { continue }
+
+      var swapped = copy design
+      swapped[slot] = candidate
+      expect volume_of(rows, swapped) <= reached * 1.0001
+    }
+  }
+}
+
+test "an effect that only one candidate has is still covered" {
+  var rows = on_or_off(8).map(row => row + [false])
+  rows.push(List.filled_by(10, column => column == 0 or column == 9))
+  design =
+    search_rows(rows, Search { size: 10, starts: 1, seed: each(0..5) }) else panic("no design")
+  expect design.has(256)
+}
