@@ -51,6 +51,8 @@ inline fn add_multiple(edit total: [F64], factor: F64, row: [F64]) {
   for k in 0..row.size { total[k] += factor * row[k] }
 }
 
+pub fn Information.width(self) -> Size { @inverse.size }
+
 // The variance of one effect, if a visitor's outcome has a variance of 1 and weights are visitors.
 pub fn Information.variance(self, column: Size) -> F64 { @inverse[column][column] }
 

@@ -1,0 +1,87 @@
+// Splits the traffic among the chosen variants.
+import math
+import ./information { Information }
+
+// Shares are counted in hundredths of a percent.
+pub const all_traffic = 10_000
+
+// Up to this many variants, each one's least share is at least 0.05%.
+pub const max_variants = 1000
+
+// The search for the best split stops at a round that lowers the variance by less than this part.
+const least_gain = 1e-7
+
+// Gives more traffic to the variants that do most to lower the effects' average variance. Each
+// keeps at least half of an even share, so that none drops out of the experiment.
+// Returns none if the rows are too close to singular.
+pub fn shares(rows: [List<Bool>]) -> List<Size>? {
+  require 1 <= rows.size <= max_variants
+  claim if result is some(parts) { parts.size == rows.size and parts.sum() == all_traffic }
+
+  least = all_traffic.ceil_div(2 * rows.size)
+  spare = all_traffic - least * rows.size
+  extras = try best_extras(rows, F64(least), F64(spare))
+  weights = List<Size>.filled_by(rows.size, at => {
+    (extras[at] * 1e6).round().to_int(0, 1 << 40) else panic("an extra share is out of range")
+  })
+
+  apportion(spare, weights).map(extra => least + extra)
+}
+
+// The multiplicative algorithm for A-optimal weights. It starts from an even split of `spare`, and
+// only keeps a round that improves on it.
+fn best_extras(rows: [List<Bool>], least: F64, spare: F64) -> List<F64>? {
+  var extras = List.filled(rows.size, spare / F64(rows.size))
+  var information = try Information.of(rows, extras.map(extra => least + extra))
+  while total_variance(information) > 0.0 {
+    pulls = List.filled_by(rows.size, at => extras[at] * benefit(information, rows[at]).sqrt())
+    scale = spare / math.sum(pulls)
+    next_extras = pulls.map(pull => pull * scale)
+    next = Information.of(rows, next_extras.map(extra => least + extra)) else break
+    if total_variance(next) > total_variance(information) * (1.0 - least_gain) { break }
+
+    extras = next_extras
+    information = next
+  }
+
+  extras
+}
+
+// This and `benefit` leave out column 0, since the baseline isn't an effect.
+fn total_variance(information: Information) -> F64 {
+  var total = 0.0
+  for column in 1..information.width() { total += information.variance(column) }
+  total
+}
+
+// How fast the total variance falls as this variant gets more traffic.
+fn benefit(information: Information, row: [Bool]) -> F64 {
+  solved = information.solve(row)
+  math.dot(solved[1..], solved[1..])
+}
+
+// Divides a whole number in proportion to the weights. What one part loses or gains by rounding is
+// carried to the next, so nothing is left over.
+pub fn apportion(total: Size, weights: [Size]) -> List<Size> {
+  require weights.sum() > 0
+  claim result.size == weights.size and result.sum() == total
+
+  // Each part is less than 1 away from its exact proportion.
+  claim every at, part in result {
+    -weights.sum() < part * weights.sum() - total * weights[at] < weights.sum()
+  }
+
+  whole = i128(weights.sum())
+  var parts = List<Size>(), carry = whole / 2  // Starting at a half rounds to the nearest.
+  for at, weight in weights {
+    invariant 0 <= carry < whole and parts.size == at
+    invariant parts.sum() * whole + carry == total * weights[..at].sum() + whole / 2
+    invariant every k, part in parts { -whole < part * whole - total * weights[k] < whole }
+
+    due = i128(total) * weight + carry
+    parts.push(Int(due / whole))
+    carry = due % whole
+  }
+
+  parts
+}
