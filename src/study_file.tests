@@ -1,4 +1,5 @@
-const example: [u8] = embed "../examples/checkout.txt"
+import ./samples { example }
+
 const two_choices = "choice login: required, guest\nchoice button: bottom, top, sticky\n"
 
 fn mistake_in(text: Str) -> Text {

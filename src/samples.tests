@@ -1,0 +1,64 @@
+// Studies for tests.
+import random
+
+pub const example: [u8] = embed "../examples/checkout.txt"
+
+// A study as plain numbers, from which a test can work out what to expect. Choice 2's option 1 is
+// named c2=o1.
+pub data Sample {
+  option_counts: List<Int>,
+  forbidden: List<List<(Int, Int)>>,
+  interactions: List<(Int, Int)>,
+}
+
+// Small and crowded, so that its rules often make effects impossible to separate.
+pub fn random_sample(seed: Int) -> Sample {
+  var rng = random.new(seed)
+  option_counts = List.filled_by(rng.between(1, 5), _ => rng.between(2, 3))
+  choices = List<Int>.filled_by(option_counts.size, at => at)
+
+  var forbidden = List<List<(Int, Int)>>()
+  for _ in 0..rng.below(5) {
+    picks = rng.sample(choices, rng.between(1, 3)).map(at => (at, rng.below(option_counts[at])))
+    if picks.any(pick => pick.1 != 0) { forbidden.push(picks) }
+  }
+
+  var interactions = List<(Int, Int)>()
+  for a in choices {
+    for b in choices[a + 1..] {
+      if rng.chance(0.3) { interactions.push((a, b)) }
+    }
+  }
+
+  Sample { option_counts, forbidden, interactions }
+}
+
+pub fn Sample.source(self) -> Text {
+  var text = ""
+  for choice, count in @option_counts {
+    options = List.filled_by(count, option => "o{option}").join(", ")
+    text.add("choice c{choice}: {options}\n")
+  }
+
+  for picks in @forbidden {
+    rule = picks.map(((choice, option)) => "c{choice} = o{option}").join(", ")
+    text.add("forbid {rule}\n")
+  }
+
+  for (a, b) in @interactions { text.add("interact c{a}, c{b}\n") }
+  text
+}
+
+// `options` has the position of a variant's option for each choice.
+pub fn Sample.is_forbidden(self, options: [Int]) -> Bool {
+  @forbidden.any(picks => picks.all(((choice, option)) => options[choice] == option))
+}
+
+pub fn Sample.allowed(self) -> List<List<Int>> {
+  var all: List<List<Int>> = [[]]
+  for count in @option_counts {
+    all = all.flat_map(options => List.filled_by(count, option => options + [option]))
+  }
+
+  all.filter(options => not @is_forbidden(options))
+}

@@ -1,0 +1,30 @@
+import ./effects { requested }
+import ./plain
+import ./samples
+import ./study_file
+
+type Wanted = Int where 2 <= it <= 24
+
+test "the variants are different and allowed, and separate as much as that many can" (
+  seed: Int,
+  wanted: Wanted,
+) {
+  sample = samples.random_sample(seed)
+  study = study_file.parse(sample.source())
+  effects = requested(study)
+  selection = select(study, effects, wanted, Effort { starts: 1, seed }) else panic("unstable")
+
+  chosen = selection.variants.map(variant => {
+    List<Int>.filled_by(study.choices.size, at => study.choices[at].option_in(variant))
+  })
+
+  expect chosen[0].all(option => option == 0)
+  expect not chosen.any(options => sample.is_forbidden(options))
+  expect selection.allowed_count == sample.allowed().size
+  expect chosen.size == min(wanted, selection.allowed_count) and Set.of(chosen).size == chosen.size
+
+  most = plain.rank(study.allowed_variants().map(variant => row(study, effects, variant)))
+  expect selection.reachable.size == most
+  expect plain.rank(selection.variants.map(variant => row(study, effects, variant)))
+    == min(wanted, most)
+}
