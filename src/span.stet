@@ -52,6 +52,12 @@ pub fn Span.pivots_behind(self, free_column: Size) -> List<Size> {
   @pivots().filter(pivot => @rows[pivot] is some(row) and row[free_column] != 0)
 }
 
+// Lists the free columns that this pivot is behind.
+pub fn Span.free_columns_using(self, pivot: Size) -> List<Size> {
+  row = @rows[pivot] else panic("only a pivot has a row")
+  @free.filter(column => row[column] != 0)
+}
+
 // Returns false, and changes nothing, if the row is a combination of those already added.
 pub fn Span.add(edit self, ones: [Bool]) -> Bool {
   require ones.size == @rows.size

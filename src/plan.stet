@@ -1,0 +1,99 @@
+// Plans an experiment: its variants, their traffic, and what it will be able to measure.
+import ./effects { Effect, row }
+import ./information { Information }
+import ./selection { Effort, VariantCount, select, survey }
+import ./study { Study, Variant, current }
+import ./traffic { all_traffic }
+
+pub type Visitors = Size where it >= 1
+
+pub data Request { variants: VariantCount, visitors: Visitors, effort: Effort = Effort {} }
+
+pub type Cause = forbidden_combinations | too_few_variants
+
+pub type Finding =
+  // `variance` is for a visitor's outcome with a variance of 1. The effects at the positions in
+  // `includes` can't be separated from this one, so they're part of what is measured.
+  | measured(variance: F64, includes: List<Size>)
+  // In the chosen variants, it's a combination of these effects. If there are none, no variant has
+  // it.
+  | unmeasured(cause: Cause, mixed_with: List<Size>)
+
+pub data Plan {
+  variants: List<Variant>,
+  shares: List<Size>,       // For each variant, in hundredths of a percent.
+  visitors: List<Size>,     // For each variant.
+  findings: List<Finding>,  // For each effect, including the baseline.
+  allowed_count: Size,
+  variants_needed: Size,  // To measure all that the forbidden combinations leave measurable.
+}
+
+pub table Refusal  | message: Str {
+  too_few_visitors | "there are too few visitors for every variant to get one"
+  unstable         | "the effects are too nearly inseparable for their precision to be worked out"
+}
+
+pub fn make(study: Study, effects: [Effect], request: Request) -> Plan {
+  require study.allows(current)
+  claim if succeeds {
+    every variant in result.variants { study.allows(variant) }
+  }
+
+  claim if succeeds { result.variants.first() == current }
+  claim if succeeds {
+    result.shares.size == result.variants.size and result.shares.sum() == all_traffic
+  }
+
+  claim if succeeds {
+    result.visitors.size == result.variants.size and result.visitors.sum() == request.visitors
+  }
+
+  // Each variant gets its share of the visitors, to within one.
+  claim if succeeds {
+    every at, count in result.visitors {
+      -all_traffic < count * all_traffic - request.visitors * result.shares[at] < all_traffic
+    }
+  }
+
+  // The current checkout isn't included in name only, and nor is any other variant.
+  claim if succeeds { not result.visitors.has(0) }
+
+  chosen = select(study, effects, request.variants, request.effort) else fail Refusal.unstable
+
+  // What can be measured is worked out afresh from the chosen variants, whatever the search meant.
+  (span, _) = survey(study, effects, chosen.variants)
+  pivots = span.pivots()
+  measured = pivots.map(column => effects[column])
+  rows = List.filled_by(chosen.variants.size, at => row(study, measured, chosen.variants[at]))
+
+  shares = traffic.shares(rows) else fail Refusal.unstable
+  visitors = traffic.apportion(request.visitors, shares)
+  if visitors.has(0) { fail Refusal.too_few_visitors }
+
+  information = Information.of(rows, visitors.map(count => F64(count))) else fail Refusal.unstable
+  findings = List<Finding>.filled_by(effects.size, column => {
+    if pivots.find(column) is some(at) {
+      return :measured(information.variance(at), span.free_columns_using(column))
+    }
+
+    cause = if chosen.reachable.has(column) {
+      Cause.too_few_variants
+    } else {
+      :forbidden_combinations
+    }
+
+    :unmeasured(cause, span.pivots_behind(column))
+  })
+
+  Plan {
+    variants: chosen.variants,
+    shares,
+    visitors,
+    findings,
+    allowed_count: chosen.allowed_count,
+    variants_needed: chosen.reachable.size,
+  }
+}
+
+// Whether the effect can be measured by itself.
+pub fn Finding.is_separate(self) -> Bool { self is :measured(_, includes) and includes.is_empty() }

@@ -1,0 +1,81 @@
+import random
+import ./effects { requested }
+import ./plain
+import ./samples
+import ./study_file
+
+fn plan_for(text: Str, variants: VariantCount, visitors: Visitors = 100_000) -> Plan {
+  study = study_file.parse(text)
+  make(study, requested(study), Request { variants, visitors, effort: Effort { starts: 2 } })
+}
+
+const two_choices = "choice a: off, on\nchoice b: off, on\n"
+
+test "two changes that only come together can't be separated" {
+  plan = plan_for(two_choices + "forbid a=on, b=off\nforbid a=off, b=on", 30)
+  expect plan.variants.size == 2
+  expect plan.findings[1] is :measured(_, includes) and includes == [2]
+  expect plan.findings[2] == :unmeasured(:forbidden_combinations, [1])
+}
+
+test "a forbidden pair has no interaction to measure, and that costs the others nothing" {
+  plan = plan_for(two_choices + "forbid a=on, b=on\ninteract a, b", 30)
+  expect plan.findings[1].is_separate() and plan.findings[2].is_separate()
+  expect plan.findings[3] == :unmeasured(:forbidden_combinations, [])
+}
+
+test "the current checkout may be all that's allowed" {
+  plan = plan_for("choice a: off, on\nforbid a=on", 30)
+  expect plan.shares == [10_000] and plan.visitors == [100_000]
+}
+
+test "every variant needs a visitor" {
+  expect plan_for(two_choices, 4, 3) fails Refusal.too_few_visitors
+}
+
+type Wanted = Int where 2 <= it <= 24
+
+test "an effect is called separate just when the variants can measure it" (
+  seed: Int,
+  wanted: Wanted,
+) {
+  text = samples.random_sample(seed).source()
+  study = study_file.parse(text)
+  plan = plan_for(text, wanted)
+  rows = plan.variants.map(variant => row(study, requested(study), variant))
+  for column, finding in plan.findings {
+    expect finding.is_separate() == plain.is_measurable(rows, column)
+  }
+
+  // With as many variants as it says are needed, a shortage of them is never the cause.
+  is_short = plan.findings.any(finding => finding is :unmeasured(:too_few_variants, _))
+  expect is_short == (wanted < plan.variants_needed)
+}
+
+test "simulated experiments scatter as much as the plan says" {
+  set_time_limit(120s)
+  text = two_choices + "choice c: off, on\ninteract a, b\nforbid b=on, c=on"
+  study = study_file.parse(text)
+  plan = plan_for(text, 6, 600)
+  rows = plan.variants.map(variant => row(study, requested(study), variant))
+  information = Information.of(rows, plan.visitors.map(count => F64(count))) else panic("singular")
+
+  // A fifth of visitors buy whatever they see, so every effect that's estimated is pure noise.
+  runs = 2000
+  var rng = random.new(1), squares = List.filled(plan.findings.size, 0.0)
+  for _ in 0..runs {
+    var estimates = List.filled(plan.findings.size, 0.0)
+    for at, visitors in plan.visitors {
+      var orders = 0.0
+      for _ in 0..visitors { orders += F64(Int(rng.chance(0.2))) }
+      for column, weight in information.solve(rows[at]) { estimates[column] += weight * orders }
+    }
+
+    for column, estimate in estimates { squares[column] += estimate * estimate }
+  }
+
+  for column in 1..plan.findings.size {
+    :measured(variance, _) = plan.findings[column] else panic("not measured")
+    expect (squares[column] / F64(runs) / (0.2 * 0.8 * variance)).is_near(1.0, 0.12)
+  }
+}
