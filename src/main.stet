@@ -1,17 +1,38 @@
 // checkouts FILE
 //
-// Reads a study of checkout designs, and counts the variants that it allows.
+// Reads a study of checkout designs, and prints which variants to test, how to split the traffic
+// among them, and how precisely each effect could be measured.
 import cli
 import io
 import system
-import ./study_file
+import ./effects { TooManyEffects, max_effects }
+import ./plan { Refusal, Request, Visitors }
+import ./report { Percent }
+import ./selection { Effort, StartCount, VariantCount }
+import ./study_file { Mistake }
 
 // Picks the checkout variants that an experiment should test.
 data Options {
   file: cli.FileOrDash,  // the choices, forbidden combinations and interactions, or - for stdin
+  variants: VariantCount = 30,  // how many variants to test, including the current checkout
+  visitors: Visitors = 100_000,  // how many visitors the whole experiment will get
+  conversion: Percent = 3.0,  // the percentage of those visitors who buy today
+  starts: StartCount?,  // how many random starts to search from, which is otherwise set by size
+  seed: Int = 1,  // another seed gives other starts
 }
 
-Options is cli.Cli { file as "FILE" }
+Options is cli.Cli {
+  file as "FILE"
+  conversion as "--conversion PERCENT"
+}
+
+fn answer(text: Str, options: Options) -> Text {
+  study = study_file.parse(text)
+  requested = effects.requested(study)
+  effort = Effort { starts: options.starts, seed: options.seed }
+  request = Request { variants: options.variants, visitors: options.visitors, effort }
+  report.write(study, requested, plan.make(study, requested, request), options.conversion)
+}
 
 fn complain(exit_code: u8, message: Str) -> u8 {
   io.report(exit_code, "checkouts: {system.unquoted_line(message)}")
@@ -21,10 +42,15 @@ fn main() -> u8 {
   options = cli.read<Options>("checkouts") catch e { return cli.report(e) }
   bytes = io.reader_or_stdin(options.file.path()).read_all() catch e { return complain(2, "{e}") }
   text = bytes.utf8() else return complain(1, "the study isn't UTF-8 text")
-  study = study_file.parse(text) catch e {
-    return complain(1, if e.line is some(line) { "line {line}: {e.message}" } else { e.message })
+  output = answer(text, options) catch e {
+    return complain(1, match e {
+      Mistake(mistake) => mistake.describe()
+      TooManyEffects(excess) =>
+        "the study has {excess.count} effects, and the limit is {max_effects}"
+      Refusal(refusal) => refusal.message
+    })
   }
 
-  Console.print("{study.allowed_variants().size} allowed variants")
+  io.with_stdout(add => add(output)) catch e { return complain(3, "the report is incomplete: {e}") }
   0
 }

@@ -5,7 +5,7 @@ import ./selection { Effort, VariantCount, select, survey }
 import ./study { Study, Variant, current }
 import ./traffic { all_traffic }
 
-pub type Visitors = Size where it >= 1
+pub type Visitors = Int where 1 <= it <= 1 << 56  // This is the largest Size.
 
 pub data Request { variants: VariantCount, visitors: Visitors, effort: Effort = Effort {} }
 

@@ -6,6 +6,10 @@ import ./study { Choice, Pick, Study, current, max_combinations }
 // `line` is none if the mistake is in the file as a whole.
 pub data Mistake { line: Int?, message: Text }
 
+pub fn Mistake.describe(self) -> Text {
+  if @line is some(line) { "line {line}: {@message}" } else { @message }
+}
+
 type Problem { message: Text }
 
 type Keyword = choice | forbid | interact

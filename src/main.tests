@@ -1,0 +1,153 @@
+// These tests run the real main on a simulated machine, and look only at what it prints.
+import server/scenarios { CommandResult, run_command }
+import ./plain
+import ./samples { Sample }
+
+fn with_tool(scene: fn()) { scenarios.run(main, autostart: false, scene) }
+
+fn refusal(exit_code: u8, message: Str) -> CommandResult {
+  CommandResult { exit_code, stderr: "checkouts: {message}\n" }
+}
+
+test "an A/B test has the textbook margin" with scenarios {
+  // The standard error is 100 * sqrt(0.1 * 0.9 * (1/5000 + 1/5000)), or 0.6 points.
+  expected = """
+    Test every allowed variant (2). Visitors in all: 10,000.
+    Every requested effect can be measured separately.
+
+    VARIANTS
+    variant       share  visitors  login
+    1 (current)  50.00%     5,000  required
+    2            50.00%     5,000  guest
+
+    PRECISION
+    In percentage points, at a conversion rate of 10%. "margin" is for 95% confidence, and
+    "detects" is the smallest effect that would clear it 80% of the time.
+    effect       margin  detects
+    login=guest   ±1.18     1.68
+
+    """
+
+  with_tool(() => {
+    result =
+      run_command("- --visitors 10000 --conversion 10", input: "choice login: required, guest")
+    expect result == CommandResult { stdout: expected }
+  })
+}
+
+test "the report names effects that can't be separated, and why" with scenarios {
+  study = """
+    choice login: required, guest
+    choice cards: saved, typed
+    choice badges: off, on
+    forbid login = guest, cards = saved
+    forbid login = required, cards = typed
+    """
+
+  with_tool(() => {
+    output = run_command("-", input: study).stdout
+    expect output.contains("WARNING: 2 of the 3 requested effects can't be measured separately.")
+    expect output.contains(
+      "more variants wouldn't help:\n  cards=typed can't be separated from login=guest.\n"
+    )
+    expect run_command("- --variants 2", input: study).stdout
+      .contains("It takes at least 3:\n  badges=on ")
+  })
+}
+
+test "a tiny margin isn't printed as 0" with scenarios {
+  with_tool(() => {
+    result = run_command("- --visitors 100000000000000 --conversion 10", input: "choice a: x, y")
+    expect result.stdout.contains("±0.000012")
+  })
+}
+
+test "each refusal has its exit code" with scenarios {
+  with_tool(() => {
+    expect run_command("x") == refusal(2, `"x": no such file or folder`)
+    expect run_command("-", input: "choice a: x, y\nforbid b = y")
+      == refusal(1, `line 2: there's no choice "b"`)
+    expect run_command("- --visitors 1", input: "choice a: x, y")
+      == refusal(1, "there are too few visitors for every variant to get one")
+
+    options = List.filled_by(1002, at => "o{at}").join(",")
+    expect run_command("-", input: "choice a: {options}")
+      == refusal(1, "the study has 1001 effects, and the limit is 1000")
+
+    for wrong in [
+      "variants=1", "variants=1001", "visitors=0", "conversion=0", "conversion=100",
+      "conversion=nan", "starts=0",
+    ] {
+      expect run_command("- --{wrong}", input: "choice a: x, y").exit_code == 2
+    }
+  })
+}
+
+// The words of each line of a table, from below its heading to the next blank line.
+fn table_below(output: Str, heading: Str) -> List<List<Text>> {
+  lines = output.replace(" (current)", "").replace(" x ", "*").lines().map(line => "{line}")
+  start = lines.find_where(line => line.starts_with(heading)) else panic("no such table")
+  rest = lines[start + 1..]
+  rest[..rest.find_where(line => line.is_empty()) else rest.size].map(
+    line => line.words().map(word => "{word}")
+  )
+}
+
+fn digits_in(cell: Str) -> Int {
+  cell.bytes.filter(byte => byte.is_digit()).parse_digits(10) else panic("no number")
+}
+
+// Whether a variant has an effect with a name such as c0=o1*c2=o1.
+fn has_effect(options: [Int], name: Str) -> Bool {
+  name.split('*').all(pick => options[digits_in(pick[..2])] == digits_in(pick[2..]))
+}
+
+fn Sample.effect_count(self) -> Int {
+  changes = @option_counts.map(count => count - 1)
+  changes.sum() + @interactions.sum(((a, b)) => changes[a] * changes[b])
+}
+
+type Wanted = Int where 2 <= it <= 20
+type Crowd = Int where 100 <= it <= 1_000_000
+
+test "every rule holds of what's printed" (seed: Int, wanted: Wanted, crowd: Crowd) with scenarios {
+  sample = samples.random_sample(seed)
+  with_tool(() => {
+    result =
+      run_command("- --starts 1 --variants {wanted} --visitors {crowd}", input: sample.source())
+    expect result.exit_code == 0
+
+    variants = table_below(result.stdout, "variant ")
+    chosen = variants.map(cells => cells[3..].map(cell => digits_in(cell)))
+    expect chosen.size == min(wanted, sample.allowed().size) and Set.of(chosen).size == chosen.size
+    expect not chosen.any(options => sample.is_forbidden(options))
+    expect chosen[0] == sample.option_counts.map(_ => 0)
+    expect variants.sum(cells => digits_in(cells[1])) == 10_000
+    expect variants.sum(cells => digits_in(cells[2])) == crowd
+
+    check_precision(result.stdout, sample, chosen, variants.map(cells => F64(digits_in(cells[2]))))
+  })
+}
+
+fn check_precision(output: Str, sample: Sample, chosen: [List<Int>], visitors: [F64]) {
+  lines = table_below(output, "effect ")
+  expect lines.size == sample.effect_count()
+
+  rows = chosen.map(options => [true] + lines.map(cells => has_effect(options, cells[0])))
+  for at, cells in lines {
+    has_note = cells.size > 3
+    expect has_note == not plain.is_measurable(rows, at + 1)
+  }
+
+  is_tangled = plain.rank(rows) <= lines.size
+  expect output.contains("WARNING") == is_tangled
+  expect output.contains("WHAT CAN'T BE SEPARATED") == is_tangled
+
+  measured = lines.filter(cells => cells[1] != "-")
+  model = chosen.map(options => [true] + measured.map(cells => has_effect(options, cells[0])))
+  for at, cells in measured {
+    margin = cells[1].trim_prefix("±").to_float() else panic("no margin")
+    expected = 100.0 * 1.959964 * (0.03 * 0.97 * plain.variance(model, visitors, at + 1)).sqrt()
+    expect margin.is_near(expected, 0.00501)
+  }
+}

@@ -1,0 +1,125 @@
+// Writes a plan for people to read.
+import unicode { Align }
+import ./effects { Effect }
+import ./plan { Cause, Plan }
+import ./study { Study, current }
+
+pub type Percent = F64 where 0.0 < it < 100.0, "must be above 0 and below 100"
+
+// Standard errors in a 95% margin, and how many more an effect needs to clear it 80% of the time.
+const z_margin = 1.959964
+const z_power = 0.841621
+
+pub fn write(study: Study, effects: [Effect], plan: Plan, conversion: Percent) -> Text {
+  names = effects.map(effect => effect.name(study))
+  var sections: List<Text> = [summary(plan), variant_table(study, plan)]
+  sections.push(precision_table(names, plan, conversion))
+  if not plan.findings.all(finding => finding.is_separate()) {
+    sections.push(problems(names, plan))
+  }
+
+  sections.join("\n")
+}
+
+fn summary(plan: Plan) -> Text {
+  allowed = plan.allowed_count.with_commas()
+  which = if plan.variants.size == plan.allowed_count {
+    "every allowed variant ({allowed})"
+  } else {
+    "{plan.variants.size.with_commas()} of the {allowed} allowed variants"
+  }
+
+  findings = plan.findings[1..]
+  lost = findings.count(finding => not finding.is_separate())
+  verdict = if lost == 0 {
+    "Every requested effect can be measured separately."
+  } else {
+    "WARNING: {lost} of the {findings.size} requested effects can't be measured separately. See the end."
+  }
+
+  "Test {which}. Visitors in all: {plan.visitors.sum().with_commas()}.\n{verdict}\n"
+}
+
+fn variant_table(study: Study, plan: Plan) -> Text {
+  var rows: List<List<Text>> = [["variant", "share", "visitors"]]
+  for choice in study.choices { rows[0].push(choice.name) }
+  for at, variant in plan.variants {
+    share = plan.shares[at]
+    var cells: List<Text> = [
+      if variant == current { "{at + 1} (current)" } else { "{at + 1}" },
+      "{share / 100}.{(share % 100).zero_pad(2)}%",
+      plan.visitors[at].with_commas(),
+    ]
+
+    for choice in study.choices { cells.push(choice.options[choice.option_in(variant)]) }
+    rows.push(cells)
+  }
+
+  "VARIANTS\n" + unicode.format_table(rows, [Align.left, :right, :right])
+}
+
+fn precision_table(names: [Text], plan: Plan, conversion: Percent) -> Text {
+  var rows: List<List<Text>> = [["effect", "margin", "detects"]]
+  for column in 1..names.size {
+    match plan.findings[column] {
+      :measured(variance, includes) => {
+        error = (conversion * (100.0 - conversion) * variance).sqrt()
+        var cells: List<Text> = [
+          names[column],
+          "±{points(z_margin * error)}",
+          points((z_margin + z_power) * error),
+        ]
+
+        if not includes.is_empty() { cells.push("only mixed with others: see the end") }
+        rows.push(cells)
+      }
+      :unmeasured(_, _) => rows.push([names[column], "-", "-", "can't be measured"])
+    }
+  }
+
+  """
+    PRECISION
+    In percentage points, at a conversion rate of {conversion}%. "margin" is for 95% confidence, and
+    "detects" is the smallest effect that would clear it 80% of the time.
+    {unicode.format_table(rows, [Align.left, :right, :right])}
+    """
+}
+
+// Uses two decimal places, or more if it takes that to show two digits.
+fn points(size: F64) -> Text {
+  size.to_fixed((1.0 - size.log10().floor()).to_int_clamped(2, 100))
+}
+
+fn problems(names: [Text], plan: Plan) -> Text {
+  var text = "WHAT CAN'T BE SEPARATED\n"
+  for cause in Cause.all {
+    var lines = ""
+    for column, finding in plan.findings {
+      if finding is :unmeasured(why, mixed_with) and why == cause {
+        lines.add("  {problem(names, column, mixed_with)}\n")
+      }
+    }
+
+    if not lines.is_empty() { text.add("{advice(cause, plan)}\n{lines}") }
+  }
+
+  text
+}
+
+fn problem(names: [Text], column: Size, mixed_with: [Size]) -> Text {
+  if mixed_with.is_empty() { return "{names[column]} is in none of the variants." }
+  "{names[column]} can't be separated from {listing(names, mixed_with)}."
+}
+
+fn advice(cause: Cause, plan: Plan) -> Text {
+  match cause {
+    :forbidden_combinations =>
+      "Because of the forbidden combinations, so more variants wouldn't help:"
+    :too_few_variants =>
+      "Because there are too few variants. It takes at least {plan.variants_needed}:"
+  }
+}
+
+fn listing(names: [Text], columns: [Size]) -> Text {
+  columns.map(column => names[column]).join(", ")
+}
