@@ -24,6 +24,18 @@ test "a forbidden pair has no interaction to measure, and that costs the others 
   expect plan.findings[3] == :unmeasured(:forbidden_combinations, [])
 }
 
+test "with too few variants, the last effects are left out so that the others stay separate" {
+  plan = plan_for(samples.example.utf8_lossy(), 18)
+  expect plan.variants_needed == 21
+  expect plan.findings[..18].all(finding => finding.is_separate())
+  expect plan.findings[18..].all(finding => finding == :unmeasured(:too_few_variants, []))
+}
+
+test "an effect that an earlier one needs can't be left out, so the two are reported as mixed" {
+  plan = plan_for(two_choices + "forbid a=on, b=off", 2)
+  expect plan.findings[2] == :unmeasured(:too_few_variants, [1])
+}
+
 test "the current checkout may be all that's allowed" {
   plan = plan_for("choice a: off, on\nforbid a=on", 30)
   expect plan.shares == [10_000] and plan.visitors == [100_000]

@@ -30,22 +30,40 @@ pub fn select(study: Study, effects: [Effect], wanted: VariantCount, effort: Eff
   }
 
   allowed = study.allowed_variants()
-  size = min(wanted, allowed.size)
+  allowed_count = allowed.size
+  size = min(wanted, allowed_count)
 
-  // The search needs columns that can all be separated, so it gets the first ones that fit.
+  // The search needs columns that can all be separated, so it aims for the first ones that fit.
   (span, basis) = survey(study, effects, allowed)
   reachable = span.pivots()
-  targets = reachable.first_items(size).map(column => effects[column])
+  in_reach = reachable.map(column => effects[column])
+  targets = in_reach.first_items(size)
+  var pool = Pool { variants: allowed, basis }
+  for surplus in reverse in_reach[targets.size..] { pool.avoid(study, surplus, targets) }
 
-  candidates = Candidates.new(allowed.size, targets.size, at => row(study, targets, allowed[at]))
+  candidates = Candidates.new(pool.variants.size, targets.size, at => {
+    row(study, targets, pool.variants[at])
+  })
+
   starts = effort.starts else exchange.default_starts(candidates, size)
-  design =
-    try exchange.best_design(candidates, basis, exchange.Search { size, starts, seed: effort.seed })
+  search = exchange.Search { size, starts, seed: effort.seed }
+  design = try exchange.best_design(candidates, pool.basis, search)
 
-  // A design starts with candidate 0, and the current checkout is the first that's allowed.
+  // A design starts with candidate 0, and the current checkout is first in the pool.
   var variants: List<Variant> = [current]
-  for at in design[1..] { variants.push(allowed[at]) }
-  Selection { variants, allowed_count: allowed.size, reachable }
+  for at in design[1..] { variants.push(pool.variants[at]) }
+  Selection { variants, allowed_count, reachable }
+}
+
+// The variants to choose from. Those at the positions in `basis` separate all the search's targets.
+type Pool { variants: List<Variant>, basis: List<Size> }
+
+// An effect that there's no room to measure would get mixed into nearly all the others. So this
+// drops the variants that have it, unless the targets can't be separated without them.
+fn Pool.avoid(edit self, study: Study, surplus: Effect, targets: [Effect]) {
+  variants = @variants.filter(variant => not study.has_all(variant, surplus.picks))
+  (span, basis) = survey(study, targets, variants)
+  if span.is_full() { self = Pool { variants, basis } }
 }
 
 // Finds what the variants can separate, and the positions of a few that can do all of that.
