@@ -4,7 +4,7 @@
 - SPEC.md doesn't say what the experiment measures. The precision is worked out for a conversion
   rate, with effects that add up in percentage points.
 - SPEC.md speaks of thousands of variants and gives no limit. Every possible swap is scored, so a
-  study is refused if it has over 4,194,304 combinations or 1,000 effects, or asks for over 1,000
+  study is refused if it has over 4,194,304 combinations or 999 effects, or asks for over 1,000
   variants. Should a larger one be sampled instead?
 
 ## Rules that must always hold

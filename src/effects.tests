@@ -29,10 +29,10 @@ test "a row marks the effects that a variant has" {
 }
 
 test "the limit on effects is exact" {
-  options = List.filled_by(143, i => "o{i}").join(",")
-  largest = "choice a: {options}\nchoice b: t,u,v,w,x,y,z\ninteract a, b\n"
+  options = List.filled_by(125, i => "o{i}").join(",")
+  largest = "choice a: {options}\nchoice b: s,t,u,v,w,x,y,z\ninteract a, b\n"
   expect requested(study_file.parse(largest)).size == 1 + max_effects
   expect requested(study_file.parse(largest + "choice c: x, y")) fails TooManyEffects {
-    count: 1001,
+    count: 1000,
   }
 }

@@ -70,9 +70,9 @@ test "each refusal has its exit code" with scenarios {
     expect run_command("- --visitors 1", input: "choice a: x, y")
       == refusal(1, "there are too few visitors for every variant to get one")
 
-    options = List.filled_by(1002, at => "o{at}").join(",")
+    options = List.filled_by(1001, at => "o{at}").join(",")
     expect run_command("-", input: "choice a: {options}")
-      == refusal(1, "the study has 1001 effects, and the limit is 1000")
+      == refusal(1, "the study has 1000 effects, and the limit is 999")
 
     for wrong in [
       "variants=1", "variants=1001", "visitors=0", "conversion=0", "conversion=100",
