@@ -1,0 +1,41 @@
+#!/bin/sh
+# Runs the built program, whose vector code the other tests only emulate, on real sizes.
+set -eu
+
+# Prints a study with this many choices, each of which has these options.
+choices() {
+  for n in $(seq "$1"); do echo "choice c$n: $2"; done
+}
+
+# Checks that a report has this many variants, with the current one first, and that the shares and
+# the visitors add up.
+check_split() {
+  grep -Eq '^1 \(current\) +[0-9.]+% +[0-9,]+( +a)+$' "$1"
+  totals=$(sed 's/ (current)//' "$1" | tr -d '.,%' |
+    awk '/^[0-9]+ / { n++; shares += $2; visitors += $3 } END { print n, shares, visitors }')
+  [ "$totals" = "$2 10000 100000" ] || { echo "$1 has variants, shares and visitors of $totals"; exit 1; }
+}
+
+# The spec's size: twelve choices and thirty variants. A second run gives the same answer.
+{ choices 12 'a, b'; echo 'forbid c1 = b, c2 = b'; echo 'interact c3, c4, c5'; } > twelve
+"$PROGRAM" twelve > twelve.out
+check_split twelve.out 30
+grep -q 'Every requested effect can be measured separately' twelve.out
+if grep -Eq '% +[0-9,]+ +b +b ' twelve.out; then echo 'a forbidden variant was chosen'; exit 1; fi
+"$PROGRAM" - < twelve | cmp - twelve.out
+
+# For eleven choices in twelve variants, the best design is orthogonal: each option is in six.
+choices 11 'a, b' | "$PROGRAM" - --variants 12 | sed 's/ (current)//' |
+  awk '/^[0-9]+ / { for (k = 4; k <= 14; k++) count[k] += ($k == "b") }
+       END { for (k = 4; k <= 14; k++) if (count[k] != 6) { print "not balanced"; exit 1 } }'
+
+# The most combinations.
+choices 22 'a, b' | "$PROGRAM" - --starts 1 > combinations.out
+check_split combinations.out 30
+grep -q 'of the 4,194,304 allowed variants' combinations.out
+
+# The most effects and variants.
+{ choices 1 "a, $(seq -s , 124)"; echo 'choice d: a, 1, 2, 3, 4, 5, 6, 7'; echo 'interact c1, d'; } |
+  "$PROGRAM" - --variants 1000 --starts 1 > effects.out
+check_split effects.out 1000
+grep -q 'Every requested effect can be measured separately' effects.out
