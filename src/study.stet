@@ -41,6 +41,13 @@ pub fn Study.has_all(self, variant: Variant, picks: [Pick]) -> Bool {
 }
 
 pub fn Study.allows(self, variant: Variant) -> Bool {
+  // An allowed variant differs from each forbidden combination in at least one choice.
+  claim result == every picks in @forbidden {
+    any pick in picks {
+      pick.choice < @choices.size and @choices[pick.choice].option_in(variant) != pick.option
+    }
+  }
+
   not @forbidden.any(picks => @has_all(variant, picks))
 }
 
