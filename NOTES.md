@@ -14,3 +14,15 @@
 4. The fast swap scores match a plain version's, within tolerance.
 5. If the chosen variants can't separate effects that I asked for, the report says so.
 6. The precision that's printed is what the printed variants and split would really give me.
+
+## Other rules
+- The chosen variants are all different. If fewer are allowed than were asked for, all are tested.
+- A `forbid` line that rules out the current checkout is refused, and so is one that names a choice
+  twice.
+- If there are too few variants for every effect, the options' own effects come first, and then the
+  interactions, each in the order listed. The rest are kept out of the variants where that's
+  possible, so that they don't get mixed into the others. The report names them, and says how many
+  variants it would take.
+- Of effects that can't be separated, the earlier ones get a margin, marked as mixed, and the last
+  gets none. That margin is for the mixture.
+- Shares are in hundredths of a percent, so an even split may differ by 0.01% between variants.
