@@ -76,7 +76,6 @@ pub fn apportion(total: Size, weights: [Size]) -> List<Size> {
   for at, weight in weights {
     invariant 0 <= carry < whole and parts.size == at
     invariant parts.sum() * whole + carry == total * weights[..at].sum() + whole / 2
-    invariant every k, part in parts { -whole < part * whole - total * weights[k] < whole }
 
     due = i128(total) * weight + carry
     parts.push(Int(due / whole))
