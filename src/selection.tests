@@ -1,5 +1,6 @@
 import ./effects { requested }
 import ./plain
+import ./plain_selection
 import ./samples
 import ./study_file
 
@@ -27,4 +28,20 @@ test "the variants are different and allowed, and separate as much as that many 
   expect selection.reachable.size == most
   expect plain.rank(selection.variants.map(variant => row(study, effects, variant)))
     == min(wanted, most)
+}
+
+fn check_against_plain(text: Str, wanted: VariantCount, starts: StartCount, seed: Int) {
+  study = study_file.parse(text)
+  effects = requested(study)
+  selection = select(study, effects, wanted, Effort { starts, seed }) else panic("unstable")
+  expect selection.variants == plain_selection.select(study, effects, wanted, starts, seed)
+}
+
+test "it chooses what the plain search does" (seed: Int, wanted: Wanted) {
+  check_against_plain(samples.random_sample(seed).source(), wanted, 3, seed)
+}
+
+test "it does for the example too, with enough variants and with too few" {
+  set_time_limit(120s)
+  check_against_plain(samples.example.utf8_lossy(), each(30, 18), 1, 1)
 }
