@@ -1,7 +1,8 @@
 // Plans an experiment: its variants, their traffic, and what it will be able to measure.
 import ./effects { Effect, row }
 import ./information { Information }
-import ./selection { Effort, VariantCount, select, survey }
+import ./selection { Effort, VariantCount, select }
+import ./span { Span }
 import ./study { Study, Variant, current }
 import ./traffic { all_traffic }
 
@@ -61,7 +62,8 @@ pub fn make(study: Study, effects: [Effect], request: Request) -> Plan {
   chosen = select(study, effects, request.variants, request.effort) else fail Refusal.unstable
 
   // What can be measured is worked out afresh from the chosen variants, whatever the search meant.
-  (span, _) = survey(study, effects, chosen.variants)
+  var span = Span.new(effects.size)
+  for variant in chosen.variants { _ = span.add(row(study, effects, variant)) }
   pivots = span.pivots()
   measured = pivots.map(column => effects[column])
   rows = List.filled_by(chosen.variants.size, at => row(study, measured, chosen.variants[at]))

@@ -12,9 +12,9 @@ pub data Sample {
 }
 
 // Small and crowded, so that its rules often make effects impossible to separate.
-pub fn random_sample(seed: Int) -> Sample {
+pub fn random_sample(seed: Int, most_choices: Int = 5) -> Sample {
   var rng = random.new(seed)
-  option_counts = List.filled_by(rng.between(1, 5), _ => rng.between(2, 3))
+  option_counts = List.filled_by(rng.between(1, most_choices), _ => rng.between(2, 3))
   choices = List<Int>.filled_by(option_counts.size, at => at)
 
   var forbidden = List<List<(Int, Int)>>()

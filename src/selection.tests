@@ -24,7 +24,8 @@ test "the variants are different and allowed, and separate as much as that many 
   expect selection.allowed_count == sample.allowed().size
   expect chosen.size == min(wanted, selection.allowed_count) and Set.of(chosen).size == chosen.size
 
-  most = plain.rank(study.allowed_variants().map(variant => row(study, effects, variant)))
+  allowed = plain_selection.allowed_variants(study)
+  most = plain.rank(allowed.map(variant => row(study, effects, variant)))
   expect selection.reachable.size == most
   expect plain.rank(selection.variants.map(variant => row(study, effects, variant)))
     == min(wanted, most)

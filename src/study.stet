@@ -50,16 +50,3 @@ pub fn Study.allows(self, variant: Variant) -> Bool {
 
   not @forbidden.any(picks => @has_all(variant, picks))
 }
-
-// Lists the variants that aren't forbidden, in order.
-pub fn Study.allowed_variants(self) -> List<Variant> {
-  claim every variant in result { @allows(variant) }
-
-  var allowed = List<Variant>()
-  for number in 0..@combination_count() {
-    variant = Variant(u32(number))
-    if @allows(variant) { allowed.push(variant) }
-  }
-
-  allowed
-}

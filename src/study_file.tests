@@ -1,3 +1,4 @@
+import ./plain_selection
 import ./samples { example }
 
 const two_choices = "choice login: required, guest\nchoice button: bottom, top, sticky\n"
@@ -8,7 +9,7 @@ fn mistake_in(text: Str) -> Text {
 }
 
 fn allowed_names(study: Study) -> List<Text> {
-  study.allowed_variants().map(variant => {
+  plain_selection.allowed_variants(study).map(variant => {
     study.choices.map(choice => choice.options[choice.option_in(variant)]).join(" ")
   })
 }
@@ -21,7 +22,7 @@ test "every combination is allowed but the forbidden ones" {
 test "the example's rules leave 4,752 of its 9,216 combinations" {
   study = parse(example.utf8_lossy())
   expect study.combination_count() == 9216
-  expect study.allowed_variants().size == 9216 * 3 / 4 * 3 / 4 * 11 / 12
+  expect plain_selection.allowed_variants(study).size == 9216 * 3 / 4 * 3 / 4 * 11 / 12
 }
 
 test "lines come in any order, with comments, spaces in names and Windows line ends" {
