@@ -1,0 +1,160 @@
+// The pool's variants as a grid with three sides, one for each group of choices.
+//
+// The grid has its own model matrix. Its columns are in order of their groups, and each but the
+// baseline has its mean taken off, which keeps products small. Neither changes a swap's score.
+import arrays
+import math
+import ./effects { Effect }
+import ./pool { Pool }
+import ./split { Choices, Split, choices_of }
+import ./study { Pick, Study, Variant }
+
+// A quad is four members of a side, and a panel is sixteen.
+pub type Quad = [F32; 4]
+pub type Lanes = [F32; 16]
+
+pub data Side {
+  choices: Choices,
+  members: List<Variant>,  // Each has today's option for the other sides' choices.
+  first_column: Size,
+  width: Size,
+
+  // The members' rows, twice. Copies of the last member fill out the last quad and panel.
+  quads: List<Quad>,    // For each quad, and then for each column.
+  panels: List<Lanes>,  // For each panel, and then for each column.
+}
+
+pub fn Side.quad_count(self) -> Size { @members.size.ceil_div(4) }
+
+pub fn Side.panel_count(self) -> Size { @members.size.ceil_div(16) }
+
+pub fn Side.end_column(self) -> Size { @first_column + @width }
+
+// Two sides' members that can't go together. `lane` is the first one's position in its quad.
+pub data Ban { row: u32, lane: u8 } where lane < 4
+
+// The pairs of a member of the side `across` and one of the side `down`.
+pub data Face {
+  across: Size,
+  down: Size,
+  bans: List<List<Ban>>,  // For each quad of `across`.
+}
+
+pub data Grid {
+  sides: List<Side>,
+  faces: List<Face>,
+  columns: List<Size>,  // The effect in each of the grid's columns. The baseline stays first.
+  means: List<F64>,     // For each of those columns. The baseline's is 0.
+}
+
+// Each face's `across` has columns that come before those of its `down`.
+const face_sides = [(0, 1), (0, 2), (1, 2)]
+
+// `effects` has to start with the baseline.
+pub fn Grid.new(study: Study, effects: [Effect], pool: Pool, split: Split) -> Grid {
+  var sides = List<Side>(), columns = List<Size>(), means = List<F64>()
+  for at, choices in split {
+    members = members_of(study, choices, pool.excluded)
+    first_column = columns.size
+    var values = List<List<F32>>()
+    for column, effect in effects {
+      is_baseline = effect.picks.is_empty()
+      belongs = if is_baseline { at == 0 } else { is_within(effect.picks, choices) }
+      if not belongs { continue }
+
+      ones = members.map(member => F64(Int(study.has_all(member, effect.picks))))
+      mean = if is_baseline { 0.0 } else { short_mean(ones) }
+      columns.push(column)
+      means.push(mean)
+      values.push(ones.map(one => F32(one - mean)))
+    }
+
+    (quads, panels) = (pack<4>(values, members.size), pack<16>(values, members.size))
+    sides.push(Side { choices, members, first_column, width: values.size, quads, panels })
+  }
+
+  faces = face_sides.map(((across, down)) => {
+    Face { across, down, bans: bans(study, pool.excluded, sides[across], sides[down]) }
+  })
+
+  Grid { sides, faces, columns, means }
+}
+
+// Rounds to 12 binary places, so that F32s hold the rows exactly.
+fn short_mean(values: [F64]) -> F64 {
+  (math.sum(values) / F64(values.size) * 4096.0).round() / 4096.0
+}
+
+fn is_within(picks: [Pick], choices: Choices) -> Bool { (choices_of(picks) & ~choices) == 0 }
+
+// Lists the ways to set these choices that aren't excluded whatever the others are.
+fn members_of(study: Study, choices: Choices, excluded: [List<Pick>]) -> List<Variant> {
+  var members: List<Variant> = [Variant(0)]
+  for at, choice in study.choices {
+    if ((choices >> at) & 1) == 0 { continue }
+
+    count = members.size
+    for option in 1..choice.options.size {
+      for earlier in 0..count {
+        members.push(Variant(u32(members[earlier]) + u32(option) * choice.place))
+      }
+    }
+  }
+
+  for picks in excluded {
+    if is_within(picks, choices) { members.retain(member => not study.has_all(member, picks)) }
+  }
+
+  members
+}
+
+fn pack<n>(columns: [List<F32>], count: Size) -> List<[F32; n]> {
+  var packed = List<[F32; n]>()
+  for start in 0..count by n {
+    for values in columns {
+      packed.push(arrays.filled_by(lane => values[min(start + lane, count - 1)]))
+    }
+  }
+
+  packed
+}
+
+fn bans(study: Study, excluded: [List<Pick>], across: Side, down: Side) -> List<List<Ban>> {
+  var lanes = List.filled(across.quad_count(), List.filled(down.members.size, u8(0)))
+  for picks in excluded {
+    if not is_within(picks, across.choices | down.choices) { continue }
+
+    rows = down.matching(study, picks)
+    for member in across.matching(study, picks) {
+      for row in rows { lanes[member / 4][row] |= u8(1) << (member % 4) }
+    }
+  }
+
+  lanes.map(masks => {
+    var found = List<Ban>()
+    for row, mask in masks {
+      for lane in 0..4 {
+        if ((mask >> lane) & 1) == 1 { found.push(Ban { row: u32(row), lane: u8(lane) }) }
+      }
+    }
+
+    found
+  })
+}
+
+// Lists the positions of the members that have all of the picks that are for this side's choices.
+fn Side.matching(self, study: Study, picks: [Pick]) -> List<Size> {
+  own = picks.filter(pick => is_within([pick], @choices))
+  positions = List<Size>.filled_by(@members.size, at => at)
+  positions.filter(at => study.has_all(@members[at], own))
+}
+
+// Puts together the members at these positions.
+pub fn Grid.variant(self, a: Size, b: Size, c: Size) -> Variant {
+  Variant(u32(@sides[0].members[a]) + u32(@sides[1].members[b]) + u32(@sides[2].members[c]))
+}
+
+// Turns a row of the model's matrix into the grid's.
+pub fn Grid.center(self, row: [Bool], edit centered: [F64]) {
+  for at, column in @columns { centered[at] = F64(Int(row[column])) - @means[at] }
+}

@@ -1,0 +1,148 @@
+// Divides the choices into three groups, so that every variant is one member of each group put
+// together, and its row is the sum of theirs. Choices that share an effect stay in one group.
+import random
+import ./effects { Effect }
+import ./study { Pick, Study }
+
+// A set of choices, with a bit for each. A study has at most 22.
+pub type Choices = u32
+
+pub type Split = [Choices; 3]
+
+// The sweep works on this many of the design's variants at once.
+pub const chunk = 16
+
+// Each core keeps tables of a few numbers for each member and each effect or chosen variant. With
+// more entries than this, scoring the variants as one list takes far less memory.
+const most_entries = 1e6
+
+// The search for a good split is greedy, so it's repeated.
+const attempts = 12
+
+pub fn choices_of(picks: [Pick]) -> Choices {
+  var choices: Choices = 0
+  for pick in picks { choices |= u32(1) << pick.choice }
+  choices
+}
+
+// Some choices that have to stay together, and how many ways they can be set.
+type Cluster { choices: Choices, combinations: F64 }
+
+// The choices of an excluded combination, and the fraction of variants that it leaves.
+type Rule { choices: Choices, kept: F64 }
+
+pub type Splitter { clusters: List<Cluster>, rules: List<Rule>, width: F64, size: Size }
+
+// `size` is how many variants are to be chosen.
+pub fn Splitter.new(
+  study: Study,
+  effects: [Effect],
+  excluded: [List<Pick>],
+  size: Size,
+) -> Splitter {
+  var sets = List.filled_by(study.choices.size, choice => u32(1) << choice)
+  for effect in effects {
+    if effect.picks.size < 2 { continue }
+
+    var joined = choices_of(effect.picks)
+    for set in sets {
+      if (set & joined) != 0 { joined |= set }
+    }
+
+    sets.retain(set => (set & joined) == 0)
+    sets.push(joined)
+  }
+
+  Splitter {
+    clusters: sets.map(choices => Cluster { choices, combinations: combinations(study, choices) }),
+    rules: excluded.map(picks => {
+      choices = choices_of(picks)
+      Rule { choices, kept: 1.0 - 1.0 / combinations(study, choices) }
+    }),
+    width: F64(effects.size),
+    size,
+  }
+}
+
+fn combinations(study: Study, choices: Choices) -> F64 {
+  var count = 1.0
+  for at, choice in study.choices {
+    if ((choices >> at) & 1) == 1 { count *= F64(choice.options.size) }
+  }
+
+  count
+}
+
+// Returns the quickest split that it finds, or none if it's quicker to score the `count` variants
+// as one list. This only decides the speed, and never which variants are chosen.
+pub fn Splitter.best(self, count: Size) -> Split? {
+  var best: Split? = none, lowest = F64(count) * @width * F64(@size) / 8.0
+  var rng = random.new(1)
+  for _ in 0..attempts {
+    (split, cost) = @descend(@random_split(edit rng))
+    if cost < lowest { (best, lowest) = (split, cost) }
+  }
+
+  best
+}
+
+pub fn Splitter.random_split(self, edit rng: random.Rng) -> Split {
+  var split: Split = [0; 3]
+  for cluster in @clusters { split[rng.below(3)] |= cluster.choices }
+  split
+}
+
+// Moves a cluster to another group, or trades two, for as long as that lowers the cost.
+fn Splitter.descend(self, start: Split) -> (Split, F64) {
+  var split = start, lowest = @cost(start)
+  loop {
+    before = lowest
+    for at, first in @clusters {
+      for second in @clusters[at..] {
+        for (a, b) in [(0, 1), (0, 2), (1, 2)] {
+          moved = first.choices | second.choices
+          if (moved & (split[a] | split[b])) != moved { continue }
+
+          var next = split
+          next[a] ^= moved
+          next[b] ^= moved
+          cost = @cost(next)
+          if cost < lowest { (split, lowest) = (next, cost) }
+        }
+      }
+    }
+
+    if lowest == before { return (split, lowest) }
+  }
+}
+
+// Estimates the vector instructions that it takes to score every swap once.
+fn Splitter.cost(self, split: Split) -> F64 {
+  (a, b, c) = (@members(split[0]), @members(split[1]), @members(split[2]))
+  if (a + b + c) * (@width + F64(@size)) > most_entries { return F64.max_value() }
+
+  (quads_a, quads_b) = ((a / 4.0).ceil(), (b / 4.0).ceil())
+  chunks = F64((@size - 1).ceil_div(chunk))
+  tiles = quads_a * quads_b * (8.0 * c + 24.0)
+  table_entries = (quads_a + quads_b) * c + quads_a * b
+  members = (a + b + c) * (@width / 3.0 + 16.0)
+  per_chunk = tiles + 14.0 * table_entries + members
+  once = table_entries * (@width / 12.0 + 2.0) + members + 80.0 * c + 2000.0
+
+  // The sweep can't see a rule that spans all three groups, so it has more false alarms.
+  spanning = @rules.count(rule => split.all(group => (group & rule.choices) != 0))
+  (chunks * per_chunk + once) * (1.0 + 0.25 * F64(min(spanning, 4)))
+}
+
+fn Splitter.members(self, group: Choices) -> F64 {
+  var count = 1.0
+  for cluster in @clusters {
+    if (cluster.choices & group) != 0 { count *= cluster.combinations }
+  }
+
+  for rule in @rules {
+    if (rule.choices & ~group) == 0 { count *= rule.kept }
+  }
+
+  max(count.round(), 1.0)
+}
