@@ -56,6 +56,8 @@ pub fn Information.width(self) -> Size { @inverse.size }
 // The variance of one effect, if a visitor's outcome has a variance of 1 and weights are visitors.
 pub fn Information.variance(self, column: Size) -> F64 { @inverse[column][column] }
 
+pub fn Information.covariance(self, a: Size, b: Size) -> F64 { @inverse[a][b] }
+
 // Multiplies a variant's row by the inverse of M.
 pub simd fn Information.solve(self, row: [Bool]) -> List<F64> {
   require row.size == @inverse.size

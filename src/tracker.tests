@@ -1,0 +1,37 @@
+import random
+import ./designs
+import ./samples
+
+fn check_near(found: [Wide], expected: [Wide]) {
+  for at, values in expected {
+    for k in 0..chunk { expect found[at][k].is_near(values[k], 1e-8) }
+  }
+}
+
+type Spare = Int where 0 <= it <= 24
+
+test "after any swaps, it has what a new one would" (seed: Int, spare: Spare) {
+  text = samples.random_sample(seed, most_choices: 6).source()
+  var setting = designs.random_setting(text, spare, seed), rng = random.new(seed)
+  if setting.design.size < 2 { return }
+
+  var information = setting.information() else panic("singular")
+  var tracker = Tracker.new(setting.grid, setting.chosen(), information)
+  for _ in 0..8 {
+    (slot, rank) = (rng.between(1, setting.design.size - 1), rng.below(setting.pool.count))
+    left = replace(edit setting.design[slot], rank)
+    next = setting.information() else {
+      setting.design[slot] = left
+      continue
+    }
+
+    gain = tracker.swap(setting.grid, slot, setting.rows[rank])
+    expect gain.ln().is_near(next.log_determinant - information.log_determinant, 1e-8)
+
+    fresh = Tracker.new(setting.grid, setting.chosen(), next)
+    check_near(tracker.products, fresh.products)
+    check_near(tracker.leverages, fresh.leverages)
+    expect tracker.rows == fresh.rows
+    information = next
+  }
+}
