@@ -3,6 +3,7 @@ import random
 import ./effects { Effect, requested, row }
 import ./grid { Grid }
 import ./information { Information }
+import ./plain_selection
 import ./pool { Pool }
 import ./split { Splitter }
 import ./study { Study }
@@ -40,4 +41,9 @@ pub fn Setting.chosen(self) -> List<List<Bool>> { @design.map(rank => @rows[rank
 
 pub fn Setting.information(self) -> Information? {
   Information.of(@chosen(), List.filled(@design.size, 1.0))
+}
+
+// The plain search's score for each variant in the pool, and then for each slot.
+pub fn Setting.plain_scores(self) -> List<List<F32>> {
+  plain_selection.all_scores(@rows, @design, @information() else panic("singular"))
 }

@@ -26,6 +26,8 @@ pub data Side {
 
 pub fn Side.quad_count(self) -> Size { @members.size.ceil_div(4) }
 
+pub fn Side.padded_count(self) -> Size { 4 * @quad_count() }
+
 pub fn Side.panel_count(self) -> Size { @members.size.ceil_div(16) }
 
 pub fn Side.end_column(self) -> Size { @first_column + @width }

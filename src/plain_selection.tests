@@ -72,15 +72,14 @@ fn evaluate(rows: [List<Bool>], design: [Size]) -> Information {
 fn improve(rows: [List<Bool>], take design: List<Size>) -> List<Size> {
   loop {
     information = evaluate(rows, design)
-    solved = design.map(at => information.solve(rows[at]))
-    slacks = List.filled_by(design.size, slot => slack(solved[slot], rows[design[slot]]))
+    scores = all_scores(rows, design, information)
     var next = copy design, best = F32(1.00001)
-    for candidate, row in rows {
+    for candidate in 0..rows.size {
       if design.has(candidate) { continue }
 
       // Of equal scores, the first candidate's wins, and then the last slot's.
       to_beat = best
-      for slot, score in swap_scores(solved, slacks, row) {
+      for slot, score in scores[candidate] {
         if slot > 0 and score > to_beat and score >= best {
           next = copy design
           next[slot] = candidate
@@ -92,6 +91,13 @@ fn improve(rows: [List<Bool>], take design: List<Size>) -> List<Size> {
     if evaluate(rows, next).log_determinant <= information.log_determinant { return design }
     design = next
   }
+}
+
+// Scores each candidate for each slot.
+pub fn all_scores(rows: [List<Bool>], design: [Size], information: Information) -> List<List<F32>> {
+  solved = design.map(at => information.solve(rows[at]))
+  slacks = List.filled_by(design.size, slot => slack(solved[slot], rows[design[slot]]))
+  rows.map(row => swap_scores(solved, slacks, row))
 }
 
 fn slack(solved: [F64], row: [Bool]) -> F32 {
