@@ -2,81 +2,129 @@
 import parallel
 import random
 import ./candidates { Candidates }
+import ./field { Field, Space }
 import ./information { Information }
-import ./scores
+import ./scores { Swap }
+import ./shortlist { Judge }
 import ./span { Span }
+import ./tracker { Tracker }
 
 // A swap has to raise the determinant by this factor. Less could be rounding, or a tie.
-const least_gain = 1.00001
+const least_gain: F32 = 1.00001
 
 pub data Search { size: Size, starts: Size, seed: Int } where size >= 1, starts >= 1
 
-type Design { members: List<Size>, information: Information }
+type Design { members: List<Size>, rows: List<List<Bool>> }
 
 // Exchange only finds a design that no single swap improves, so this tries several random starts,
-// on all cores, and keeps the best. The answer doesn't depend on the number of cores.
+// on all cores, and keeps the best. The answer doesn't depend on the number of cores, or on the
+// field's form.
 //
 // `basis` lists candidates that separate all the columns between them. The result is none if every
 // start was too close to singular for floats.
-pub fn best_design(candidates: Candidates, basis: [Size], search: Search) -> List<Size>? {
-  require candidates.width <= search.size <= candidates.count
+pub fn best_design(field: Field, basis: [Size], search: Search) -> List<Size>? {
+  require field.width() <= search.size <= field.count()
 
   results = parallel.filled_by(search.starts, index => {
     var rng = random.stream(search.seed, index)
-    members = random_start(candidates, basis, search.size, edit rng)
-    design = improve(candidates, evaluate(candidates, members) else return none)
-    (design.information.log_determinant, design.members)
+    var design = random_start(field, basis, search.size, edit rng)
+    first = design.information() else return none
+    last = match field {
+      :listed(candidates) => design.improve(candidates, first)
+      :on_grid(space) => design.improve_on_grid(space, first) else return none
+    }
+
+    (last.log_determinant, design.members)
   })
 
   (_, members) = try results.filter_map(found => found).max_by(found => found.0)
   members.sorted()
 }
 
-// As many starts as take about a second, though a large study still gets a few.
-pub fn default_starts(candidates: Candidates, size: Size) -> Size {
+// The more work it is to score every swap, the fewer starts, though a large study still gets a few.
+// A change here would change the report of anyone who doesn't ask for a number.
+pub fn default_starts(count: Size, width: Size, size: Size) -> Size {
   // A start makes up to about one swap for each variant.
-  multiplications = F64(candidates.count) * F64(candidates.width) * F64(size) * F64(size)
+  multiplications = F64(count) * F64(width) * F64(size) * F64(size)
   (1e11 / multiplications).to_int_clamped(4, 500)
 }
 
-fn evaluate(candidates: Candidates, take members: List<Size>) -> Design? {
-  rows = members.map(candidate => candidates.row(candidate))
-  Design { members, information: try Information.of(rows, List.filled(rows.size, 1.0)) }
-}
-
 // Picks a random design that separates all the columns.
-fn random_start(
-  candidates: Candidates,
-  basis: [Size],
-  size: Size,
-  edit rng: random.Rng,
-) -> List<Size> {
-  var span = Span.new(candidates.width), members: List<Size> = [0]
-  _ = span.add(candidates.row(0))
+fn random_start(field: Field, basis: [Size], size: Size, edit rng: random.Rng) -> Design {
+  var span = Span.new(field.width()), members: List<Size> = [0]
+  var rows: List<List<Bool>> = [field.row(0)]
+  _ = span.add(rows[0])
 
   // Random draws can miss an effect that few candidates have, and then the basis supplies it.
-  draws = List<Size>.filled_by(4 * size, _ => rng.below(candidates.count))
+  draws = List<Size>.filled_by(4 * size, _ => rng.below(field.count()))
   for candidate in draws + basis {
     if span.is_full() { break }
-    if span.add(candidates.row(candidate)) { members.push(candidate) }
+
+    row = field.row(candidate)
+    if span.add(row) {
+      members.push(candidate)
+      rows.push(row)
+    }
   }
 
-  while members.size < size { members.push_unique(rng.below(candidates.count)) }
-  members
+  while members.size < size { members.push_unique(rng.below(field.count())) }
+  for candidate in members[rows.size..] { rows.push(field.row(candidate)) }
+  Design { members, rows }
 }
 
-// Makes the best swap until none helps.
-fn improve(candidates: Candidates, take design: Design) -> Design {
-  while scores.best_swap(candidates, design.members, design.information, F32(least_gain))
-      is some(swap) {
-    var members = copy design.members
-    members[swap.slot] = swap.candidate
+fn Design.information(self) -> Information? { Information.of(@rows, List.filled(@rows.size, 1.0)) }
 
-    // The score is only an F32. Confirming each gain in F64 means that the loop can't cycle.
-    next = evaluate(candidates, members) else break
-    if next.information.log_determinant <= design.information.log_determinant { break }
-    design = next
+// The score is only an F32. Confirming each gain in F64 means that a search can't cycle. Returns
+// none, and changes nothing, if there's no gain.
+fn Design.try_swap(
+  edit self,
+  swap: Swap,
+  take row: List<Bool>,
+  before: Information,
+) -> Information? {
+  left = replace(edit @rows[swap.slot], row)
+  if @information() is some(after) and after.log_determinant > before.log_determinant {
+    @members[swap.slot] = swap.candidate
+    return after
   }
 
-  design
+  @rows[swap.slot] = left
+  none
+}
+
+// Makes the best swap until none helps, and returns the information that the design ends with.
+fn Design.improve(edit self, candidates: Candidates, take information: Information) -> Information {
+  while scores.best_swap(candidates, @members, @rows, information, least_gain) is some(swap) {
+    information = @try_swap(swap, candidates.row(swap.candidate), information) else break
+  }
+
+  information
+}
+
+// Makes the same swaps as `improve`. One that's clearly the best needs no new inverse, and a close
+// call is settled by `improve`'s own steps, on just the candidates that are in the running.
+fn Design.improve_on_grid(edit self, space: Space, first: Information) -> Information? {
+  if @members.size < 2 { return first }
+
+  var tracker = Tracker.new(space.grid, @rows, first), judge = Judge.new(space.grid, tracker)
+  loop {
+    ranks: List<Size> = match judge.verdict(space.grid, space.pool, tracker, @members, least_gain) {
+      :no_gain => return @information()
+      :clear(swap) if tracker.can_update() => {
+        @members[swap.slot] = swap.candidate
+        @rows[swap.slot] = space.row(swap.candidate)
+        _ = tracker.swap(space.grid, swap.slot, @rows[swap.slot])
+        continue
+      }
+      :clear(swap) => [swap.candidate]
+      :close(ranks) => ranks
+    }
+
+    before = try @information()
+    finalists = Candidates.new(ranks.size, space.effects.size, at => space.row(ranks[at]))
+    best = scores.best_swap(finalists, [], @rows, before, least_gain) else return before
+    swap = Swap { ..best, candidate: ranks[best.candidate] }
+    after = @try_swap(swap, finalists.row(best.candidate), before) else return before
+    tracker = Tracker.new(space.grid, @rows, after)
+  }
 }

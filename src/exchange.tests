@@ -1,4 +1,6 @@
+import ./designs
 import ./plain
+import ./samples
 
 // Every combination of some on-or-off choices, with a first column for the baseline.
 fn on_or_off(choices: Int) -> List<List<Bool>> {
@@ -15,7 +17,7 @@ fn search_rows(rows: [List<Bool>], search: Search) -> List<Size>? {
   }
 
   if not span.is_full() { return none }
-  best_design(Candidates.new(rows.size, rows[0].size, at => rows[at]), basis, search)
+  best_design(:listed(Candidates.new(rows.size, rows[0].size, at => rows[at])), basis, search)
 }
 
 fn volume_of(rows: [List<Bool>], design: [Size]) -> F64 { plain.volume(design.map(at => rows[at])) }
@@ -29,7 +31,7 @@ test "it finds orthogonal designs, such as Plackett and Burman's for eleven choi
   rows = on_or_off(choices)
 
   // As few as 3 starts in 100 reach one of these, so it takes the program's own number of starts.
-  starts = default_starts(Candidates.new(rows.size, choices + 1, at => rows[at]), size)
+  starts = default_starts(rows.size, choices + 1, size)
   design = search_rows(rows, Search { size, starts, seed: 1 }) else panic("no design")
   expect (volume_of(rows, design) / greatest_volume(size, choices)).is_near(1.0, 1e-9)
 }
@@ -66,4 +68,16 @@ test "an effect that only one candidate has is still covered" {
   design =
     search_rows(rows, Search { size: 10, starts: 1, seed: each(0..5) }) else panic("no design")
   expect design.has(256)
+}
+
+type Extra = Int where 0 <= it <= 30
+
+test "a search on any grid ends where one on the list does" (seed: Int, extra: Extra) {
+  text = samples.random_sample(seed, most_choices: 7).source()
+  setting = designs.random_setting(text, extra, seed)
+  (study, effects, pool) = (setting.study, setting.effects, setting.pool)
+  basis = pool.survey(study, effects).basis
+  search = Search { size: setting.design.size, starts: 2, seed }
+  expect best_design(:on_grid(Space { study, effects, pool, grid: setting.grid }), basis, search)
+    == best_design(Field.new(study, effects, pool, none), basis, search)
 }

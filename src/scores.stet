@@ -50,14 +50,15 @@ fn Scorer.new(rows: [List<Bool>], information: Information) -> Scorer {
 }
 
 // Finds the swap with the highest score, if any is above `to_beat`. The design's first variant
-// always stays, and a candidate that's in the design can't come in again.
+// always stays. `rows` are the design's, and `taken` lists the candidates that are in it.
 pub fn best_swap(
   candidates: Candidates,
-  design: [Size],
+  taken: [Size],
+  rows: [List<Bool>],
   information: Information,
   to_beat: F32,
 ) -> Swap? {
-  var scorer = Scorer.new(design.map(candidate => candidates.row(candidate)), information)
+  var scorer = Scorer.new(rows, information)
   var best: Swap? = none, best_score = to_beat
   for panel in 0..candidates.panel_count() {
     highest = scorer.score_panel(candidates.panel(panel))
@@ -65,9 +66,9 @@ pub fn best_swap(
       if score <= best_score { continue }
 
       candidate = panel * lanes + lane
-      if candidate >= candidates.count or design.has(candidate) { continue }
+      if candidate >= candidates.count or taken.has(candidate) { continue }
 
-      for slot in 1..design.size {
+      for slot in 1..rows.size {
         if scorer.scores[slot][lane] == score { best = Swap { slot, candidate, score } }
       }
 

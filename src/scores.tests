@@ -36,11 +36,11 @@ fn check_scores(seed: Int, width: Size, size: Size, count: Size) -> Bool {
     }
   }
 
-  if best_swap(candidates, design, information, 0.0) is some(swap) {
+  if best_swap(candidates, design, chosen, information, 0.0) is some(swap) {
     expect swap.slot > 0 and not design.has(swap.candidate)
     score = plain_scores(chosen, rows[swap.candidate])[swap.slot]
     expect score.is_near(best_open, tolerance * max(1.0, best_open))
-    expect best_swap(candidates, design, information, swap.score) is none
+    expect best_swap(candidates, design, chosen, information, swap.score) is none
   } else {
     expect best_open < tolerance
   }
@@ -70,5 +70,5 @@ test "the filling of the last panel is never swapped in" {
   rows: List<List<Bool>> = [[true], [false]]
   candidates = Candidates.new(2, 1, at => rows[at])
   information = Information.of(rows, [1.0, 1.0]) else panic("singular")
-  expect best_swap(candidates, [0, 1], information, 0.0) is none
+  expect best_swap(candidates, [0, 1], rows, information, 0.0) is none
 }

@@ -1,8 +1,9 @@
 // Chooses the variants to test.
-import ./candidates { Candidates }
-import ./effects { Effect, row }
+import ./effects { Effect }
 import ./exchange
+import ./field { Field }
 import ./pool { Pool }
+import ./split { Splitter }
 import ./study { Study, Variant, current }
 import ./traffic { max_variants }
 
@@ -47,12 +48,11 @@ pub fn select(study: Study, effects: [Effect], wanted: VariantCount, effort: Eff
     if its_survey.span.is_full() { (pool, survey) = (fewer, its_survey) }
   }
 
-  candidates =
-    Candidates.new(pool.count, targets.size, rank => { row(study, targets, pool.variant_at(rank)) })
-
-  starts = effort.starts else exchange.default_starts(candidates, size)
+  split = Splitter.new(study, targets, pool.excluded, size).best(pool.count)
+  field = Field.new(study, targets, pool, split)
+  starts = effort.starts else exchange.default_starts(pool.count, targets.size, size)
   search = exchange.Search { size, starts, seed: effort.seed }
-  design = try exchange.best_design(candidates, survey.basis, search)
+  design = try exchange.best_design(field, survey.basis, search)
 
   // A design starts with candidate 0, and the current checkout is first in the pool.
   var variants: List<Variant> = [current]

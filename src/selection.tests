@@ -1,4 +1,4 @@
-import ./effects { requested }
+import ./effects { requested, row }
 import ./plain
 import ./plain_selection
 import ./samples
