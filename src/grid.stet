@@ -32,14 +32,14 @@ pub fn Side.panel_count(self) -> Size { @members.size.ceil_div(16) }
 
 pub fn Side.end_column(self) -> Size { @first_column + @width }
 
-// Two sides' members that can't go together. `lane` is the first one's position in its quad.
-pub data Ban { row: u32, lane: u8 } where lane < 4
-
 // The pairs of a member of the side `across` and one of the side `down`.
 pub data Face {
   across: Size,
   down: Size,
-  bans: List<List<Ban>>,  // For each quad of `across`.
+
+  // The pairs that aren't candidates, for each quad of `across`. Each is four times a position in
+  // `down`, plus one in the quad. The first face's include the copies that fill out its quads.
+  bans: List<List<u32>>,
 }
 
 pub data Grid {
@@ -76,7 +76,9 @@ pub fn Grid.new(study: Study, effects: [Effect], pool: Pool, split: Split) -> Gr
   }
 
   faces = face_sides.map(((across, down)) => {
-    Face { across, down, bans: bans(study, pool.excluded, sides[across], sides[down]) }
+    var banned = banned_pairs(study, pool.excluded, sides[across], sides[down])
+    if down == 1 { ban_filling(sides[across], sides[down], edit banned) }
+    Face { across, down, bans: banned.map(pairs => positions_of(pairs)) }
   })
 
   Grid { sides, faces, columns, means }
@@ -121,27 +123,42 @@ fn pack<n>(columns: [List<F32>], count: Size) -> List<[F32; n]> {
   packed
 }
 
-fn bans(study: Study, excluded: [List<Pick>], across: Side, down: Side) -> List<List<Ban>> {
-  var lanes = List.filled(across.quad_count(), List.filled(down.members.size, u8(0)))
+fn banned_pairs(
+  study: Study,
+  excluded: [List<Pick>],
+  across: Side,
+  down: Side,
+) -> List<List<Bool>> {
+  var banned = List.filled(across.quad_count(), List.filled(4 * down.padded_count(), false))
   for picks in excluded {
     if not is_within(picks, across.choices | down.choices) { continue }
 
     rows = down.matching(study, picks)
     for member in across.matching(study, picks) {
-      for row in rows { lanes[member / 4][row] |= u8(1) << (member % 4) }
+      for row in rows { banned[member / 4][4 * row + member % 4] = true }
     }
   }
 
-  lanes.map(masks => {
-    var found = List<Ban>()
-    for row, mask in masks {
-      for lane in 0..4 {
-        if ((mask >> lane) & 1) == 1 { found.push(Ban { row: u32(row), lane: u8(lane) }) }
+  banned
+}
+
+fn ban_filling(across: Side, down: Side, edit banned: [List<Bool>]) {
+  for quad, edit pairs in banned {
+    for at, edit is_banned in pairs {
+      if 4 * quad + at % 4 >= across.members.size or at / 4 >= down.members.size {
+        is_banned = true
       }
     }
+  }
+}
 
-    found
-  })
+fn positions_of(flags: [Bool]) -> List<u32> {
+  var positions = List<u32>()
+  for at, is_set in flags {
+    if is_set { positions.push(u32(at)) }
+  }
+
+  positions
 }
 
 // Lists the positions of the members that have all of the picks that are for this side's choices.

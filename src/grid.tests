@@ -15,7 +15,7 @@ fn Side.row(self, member: Size) -> List<F64> {
 fn Grid.is_banned(self, members: [Int]) -> Bool {
   @faces.any(face => {
     (across, down) = (members[face.across], members[face.down])
-    face.bans[across / 4].has(Ban { row: u32(down), lane: u8(across % 4) })
+    face.bans[across / 4].has(u32(4 * down + across % 4))
   })
 }
 

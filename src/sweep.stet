@@ -5,7 +5,8 @@
 // candidates with members a and b is their face's, plus a min-plus matrix product of the other two.
 // Deficits are rounded down, so a rough score is never too low.
 import arrays
-import ./grid { Ban, Grid, Lanes }
+import hint
+import ./grid { Grid, Lanes }
 import ./split { chunk }
 import ./terms { Terms, highest_lane, larger }
 
@@ -33,14 +34,15 @@ pub type Sweep {
   scale: Scale = Scale {},
 
   // The terms in fixed point. The sides' are for one chunk at a time.
-  crossed: List<List<[[i16; 4]; 4]>>,
-  products: List<List<Slots>>,
-  squares: List<List<Slots>>,
+  crossed: List<List<Slots>>,
+  products: List<List<i16>>,
+  squares: List<List<i16>>,
 
-  // Each face's deficits. The first two are for one strip at a time.
-  first_second: List<Bytes>,
-  first_third: List<Bytes>,
-  second_third: List<Bytes>,
+  // Each face's deficits. The first two are for two strips at a time. These lists and the sides'
+  // are flat, since a part of a vector is then repeated as it's loaded, and not by a shuffle.
+  first_second: List<u8>,
+  first_third: List<u8>,
+  second_third: List<u8>,
 }
 
 data Scale {
@@ -56,12 +58,12 @@ pub fn Sweep.new(grid: Grid, terms: Terms) -> Sweep {
   Sweep {
     totals: List.filled(strips * second.padded_count(), [u8(0); 64]),
     lowest: List.filled(strips, u8(0)),
-    crossed: terms.faces.map(face => List.filled(face.products.size, [[i16(0); 4]; 4])),
-    products: grid.sides.map(side => List.filled(side.padded_count(), [i16(0); chunk])),
-    squares: grid.sides.map(side => List.filled(side.padded_count(), [i16(0); chunk])),
-    first_second: List.filled(second.padded_count(), [u8(0); 64]),
-    first_third: List.filled(third, [u8(0); 64]),
-    second_third: List.filled(second.quad_count() * third, [u8(0); 64]),
+    crossed: terms.faces.map(face => List.filled(face.products.size, [i16(0); 16])),
+    products: grid.sides.map(side => List.filled(side.padded_count() * chunk, i16(0))),
+    squares: grid.sides.map(side => List.filled(side.padded_count() * chunk, i16(0))),
+    first_second: List.filled(2 * 64 * second.padded_count(), u8(0)),
+    first_third: List.filled(2 * 64 * third, u8(0)),
+    second_third: List.filled(64 * second.quad_count() * third, u8(0)),
   }
 }
 
@@ -76,17 +78,18 @@ pub fn Sweep.deficit_for(self, score: F32) -> Int {
 // Picks the smallest unit for which nothing overflows. The first face has the slack and the first
 // two sides' squares, and the last face has the third side's.
 inline fn scale_for(terms: Terms) -> Scale {
+  crossed = [terms.faces[0].largest, terms.faces[1].largest, terms.faces[2].largest]
   lowest = [F32.min_value(); 16]
   var highs = [lowest; 3], depths = [lowest; 3], products = lowest, slacks = [F32(1e-9); 16]
   for at, slack in terms.slacks {
     (a, b) = (terms.sides[0].largest_products[at], terms.sides[1].largest_products[at])
     c = terms.sides[2].largest_products[at]
-    var size = [F32(0); chunk], high = [lowest; 3], depth = [lowest; 3]
+    var size = [F32(0); chunk], high = [[F32(0); chunk]; 3], depth = [[F32(0); chunk]; 3]
     for k in 0..chunk { size[k] = slack[k].abs() }
     for k in 0..chunk {
-      depth[0][k] = 2.0 * (a[k] * b[k] + size[k] * terms.faces[0].largest)
-      depth[1][k] = 2.0 * (a[k] * c[k] + size[k] * terms.faces[1].largest)
-      depth[2][k] = 2.0 * (b[k] * c[k] + size[k] * terms.faces[2].largest)
+      depth[0][k] = 2.0 * (a[k] * b[k] + size[k] * crossed[0])
+      depth[1][k] = 2.0 * (a[k] * c[k] + size[k] * crossed[1])
+      depth[2][k] = 2.0 * (b[k] * c[k] + size[k] * crossed[2])
     }
 
     (of_a, of_b) = (terms.sides[0].largest_squares[at], terms.sides[1].largest_squares[at])
@@ -114,13 +117,13 @@ inline fn scale_for(terms: Terms) -> Scale {
   }
 
   (product, slack) = (highest_lane(products), highest_lane(slacks))
-  crossed = max(terms.faces[0].largest, max(terms.faces[1].largest, terms.faces[2].largest))
   ceiling = tops[0] + tops[1] + tops[2]
 
   // In turn: the deficits fit in bytes, the factors fit in i16s, a total can reach down to a score
   // of 1, and a 256th of a unit is well above an F32's rounding.
   var unit = max(ranges[0], ranges[1] + ranges[2]) / 254.0
-  unit = max(unit, max(product * product, slack * crossed) / 63.0)
+  unit =
+    max(unit, max(product * product, slack * max(crossed[0], max(crossed[1], crossed[2]))) / 63.0)
   unit = max(unit, (ceiling - 1.0) / 254.0)
   unit = max(unit, max(ceiling, 1.0) / 4096.0)
 
@@ -139,10 +142,7 @@ pub simd fn Sweep.run(edit self, grid: Grid, terms: Terms) {
   // Each pair of factors is scaled so that `high_product` gives twice their product, in 256ths.
   for at, face in terms.faces {
     factor = 2.0 * fine * @scale.slack
-    for row, edit quads in @crossed[at] {
-      words = fixed(face.products[row], factor)
-      for k in 0..16 { quads[k / 4][k % 4] = words[k] }
-    }
+    for row, edit words in @crossed[at] { words = fixed(face.products[row], factor) }
   }
 
   for slots, slack in terms.slacks {
@@ -168,32 +168,59 @@ pub simd fn Sweep.run(edit self, grid: Grid, terms: Terms) {
 inline fn Sweep.run_chunk(edit self, grid: Grid, slots: Size, slack: Slots, bases: [Slots; 3]) {
   (quads, seconds) = (grid.sides[0].quad_count(), grid.sides[1].padded_count())
   (thirds, padded) = (grid.sides[2].members.size, grid.sides[2].padded_count())
-  slacks = repeated(slack)
+  slacks = repeated(slack, 0)
   for quad in 0..seconds / 4 {
-    edit deficits = @second_third.chunk(quad, thirds)
-    across = Across { products: gathered(@products[1], quad), base: repeated(bases[2]), slacks }
+    edit deficits = @second_third.chunk(quad, 64 * thirds)
+    across = Across { products: gathered(@products[1], quad), base: repeated(bases[2], 0), slacks }
     crossed = @crossed[2].chunk(quad / 4, padded)[..thirds]
-    across.fill(@products[2][..thirds], @squares[2][..thirds], crossed, quad, edit deficits)
+    across.fill(@products[2], @squares[2], true, crossed, quad, edit deficits)
     ban(grid.faces[2].bans[quad], @scale.banned[2], edit deficits)
   }
 
-  for quad in 0..quads {
-    products = gathered(@products[0], quad)
-    var across = Across { products, base: repeated(bases[1]), slacks }
-    crossed = @crossed[1].chunk(quad / 4, padded)[..thirds]
-    across.fill(@products[2][..thirds], none, crossed, quad, edit @first_third)
-    ban(grid.faces[1].bans[quad], @scale.banned[1], edit @first_third)
+  // Strips go in pairs, which share their loads of the last face.
+  for first in 0..quads by 2 {
+    count = min(2, quads - first)
+    for at in 0..count { @fill_strip(grid, first + at, at, slacks, bases) }
 
-    across.base = less(repeated(bases[0]), gathered(@squares[0], quad))
-    with_second = @crossed[0].chunk(quad / 4, seconds)
-    across.fill(@products[1], @squares[1], with_second, quad, edit @first_second)
-    ban(grid.faces[0].bans[quad], @scale.banned[0], edit @first_second)
-    ban_filling(grid, quad, edit @first_second)
-
-    strip = slots * quads + quad
-    edit totals = @totals.chunk(strip, seconds)
-    @lowest[strip] = add_strip(@first_second, @first_third, @second_third, edit totals)
+    strip = slots * quads + first
+    edit totals = @totals[strip * seconds..(strip + count) * seconds]
+    edit lowest = @lowest[strip..strip + count]
+    if count == 2 {
+      add_strips<2>(@first_second, @first_third, @second_third, edit totals, edit lowest)
+    } else {
+      add_strips<1>(@first_second, @first_third, @second_third, edit totals, edit lowest)
+    }
   }
+}
+
+// Works out the first two faces' deficits for a quad, as the first or the second of a pair.
+inline fn Sweep.fill_strip(
+  edit self,
+  grid: Grid,
+  quad: Size,
+  at: Size,
+  slacks: [Words; 2],
+  bases: [Slots; 3],
+) {
+  (seconds, thirds) = (grid.sides[1].padded_count(), grid.sides[2].members.size)
+  products = gathered(@products[0], quad)
+  var across = Across { products, base: repeated(bases[1], 0), slacks }
+  edit with_third = @first_third.chunk(at, 64 * thirds)
+  crossed = @crossed[1].chunk(quad / 4, grid.sides[2].padded_count())[..thirds]
+  across.fill(@products[2], @squares[2], false, crossed, quad, edit with_third)
+  ban(grid.faces[1].bans[quad], @scale.banned[1], edit with_third)
+
+  across.base = less(repeated(bases[0], 0), gathered(@squares[0], quad))
+  edit with_second = @first_second.chunk(at, 64 * seconds)
+  across.fill(
+    @products[1],
+    @squares[1],
+    true,
+    @crossed[0].chunk(quad / 4, seconds),
+    quad,
+    edit with_second,
+  )
+  ban(grid.faces[0].bans[quad], @scale.banned[0], edit with_second)
 }
 
 // A deficit is a number from 0 to 65,535, and its terms have signs. So they're all added modulo
@@ -207,29 +234,34 @@ inline fn fixed(values: Lanes, factor: F32) -> Slots {
   words
 }
 
-inline fn fix_all(values: [Lanes], factor: F32, edit words: [Slots]) {
-  require words.size == values.size
+inline fn fix_all(values: [Lanes], factor: F32, edit words: [i16]) {
+  require words.size == chunk * values.size
 
-  for at in 0..values.size { words[at] = fixed(values[at], factor) }
+  for at in 0..values.size {
+    slots = fixed(values[at], factor)
+    for k in 0..chunk { words[chunk * at + k] = slots[k] }
+  }
 }
 
 inline fn with_headroom(words: Slots) -> Slots { arrays.map(words, word => word +% headroom) }
 
-// The same numbers for each of four members.
-inline fn repeated(slots: Slots) -> [Words; 2] {
+// One member's numbers, four times over.
+inline fn repeated(members: [i16], member: Size) -> [Words; 2] {
+  require chunk * member + chunk <= members.size
+
   var words = [[i16(0); 32]; 2]
   for half in 0..2 {
-    for k in 0..32 { words[half][k] = slots[8 * half + k % 8] }
+    for k in 0..32 { words[half][k] = members[chunk * member + 8 * half + k % 8] }
   }
 
   words
 }
 
-inline fn gathered(members: [Slots], quad: Size) -> [Words; 2] {
-  four = members.chunk(quad, 4)
+inline fn gathered(members: [i16], quad: Size) -> [Words; 2] {
+  four = members.chunk(quad, 4 * chunk)
   var words = [[i16(0); 32]; 2]
   for half in 0..2 {
-    for k in 0..32 { words[half][k] = four[k / 8][8 * half + k % 8] }
+    for k in 0..32 { words[half][k] = four[chunk * (k / 8) + 8 * half + k % 8] }
   }
 
   words
@@ -253,26 +285,28 @@ data Across { products: [Words; 2], base: [Words; 2], slacks: [Words; 2] }
 // Works out that quad's deficits for each member down.
 inline fn Across.fill(
   self,
-  products: [Slots],
-  squares: [Slots]?,
-  crossed: [[[i16; 4]; 4]],
+  products: [i16],
+  squares: [i16],
+  has_squares: Bool,
+  crossed: [Slots],
   quad: Size,
-  edit deficits: [Bytes],
+  edit deficits: [u8],
 ) {
-  require products.size == deficits.size, crossed.size == deficits.size
+  require chunk * crossed.size <= products.size, chunk * crossed.size <= squares.size
+  require deficits.size == 64 * crossed.size
 
   part = quad & 3
-  for row in 0..deficits.size {
-    var shared = [i16(0); 32], words = @base
-    for k in 0..32 { shared[k] = crossed[row][part][k / 8] }
-    if squares is some(down) { words = less(words, repeated(down[row])) }
+  for row in 0..crossed.size {
+    var four = [i16(0); 4], shared = [i16(0); 32], words = @base
+    for k in 0..4 { four[k] = crossed[row][4 * part + k] }
+    for k in 0..32 { shared[k] = four[k / 8] }
+    if has_squares { words = less(words, repeated(squares, row)) }
 
-    down = repeated(products[row])
+    down = repeated(products, row)
     for half in 0..2 {
       for k in 0..32 {
-        words[half][k] = words[half][k]
-          -% high_product(@products[half][k], down[half][k])
-          -% high_product(@slacks[half][k], shared[k])
+        words[half][k] -%= high_product(@products[half][k], down[half][k])
+        words[half][k] -%= high_product(@slacks[half][k], shared[k])
       }
     }
 
@@ -282,67 +316,75 @@ inline fn Across.fill(
       bytes[2 * k + 1] = u8.wrap(words[1][k] >> 8)
     }
 
-    deficits[row] = bytes
+    for k in 0..64 { deficits[64 * row + k] = bytes[k] }
   }
 }
 
-inline fn ban(bans: [Ban], deficit: u8, edit deficits: [Bytes]) {
+inline fn ban(bans: [u32], deficit: u8, edit deficits: [u8]) {
   for pair in bans {
-    edit bytes = deficits[pair.row]
-    for k in 0..16 { bytes[16 * Int(pair.lane) + k] = deficit }
+    edit bytes = deficits.chunk(pair, chunk)
+    for k in 0..chunk { bytes[k] = deficit }
   }
 }
 
-// Keeps the copies that fill out the last quads from having a strip's lowest total.
-inline fn ban_filling(grid: Grid, quad: Size, edit first_second: [Bytes]) {
-  first_second[grid.sides[1].members.size..].fill([u8(255); 64])
-  count = grid.sides[0].members.size - 4 * quad
-  if count >= 4 { return }
-
-  var filling = [u8(0); 64]
-  filling[16 * count..].fill(255)
-  for edit bytes in first_second {
-    for k in 0..64 { bytes[k] |= filling[k] }
-  }
-}
-
-// Fills in one strip's totals, and returns the lowest.
-inline fn add_strip(
-  first_second: [Bytes],
-  first_third: [Bytes],
-  second_third: [Bytes],
+// Fills in the totals of n strips, and the lowest of each.
+simd fn add_strips<n>(
+  first_second: [u8],
+  first_third: [u8],
+  second_third: [u8],
   edit totals: [Bytes],
-) -> u8 {
-  var lowest = [u8(255); 64]
-  for quad in 0..totals.size / 4 {
-    least = least_sums(first_third, second_third.chunk(quad, first_third.size))
-    own = first_second.chunk(quad, 4)
-    edit four = totals.chunk(quad, 4)
-    for r in 0..4 {
-      var total = least[r]
-      for k in 0..64 { total[k] = total[k].saturating_add(own[r][k]) }
-      for k in 0..64 { lowest[k] = min(lowest[k], total[k]) }
-      four[r] = total
+  edit lowest: [u8],
+) {
+  hint.no_inline()  // Its loop needs the registers.
+  (seconds, size) = (totals.size / n, first_third.size / 2)
+  var lows = [[u8(255); 64]; n]
+  for quad in 0..seconds / 4 {
+    least = least_sums<n>(
+      first_third[..size],
+      first_third[size..2 * size],
+      second_third.chunk(quad, size),
+    )
+    for strip in 0..n {
+      at = strip * seconds + 4 * quad
+      own = first_second[64 * at..64 * at + 256]
+      edit four = totals[at..at + 4]
+      for r in 0..4 {
+        var total = [u8(0); 64]
+        for k in 0..64 {
+          total[k] = least[strip][r][k].saturating_add(own[64 * r + k])
+        }
+
+        for k in 0..64 { lows[strip][k] = min(lows[strip][k], total[k]) }
+        four[r] = total
+      }
     }
   }
 
-  var least: u8 = 255
-  for k in 0..64 { least = min(least, lowest[k]) }
-  least
+  for strip in 0..n {
+    var least: u8 = 255
+    for k in 0..64 { least = min(least, lows[strip][k]) }
+    lowest[strip] = least
+  }
 }
 
-// The min-plus product of a quad of the first side and one of the second, over the third. The two
-// faces' ranges add up to under 256 units, so no sum wraps.
-inline fn least_sums(firsts: [Bytes], seconds: [Bytes]) -> [Bytes; 4] {
-  require firsts.size == seconds.size
+// The min-plus product, over the third side, of one or two quads of the first side and a quad of
+// the second. The two faces' ranges add up to under 256 units, so no sum wraps.
+inline fn least_sums<n>(first: [u8], next: [u8], second: [u8]) -> [[Bytes; 4]; n] {
+  require first.size == second.size, next.size == second.size
 
-  var least = [[u8(255); 64]; 4]
-  for third in 0..firsts.size {
-    first = firsts[third]
+  var least = [[[u8(255); 64]; 4]; n]
+  for at in 0..second.size - 63 by 64 {
+    var quads = [[u8(0); 64]; 2]
+    for k in 0..64 { quads[0][k] = first[at + k] }
+    for k in 0..64 { quads[1][k] = next[at + k] }
     for r in 0..4 {
-      var second = [u8(0); 64]
-      for k in 0..64 { second[k] = seconds[third][16 * r + k % 16] }
-      for k in 0..64 { least[r][k] = min(least[r][k], first[k] +% second[k]) }
+      var member = [u8(0); 64]
+      for k in 0..64 { member[k] = second[at + 16 * r + k % 16] }
+      for strip in 0..n {
+        for k in 0..64 {
+          least[strip][r][k] = min(least[strip][r][k], quads[strip][k] +% member[k])
+        }
+      }
     }
   }
 

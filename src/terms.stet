@@ -6,7 +6,7 @@
 //     slack(i) * (1 + d(j, j)) + (d(i, a) + d(i, b) + d(i, c))^2
 //
 // where d(j, j) is d(a, a) + d(b, b) + d(c, c) + 2 * (d(a, b) + d(a, c) + d(b, c)).
-import ./grid { Grid, Lanes, Quad, Side }
+import ./grid { Grid, Lanes, Side }
 import ./split { chunk }
 import ./tracker { Tracker }
 
@@ -32,7 +32,7 @@ pub type Terms {
   pub readonly faces: List<FaceTerms>,
 
   // The tracker's numbers, as F32s.
-  inverse: List<[Quad; 4]>,
+  inverse: List<Lanes>,
   solved: List<Lanes>,
 
   solved_panel: List<Lanes>,  // Scratch space for the inverse times one panel of members.
@@ -55,7 +55,7 @@ pub fn Terms.new(grid: Grid, chunks: Size) -> Terms {
       count = grid.sides[face.across].panel_count() * grid.sides[face.down].padded_count()
       FaceTerms { products: List.filled(count, zeros) }
     }),
-    inverse: List.filled(width.ceil_div(16) * width, [[F32(0); 4]; 4]),
+    inverse: List.filled(width.ceil_div(16) * width, zeros),
     solved: List.filled(chunks * width, zeros),
     solved_panel: List.filled(width.round_up(4), zeros),
   }
@@ -65,8 +65,7 @@ pub simd fn Terms.update(edit self, grid: Grid, tracker: Tracker) {
   for at, wide in tracker.inverse() {
     var values = zeros
     for k in 0..16 { values[k] = F32(wide[k]) }
-    edit quads = @inverse[at]
-    for k in 0..16 { quads[k / 4][k % 4] = values[k] }
+    @inverse[at] = values
   }
 
   for at, wide in tracker.solved() {
@@ -98,7 +97,7 @@ inline fn Terms.pair_members(edit self, grid: Grid, across: Size, panel: Size) {
   for quad in side.first_column / 4..width.ceil_div(4) {
     factors = @inverse.chunk(quad / 4, width)[side.first_column..side.end_column()]
     part = quad & 3
-    sums = multiply(members, column => factors[column][part])
+    sums = multiply(members, (column, r) => factors[column][4 * part + r])
     store(sums, edit @solved_panel.chunk(quad, 4))
   }
 
@@ -119,7 +118,7 @@ inline fn Terms.pair_members(edit self, grid: Grid, across: Size, panel: Size) {
     var largest = [terms.largest; 16]
     for quad in 0..down.quad_count() {
       factors = down.quads.chunk(quad, down.width)
-      sums = multiply(solved, column => factors[column])
+      sums = multiply(solved, (column, r) => factors[column][r])
       store(sums, edit products.chunk(quad, 4))
       largest = larger(largest, largest_size(sums))
     }
@@ -141,7 +140,7 @@ inline fn SideTerms.pair_with_slots(
   var largest_product = zeros, largest_square = zeros
   for quad in 0..side.quad_count() {
     factors = side.quads.chunk(quad, side.width)
-    sums = multiply(solved, column => factors[column])
+    sums = multiply(solved, (column, r) => factors[column][r])
     store(sums, edit products.chunk(quad, 4))
     largest_product = larger(largest_product, largest_size(sums))
 
@@ -162,13 +161,14 @@ inline fn SideTerms.pair_with_slots(
   @largest_squares[slots] = largest_square
 }
 
-// Multiplies four rows, whose entries in each column are `factors`, by sixteen.
-inline fn multiply(panel: [Lanes], factors: fn(Int) -> Quad) -> [Lanes; 4] {
+// Multiplies four rows, whose entries are `factor(column, row)`, by sixteen.
+inline fn multiply(panel: [Lanes], factor: fn(Int, Int) -> F32) -> [Lanes; 4] {
   var sums = [zeros; 4]
   for column in 0..panel.size {
-    (values, quad) = (panel[column], factors(column))
+    values = panel[column]
     for r in 0..4 {
-      for k in 0..16 { sums[r][k] = quad[r].mul_add(values[k], sums[r][k]) }
+      entry = factor(column, r)
+      for k in 0..16 { sums[r][k] = entry.mul_add(values[k], sums[r][k]) }
     }
   }
 
