@@ -39,7 +39,12 @@ fn new_options(study: Study, choice: Size) -> List<Pick> {
 // A variant's row of the model's matrix, which has a column for each effect. It's true where the
 // variant has that effect, for a 1, and false for a 0.
 pub fn row(study: Study, effects: [Effect], variant: Variant) -> List<Bool> {
-  effects.map(effect => study.has_all(variant, effect.picks))
+  options = study.options_in(variant)
+  effects.map(effect => {
+    var has_all = true
+    for pick in effect.picks { has_all &= options[pick.choice] == pick.option }
+    has_all
+  })
 }
 
 pub fn Effect.name(self, study: Study) -> Text {

@@ -5,67 +5,112 @@
 // A pivot that has shrunk to this fraction of its size is mostly rounding error.
 const smallest_pivot = 1e-11
 
-pub type Information { inverse: List<List<F64>>, pub readonly log_determinant: F64 }
+// A row of a matrix is kept in whole vectors, and filled out with 0s.
+const lanes = 8
+
+type Vector = [F64; lanes]
+
+pub type Information {
+  pub readonly width: Size,
+  inverse: List<Vector>,
+  pub readonly log_determinant: F64,
+}
 
 // Returns none if M has no inverse, or is too close to that for floats.
-pub fn Information.of(rows: [List<Bool>], weights: [F64]) -> Information? {
+pub simd fn Information.of(rows: [List<Bool>], weights: [F64]) -> Information? {
   require rows.size > 0, weights.size == rows.size
 
   width = rows[0].size
-  var matrix = List.filled(width, List.filled(width, 0.0))
+  stride = width.ceil_div(lanes)
+  var matrix = List.filled(width * stride, [0.0; lanes])
+  var weighted = List.filled(stride, [0.0; lanes])
+  var ones = List.filled(width, u32(0))
   for at, row in rows {
-    weighted = row.map(is_one => F64(Int(is_one)) * weights[at])
+    var count: Size = 0
     for column, is_one in row {
-      if is_one { add_multiple(edit matrix[column], 1.0, weighted) }
+      weighted[column / lanes][column % lanes] = F64(Int(is_one)) * weights[at]
+      ones[count] = u32(column)
+      count += Int(is_one)
     }
+
+    for column in ones[..count] { add(edit matrix.chunk(column, stride), weighted) }
   }
 
-  invert(matrix)
+  log_determinant = try invert(edit matrix, width)
+  Information { width, inverse: matrix, log_determinant }
 }
 
 // Gauss-Jordan elimination in place. M is positive definite, so its rows needn't be reordered.
-simd fn invert(take matrix: List<List<F64>>) -> Information? {
-  diagonal = List.filled_by(matrix.size, k => matrix[k][k])
-  var log_determinant = 0.0, pivot_row = copy diagonal
-  for k in 0..matrix.size {
-    pivot = matrix[k][k]
+// Returns the logarithm of its determinant.
+//
+// Ties between swaps and between designs turn on the last bits of the results. So fusing or
+// reordering this arithmetic would change some reports.
+inline fn invert(edit matrix: [Vector], width: Size) -> F64? {
+  stride = width.ceil_div(lanes)
+  diagonal = List.filled_by(width, k => matrix[k * stride + k / lanes][k % lanes])
+  var log_determinant = 0.0, pivot_row = List.filled(stride, [0.0; lanes])
+  for k in 0..width {
+    (home, lane) = (k / lanes, k % lanes)
+    pivot = matrix[k * stride + home][lane]
     if pivot <= smallest_pivot * diagonal[k] { return none }
 
     log_determinant += pivot.ln()
-    matrix[k][k] = 1.0
-    for edit value in matrix[k] { value /= pivot }
-    pivot_row.copy_from(matrix[k])
-    for at, edit row in matrix {
-      if at != k {
-        add_multiple(edit row, -replace(edit row[k], 0.0), pivot_row)
-      }
+    for at, values in matrix.chunk(k, stride) {
+      var scaled = [0.0; lanes]
+      for i in 0..lanes { scaled[i] = values[i] / pivot }
+      pivot_row[at] = scaled
     }
+
+    // Column k is replaced by the inverse's, after each row's vectors have been stored.
+    reciprocal = 1.0 / pivot
+    for at in 0..width {
+      edit row = matrix.chunk(at, stride)
+      factor = -row[home][lane]
+      add_multiple(edit row, factor, pivot_row)
+      row[home][lane] = factor * reciprocal
+    }
+
+    edit own = matrix.chunk(k, stride)
+    for at, values in pivot_row { own[at] = values }
+    own[home][lane] = reciprocal
   }
 
-  Information { inverse: matrix, log_determinant }
+  log_determinant
 }
 
-inline fn add_multiple(edit total: [F64], factor: F64, row: [F64]) {
+inline fn add(edit total: [Vector], row: [Vector]) {
   require total.size == row.size
 
-  for k in 0..row.size { total[k] += factor * row[k] }
+  for at, values in row {
+    for i in 0..lanes { total[at][i] += values[i] }
+  }
 }
 
-pub fn Information.width(self) -> Size { @inverse.size }
+inline fn add_multiple(edit total: [Vector], factor: F64, row: [Vector]) {
+  require total.size == row.size
+
+  for at, values in row {
+    for i in 0..lanes { total[at][i] += factor * values[i] }
+  }
+}
 
 // The variance of one effect, if a visitor's outcome has a variance of 1 and weights are visitors.
-pub fn Information.variance(self, column: Size) -> F64 { @inverse[column][column] }
+pub fn Information.variance(self, column: Size) -> F64 { @covariance(column, column) }
 
-pub fn Information.covariance(self, a: Size, b: Size) -> F64 { @inverse[a][b] }
+pub fn Information.covariance(self, a: Size, b: Size) -> F64 {
+  require a < @width, b < @width
+
+  @inverse[a * @width.ceil_div(lanes) + b / lanes][b % lanes]
+}
 
 // Multiplies a variant's row by the inverse of M.
 pub simd fn Information.solve(self, row: [Bool]) -> List<F64> {
-  require row.size == @inverse.size
+  require row.size == @width
 
-  var product = List.filled(row.size, 0.0)
+  var product = List.filled(@width.ceil_div(lanes), [0.0; lanes])
   for column, is_one in row {
-    if is_one { add_multiple(edit product, 1.0, @inverse[column]) }
+    if is_one { add(edit product, @inverse.chunk(column, product.size)) }
   }
 
-  product
+  List.filled_by(@width, column => product[column / lanes][column % lanes])
 }

@@ -37,7 +37,7 @@ pub fn is_measurable(rows: [List<Bool>], column: Int) -> Bool {
 }
 
 // The matrix that sums each row's products with itself, times that row's weight.
-fn information(rows: [List<Bool>], weights: [F64]) -> List<List<F64>> {
+pub fn information(rows: [List<Bool>], weights: [F64]) -> List<List<F64>> {
   width = rows[0].size
   List.filled_by(width, a => List.filled_by(width, b => {
     var total = 0.0

@@ -12,17 +12,32 @@ fn subtract(a: Residue, b: Residue) -> Residue {
   if a >= b { a - b } else { a - b + prime }
 }
 
-fn multiply(a: Residue, b: Residue) -> Residue { Int(i128(a) * b % prime) }
+// Since 2^61 leaves a remainder of 1, the product's high bits can be added to its low ones.
+fn multiply(a: Residue, b: Residue) -> Residue {
+  product = i128(a) * b
+  sum = Int(product >> 61) + Int(product & prime)
+  if sum >= prime { sum - prime } else { sum }
+}
 
-// By Fermat's little theorem, this is a to the power of prime - 2.
+// Raises a to the power of 2^times, and multiplies that by b.
+fn square_and_multiply(a: Residue, times: Int, b: Residue) -> Residue {
+  var power = a
+  for _ in 0..times { power = multiply(power, power) }
+  multiply(power, b)
+}
+
+// By Fermat's little theorem, this is a to the power of prime - 2, whose bits are 59 ones and 01.
 fn reciprocal(a: Residue) -> Residue {
-  var power: Residue = 1
-  for bit in reverse 0..61 {
-    power = multiply(power, power)
-    if (((prime - 2) >> bit) & 1) == 1 { power = multiply(power, a) }
-  }
+  if a == 1 or a == prime - 1 { return a }
 
-  power
+  // Each of these is a to a power whose bits are that many ones.
+  two = square_and_multiply(a, 1, a)
+  three = square_and_multiply(two, 1, a)
+  seven = square_and_multiply(square_and_multiply(three, 3, three), 1, a)
+  fourteen = square_and_multiply(seven, 7, seven)
+  twenty_eight = square_and_multiply(fourteen, 14, fourteen)
+  fifty_six = square_and_multiply(twenty_eight, 28, twenty_eight)
+  square_and_multiply(square_and_multiply(fifty_six, 3, three), 2, a)
 }
 
 // The rows that have been added, in reduced row echelon form. A column is a pivot if it isn't a

@@ -19,6 +19,11 @@ test "rows that would cancel modulo 2 are independent" {
   expect span_of(bits(["110", "011", "101"]), 3).is_full()
 }
 
+test "a product is the remainder that division leaves" (a: Residue, b: Residue) {
+  expect multiply(a, b) == Int(i128(a) * b % prime)
+  expect multiply(a, prime - 1) == subtract(0, a)
+}
+
 test "a residue times its reciprocal is 1" (a: Residue) {
   if a != 0 { expect multiply(a, reciprocal(a)) == 1 }
 }

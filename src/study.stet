@@ -30,6 +30,17 @@ pub fn Choice.option_in(self, variant: Variant) -> Size {
   Int(u32(variant) / @place) % @options.size
 }
 
+// Returns `option_in` for every choice, with fewer divisions.
+pub fn Study.options_in(self, variant: Variant) -> List<u32> {
+  var rest = u32(variant)
+  @choices.map(choice => {
+    count = u32(choice.options.size)
+    option = rest % count
+    rest /= count
+    option
+  })
+}
+
 // Counts the variants, including the forbidden ones.
 pub fn Study.combination_count(self) -> Size {
   last = @choices.last() else return 1

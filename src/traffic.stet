@@ -50,7 +50,7 @@ fn best_extras(rows: [List<Bool>], least: F64, spare: F64) -> List<F64>? {
 // This and `benefit` leave out column 0, since the baseline isn't an effect.
 fn total_variance(information: Information) -> F64 {
   var total = 0.0
-  for column in 1..information.width() { total += information.variance(column) }
+  for column in 1..information.width { total += information.variance(column) }
   total
 }
 
