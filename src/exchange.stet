@@ -12,9 +12,14 @@ import ./tracker { Tracker }
 // A swap has to raise the determinant by this factor. Less could be rounding, or a tie.
 const least_gain: F32 = 1.00001
 
+// The starts are shared among the cores in batches, each of which keeps only its best design.
+const most_batches = 256
+
 pub data Search { size: Size, starts: Size, seed: Int } where size >= 1, starts >= 1
 
 type Design { members: List<Size>, rows: List<List<Bool>> }
+
+type Finish { log_determinant: F64, members: List<Size> }
 
 // Exchange only finds a design that no single swap improves, so this tries several random starts,
 // on all cores, and keeps the best. The answer doesn't depend on the number of cores, or on the
@@ -25,20 +30,34 @@ type Design { members: List<Size>, rows: List<List<Bool>> }
 pub fn best_design(field: Field, basis: [Size], search: Search) -> List<Size>? {
   require field.width() <= search.size <= field.count()
 
-  results = parallel.filled_by(search.starts, index => {
-    var rng = random.stream(search.seed, index)
-    var design = random_start(field, basis, search.size, edit rng)
-    first = design.information() else return none
-    last = match field {
-      :listed(candidates) => design.improve(candidates, first)
-      :on_grid(space) => design.improve_on_grid(space, first) else return none
-    }
+  best = parallel.fold(
+    search.starts,
+    min(search.starts, most_batches),
+    Finish { log_determinant: -F64.infinity(), members: [] },
+    (edit best, start) => {
+      if finish(field, basis, search, start) is some(found) { best.keep_better(found) }
+    },
+    (edit best, take later) => best.keep_better(later),
+  )
 
-    (last.log_determinant, design.members)
-  })
+  if best.members.is_empty() { none } else { best.members.sorted() }
+}
 
-  (_, members) = try results.filter_map(found => found).max_by(found => found.0)
-  members.sorted()
+// Of equally good designs, the one from the earlier start stays.
+fn Finish.keep_better(edit self, take later: Finish) {
+  if later.log_determinant > @log_determinant { self = later }
+}
+
+fn finish(field: Field, basis: [Size], search: Search, start: Size) -> Finish? {
+  var rng = random.stream(search.seed, start)
+  var design = random_start(field, basis, search.size, edit rng)
+  first = try design.information()
+  last = match field {
+    :listed(candidates) => design.improve(candidates, first)
+    :on_grid(space) => try design.improve_on_grid(space, first)
+  }
+
+  Finish { log_determinant: last.log_determinant, members: design.members }
 }
 
 // The more work it is to score every swap, the fewer starts, though a large study still gets a few.
