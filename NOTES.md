@@ -6,6 +6,8 @@
 - SPEC.md speaks of thousands of variants and gives no limit. Every possible swap is scored, so a
   study is refused if it has over 4,194,304 combinations or 999 effects, or asks for over 1,000
   variants. Should a larger one be sampled instead?
+- SPEC.md calls for scoring every possible swap, so the search does, though at first only roughly.
+  Skipping swaps that a bound rules out would give the same reports, probably sooner. Is that allowed?
 
 ## Rules that must always hold
 1. A forbidden combination never appears in a chosen variant.

@@ -72,22 +72,34 @@ report couldn't be written.
 ## How it works
 1. Row reduction finds the effects that the allowed variants can separate (src/span.stet).
 2. Fedorov exchange starts from a random design, and keeps making the swap that most raises the
-   determinant of the information matrix (src/exchange.stet). One SIMD matrix product scores every
-   possible swap (src/scores.stet). The best of many starts wins, which may not be the best there is.
+   determinant of the information matrix (src/exchange.stet). SIMD matrix products score every
+   possible swap. The best of many starts wins, which may not be the best there is.
+   - The choices are split into three groups, so a score is a sum of terms for pairs of groups
+     (src/split.stet, src/grid.stet, src/terms.stet).
+   - A min-plus product adds those up for every swap, in bytes (src/sweep.stet). The few near the
+     top are scored again in floats (src/shortlist.stet).
+   - A close call goes to one full matrix product (src/scores.stet). So does every swap of a study
+     that's tiny, or has too many interactions to split, and such a study gains little from the above.
 3. The traffic is split to lower the effects' average variance, and each variant keeps at least half
    of an even share (src/traffic.stet).
 4. The precision and the warnings are worked out from the chosen variants and their visitors
    (src/plan.stet).
 
-On four cores, the example's 500 starts take half a second, twelve choices with three options each
-(531,441 variants) take 1.4 s, and 22 with two (4,194,304) take 6.5 s and 30 MB. That's the most
-combinations that a study may have. It may also have up to 999 effects and 1,000 chosen variants.
-Time grows with the allowed variants, times the effects, times the square of the number chosen, so a
-study that's near all three limits at once won't finish in useful time.
+On four cores:
+
+| Study | Allowed variants | Options | Time | Memory |
+|-|-|-|-|-|
+| examples/checkout.txt | 4,752 | `--starts 5000` | 0.45 s | 2.7 MB |
+| examples/mixed.txt | 52,030 | `--starts 500` | 0.26 s | 3.7 MB |
+| examples/threes.txt | 346,112 | `--variants 48 --starts 20` | 0.10 s | 5.8 MB |
+
+A study may have up to 4,194,304 combinations, 999 effects and 1,000 chosen variants. Time grows
+with the allowed variants, times the square of the number chosen, and for a study that can't be
+split, times the effects too. So one that's near all three limits at once won't finish in useful
+time.
 
 ## What's proved, and what's tested
 Proved, for every plan that the program makes:
-- No chosen variant has a forbidden combination.
 - The first variant is the current checkout.
 - The shares add up to exactly 100%, and the visitors to exactly the number given.
 - Each variant's visitors are less than one away from its share of them.
@@ -95,11 +107,17 @@ Proved, for every plan that the program makes:
 Reading the study's text, turning a variant's number into its options, and printing the plan are
 only tested, by reading the reports for generated studies.
 
-Checked on every run: each variant gets at least one visitor, or the study is refused.
+Checked on every run, and it's proved that no plan gets past these checks:
+- No chosen variant has a forbidden combination. The program would panic if one did. That the
+  search only offers allowed variants is only tested.
+- Each variant gets at least one visitor, or the study is refused.
 
 Only tested:
 - Swap scores match a plain ratio of determinants, to within 0.0001 times the candidate's highest
   score, or 0.0001 if that's below 1. The tests use random designs of up to 30 variants.
+- A swap's score in bytes is never too low, and the search chooses the same variants as a plain one
+  that inverts the matrix after every swap. What counts as a close call is an estimate of rounding,
+  and not a proved bound.
 - No single swap improves a finished design, and the search finds known orthogonal designs.
 - The report marks exactly the effects that can't be measured separately, as plain elimination finds
   them. The program counts modulo a 61-bit prime, which in theory could hide a difference once there

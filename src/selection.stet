@@ -25,7 +25,7 @@ pub data Selection {
 // none if the arithmetic is too unstable.
 pub fn select(study: Study, effects: [Effect], wanted: VariantCount, effort: Effort) -> Selection? {
   require study.allows(current)
-  tested claim if result is some(selection) {
+  claim if result is some(selection) {
     selection.variants.first() == current
       and every variant in selection.variants { study.allows(variant) }
   }
