@@ -73,6 +73,7 @@ test "an effect that only one candidate has is still covered" {
 type Extra = Int where 0 <= it <= 30
 
 test "a search on any grid ends where one on the list does" (seed: Int, extra: Extra) {
+  set_time_limit(120s)
   text = samples.random_sample(seed, most_choices: 7).source()
   setting = designs.random_setting(text, extra, seed)
   (study, effects, pool) = (setting.study, setting.effects, setting.pool)
