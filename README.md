@@ -89,9 +89,9 @@ On four cores:
 
 | Study | Allowed variants | Options | Time | Memory |
 |-|-|-|-|-|
-| examples/checkout.txt | 4,752 | `--starts 5000` | 0.45 s | 2.7 MB |
-| examples/mixed.txt | 52,030 | `--starts 500` | 0.26 s | 3.7 MB |
-| examples/threes.txt | 346,112 | `--variants 48 --starts 20` | 0.10 s | 5.8 MB |
+| examples/checkout.txt | 4,752 | `--starts 5000` | 0.5 s | 2.7 MB |
+| examples/mixed.txt | 52,030 | `--starts 500` | 0.3 s | 3.7 MB |
+| examples/threes.txt | 346,112 | `--variants 48 --starts 20` | 0.12 s | 5.8 MB |
 
 A study may have up to 4,194,304 combinations, 999 effects and 1,000 chosen variants. Time grows
 with the allowed variants, times the square of the number chosen, and for a study that can't be

@@ -2,7 +2,6 @@
 //
 // The grid has its own model matrix. Its columns are in order of their groups, and each but the
 // baseline has its mean taken off, which keeps products small. Neither changes a swap's score.
-import arrays
 import math
 import ./effects { Effect }
 import ./pool { Pool }
@@ -116,7 +115,9 @@ fn pack<n>(columns: [List<F32>], count: Size) -> List<[F32; n]> {
   var packed = List<[F32; n]>()
   for start in 0..count by n {
     for values in columns {
-      packed.push(arrays.filled_by(lane => values[min(start + lane, count - 1)]))
+      var lanes = [F32(0); n]
+      for lane in 0..n { lanes[lane] = values[min(start + lane, count - 1)] }
+      packed.push(lanes)
     }
   }
 

@@ -14,7 +14,7 @@ pub const chunk = 16
 
 // Each core keeps tables of a few numbers for each member and each effect or chosen variant. With
 // more entries than this, scoring the variants as one list takes far less memory.
-const most_entries = 1e6
+const most_entries = 2.5e5
 
 // The search for a good split is greedy, so it's repeated.
 const attempts = 12
@@ -76,7 +76,7 @@ fn combinations(study: Study, choices: Choices) -> F64 {
 // Returns the quickest split that it finds, or none if it's quicker to score the `count` variants
 // as one list. This only decides the speed, and never which variants are chosen.
 pub fn Splitter.best(self, count: Size) -> Split? {
-  var best: Split? = none, lowest = F64(count) * @width * F64(@size) / 8.0
+  var best: Split? = none, lowest = F64(count) * @width * F64(@size) / 16.0
   var rng = random.new(1)
   for _ in 0..attempts {
     (split, cost) = @descend(@random_split(edit rng))

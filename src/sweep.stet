@@ -4,8 +4,6 @@
 // how many whole units it's below the most that it could be. So the lowest deficit among the
 // candidates with members a and b is their face's, plus a min-plus matrix product of the other two.
 // Deficits are rounded down, so a rough score is never too low.
-import arrays
-import hint
 import ./grid { Grid, Lanes }
 import ./split { chunk }
 import ./terms { Terms, highest_lane, larger }
@@ -159,7 +157,8 @@ pub simd fn Sweep.run(edit self, grid: Grid, terms: Terms) {
       }
     }
 
-    bases = arrays.map(tops, top => with_headroom(fixed(top, fine)))
+    var bases = [[i16(0); chunk]; 3]
+    for face in 0..3 { bases[face] = with_headroom(fixed(tops[face], fine)) }
     @run_chunk(grid, slots, fixed(slack, 32767.0 / @scale.slack), bases)
   }
 }
@@ -243,7 +242,11 @@ inline fn fix_all(values: [Lanes], factor: F32, edit words: [i16]) {
   }
 }
 
-inline fn with_headroom(words: Slots) -> Slots { arrays.map(words, word => word +% headroom) }
+inline fn with_headroom(words: Slots) -> Slots {
+  var raised = [i16(0); chunk]
+  for k in 0..chunk { raised[k] = words[k] +% headroom }
+  raised
+}
 
 // One member's numbers, four times over.
 inline fn repeated(members: [i16], member: Size) -> [Words; 2] {
@@ -335,7 +338,6 @@ simd fn add_strips<n>(
   edit totals: [Bytes],
   edit lowest: [u8],
 ) {
-  hint.no_inline()  // Its loop needs the registers.
   (seconds, size) = (totals.size / n, first_third.size / 2)
   var lows = [[u8(255); 64]; n]
   for quad in 0..seconds / 4 {
