@@ -35,7 +35,6 @@ pub table Refusal  | message: Str {
 }
 
 pub fn make(study: Study, effects: [Effect], request: Request) -> Plan {
-  require study.allows(current)
   claim if succeeds {
     every variant in result.variants { study.allows(variant) }
   }

@@ -24,7 +24,6 @@ pub data Selection {
 // Picks `wanted` different variants, or all that are allowed if there aren't that many. Returns
 // none if the arithmetic is too unstable.
 pub fn select(study: Study, effects: [Effect], wanted: VariantCount, effort: Effort) -> Selection? {
-  require study.allows(current)
   claim if result is some(selection) {
     selection.variants.first() == current
       and every variant in selection.variants { study.allows(variant) }

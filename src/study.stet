@@ -1,4 +1,5 @@
 // What the designers want to test: the choices, and which of their options can't go together.
+part proofs/study
 
 // Every swap is scored, so time and memory grow with the number of combinations. This is enough for
 // any twelve choices that thirty variants could separate.
@@ -16,10 +17,71 @@ pub data Choice { name: Text, options: List<Text>, place: u32 } where options.si
 // One option of one choice, by their positions.
 pub data Pick { choice: Size, option: Size }
 
-pub data Study {
-  choices: List<Choice> = [],
-  forbidden: List<List<Pick>> = [],  // No variant may have all the picks of one of these lists.
-  interactions: List<(Size, Size)> = [],  // Pairs of choices, each with the earlier one first.
+pub type Study {
+  pub readonly choices: List<Choice> = [],
+
+  // No variant may have all the picks of one of these lists.
+  pub readonly forbidden: List<List<Pick>> = [],
+
+  // Pairs of choices, each with the earlier one first.
+  pub readonly interactions: List<(Size, Size)> = [],
+}
+  // A digit's value is the number of ways to set the choices before it.
+  claim every at, choice in @choices { choice.place == ways_to_set(@choices, at) }
+  claim ways_to_set(@choices, @choices.size) <= max_combinations
+  claim every picks in @forbidden { is_combination(@choices, picks) and is_change(picks) }
+  claim every pair in @interactions { pair.0 < pair.1 < @choices.size }
+
+// Counts the ways to set the first `count` choices.
+pub spec fn ways_to_set(choices: [Choice], count: Int) -> Int {
+  claim result >= 1
+
+  if count <= 0 or count > choices.size { return 1 }
+  ways_to_set(choices, count - 1) * choices[count - 1].options.size
+}
+
+// Each pick is an option that exists, and no two are for the same choice.
+pub spec fn is_combination(choices: [Choice], picks: [Pick]) -> Bool {
+  (every pick in picks {
+    pick.choice < choices.size and pick.option < choices[pick.choice].options.size
+  }) and picks.all_distinct(pick => pick.choice)
+}
+
+// The current checkout doesn't have all of these picks.
+pub spec fn is_change(picks: [Pick]) -> Bool {
+  any pick in picks { pick.option != 0 }
+}
+
+pub fn Study.new() -> Study {
+  claim result.choices.is_empty() and result.forbidden.is_empty() and result.interactions.is_empty()
+
+  Study {}
+}
+
+pub fn Study.add_choice(edit self, take name: Text, take options: List<Text>) {
+  require options.size >= 2, options.size <= max_combinations / @combination_count()
+  claim @choices.size == old @choices.size + 1 and (old @choices).is_prefix_of(@choices)
+  claim @choices[@choices.size - 1].name == old name
+    and @choices[@choices.size - 1].options == old options
+  claim @forbidden == old @forbidden and @interactions == old @interactions
+
+  @choices.push(Choice { name, options, place: u32(@combination_count()) })
+  proof earlier_ways_stay(old @choices, @choices, old @choices.size)
+}
+
+pub fn Study.forbid(edit self, take picks: List<Pick>) {
+  proved require is_combination(@choices, picks) and is_change(picks)
+  claim @forbidden == old @forbidden + [old picks]
+  claim @choices == old @choices and @interactions == old @interactions
+
+  @forbidden.push(picks)
+}
+
+pub fn Study.add_interaction(edit self, a: Size, b: Size) {
+  require a != b, a < @choices.size, b < @choices.size
+  claim @choices == old @choices and @forbidden == old @forbidden
+
+  @interactions.push_unique((min(a, b), max(a, b)))
 }
 
 // Returns the position of the option that the variant has for this choice.
@@ -32,9 +94,14 @@ pub fn Choice.option_in(self, variant: Variant) -> Size {
 
 // Returns `option_in` for every choice, with fewer divisions.
 pub fn Study.options_in(self, variant: Variant) -> List<u32> {
+  claim result.size == @choices.size
+  claim every at, choice in @choices { result[at] == choice.option_in(variant) }
+
   var rest = u32(variant)
-  @choices.map(choice => {
-    count = u32(choice.options.size)
+  List.filled_by(@choices.size, at => {
+    invariant rest == u32(variant) / ways_to_set(@choices, at)
+
+    count = u32(@choices[at].options.size)
     option = rest % count
     rest /= count
     option
@@ -43,6 +110,8 @@ pub fn Study.options_in(self, variant: Variant) -> List<u32> {
 
 // Counts the variants, including the forbidden ones.
 pub fn Study.combination_count(self) -> Size {
+  claim result == ways_to_set(@choices, @choices.size)
+
   last = @choices.last() else return 1
   Int(last.place) * last.options.size
 }
@@ -58,6 +127,9 @@ pub fn Study.allows(self, variant: Variant) -> Bool {
       pick.choice < @choices.size and @choices[pick.choice].option_in(variant) != pick.option
     }
   }
+
+  claim if variant == current { result }
+  claim never panics
 
   not @forbidden.any(picks => @has_all(variant, picks))
 }

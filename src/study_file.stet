@@ -1,7 +1,7 @@
 // Reads a study from its text, which has a line for each choice, forbidden combination and group
 // of choices that may interact. README.md describes the format.
 import unicode
-import ./study { Choice, Pick, Study, current, max_combinations }
+import ./study { Pick, Study, current, max_combinations }
 
 // `line` is none if the mistake is in the file as a whole.
 pub data Mistake { line: Int?, message: Text }
@@ -26,7 +26,7 @@ pub fn parse(text: Str) -> Study {
   // The choices are read first, so that a line may name one that's listed below it.
   lines.sort_by(line => line.keyword is not :choice)
 
-  var study = Study {}
+  var study = Study.new()
   for line in lines {
     add_line(edit study, line) catch e { fail Mistake { line: line.number, message: e.message } }
   }
@@ -80,12 +80,11 @@ fn add_choice(edit study: Study, text: Str) {
     fail Problem { message: "\"{name}\" needs at least two options" }
   }
 
-  place = study.combination_count()
-  if options.size > max_combinations / place {
+  if options.size > max_combinations / study.combination_count() {
     fail Problem { message: "the choices make over {max_combinations.with_commas()} combinations" }
   }
 
-  study.choices.push(Choice { name, options, place: u32(place) })
+  study.add_choice(name, options)
 }
 
 fn add_forbidden(edit study: Study, text: Str) {
@@ -108,7 +107,7 @@ fn add_forbidden(edit study: Study, text: Str) {
     }
   }
 
-  study.forbidden.push(picks)
+  study.forbid(picks)
 }
 
 fn add_interactions(edit study: Study, text: Str) {
@@ -118,9 +117,7 @@ fn add_interactions(edit study: Study, text: Str) {
   }
 
   for at, first in choices {
-    for second in choices[at + 1..] {
-      study.interactions.push_unique((min(first, second), max(first, second)))
-    }
+    for second in choices[at + 1..] { study.add_interaction(first, second) }
   }
 }
 
