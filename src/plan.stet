@@ -1,5 +1,5 @@
 // Plans an experiment: its variants, their traffic, and what it will be able to measure.
-import ./effects { Effect, row }
+import ./effects { Effect, are_for, row }
 import ./information { Information }
 import ./selection { Effort, VariantCount, select }
 import ./span { Span }
@@ -35,6 +35,8 @@ pub table Refusal  | message: Str {
 }
 
 pub fn make(study: Study, effects: [Effect], request: Request) -> Plan {
+  proved require are_for(study, effects)
+  claim if succeeds { result.allowed_count == study.allowed_count() }
   claim if succeeds {
     every variant in result.variants { study.allows(variant) }
   }

@@ -1,7 +1,12 @@
 // The variants that a design may be chosen from, at one bit for each combination of options.
+part proofs/pool
+
+import masks
 import ./effects { Effect, row }
 import ./span { Span }
-import ./study { Pick, Study, Variant }
+import ./study {
+  Choice, Pick, Study, Variant, is_combination, max_combinations, top_digit, ways_to_set,
+}
 
 // A variant's rank is its position among those in the pool.
 pub type Pool {
@@ -10,17 +15,56 @@ pub type Pool {
   words: List<u64>,  // It ends with a spare word, so that 64 bits can be read from any variant on.
   first_ranks: List<u32>,  // For each word, how many variants come before it.
 }
+  claim @first_ranks.size == @words.size and 1 <= @words.size <= max_combinations / 64 + 2
+  claim every at, first in @first_ranks { first == ones_before(@words, 64 * at) }
+  claim @count == ones_before(@words, 64 * @words.size)
+
+// Whether the pool has the variant with this number.
+pub spec fn Pool.holds(self, number: Int) -> Bool { is_set(@words, number) }
+
+spec fn is_set(words: [u64], number: Int) -> Bool {
+  0 <= number < 64 * words.size and has_bit(words[number / 64], number % 64)
+}
+
+spec fn ones_before(words: [u64], end: Int) -> Int {
+  claim 0 <= result <= max(end, 0)
+
+  if end <= 0 { 0 } else { ones_before(words, end - 1) + Int(is_set(words, end - 1)) }
+}
 
 // Holds every variant that the study allows.
 pub fn Pool.of(study: Study) -> Pool {
+  claim every number: Int { result.holds(number) == study.offers(number) }
+  claim result.count == study.allowed_count()
+
   combinations = study.combination_count()
   var words = List.filled(combinations / 64 + 2, u64.max_value())
   clear_run(edit words, combinations, 64 * (combinations / 64 + 2))
-  for picks in study.forbidden { clear_matches(edit words, study, picks) }
+  for at, picks in study.forbidden {
+    invariant words.size == combinations / 64 + 2
+    invariant every number: Int {
+      is_set(words, number)
+        == (0 <= number < combinations
+          and every earlier in study.forbidden[..at] { not study.matches(number, earlier) })
+    }
+
+    clear_matches(edit words, study, picks)
+  }
+
+  proof counts_the_allowed(study, words, 64 * words.size)
   ranked(words, study.forbidden)
 }
 
 pub fn Pool.without(self, study: Study, picks: [Pick]) -> Pool {
+  proved require is_combination(study.choices, picks)
+  claim every number in 0..study.combination_count() {
+    result.holds(number) == (@holds(number) and not study.matches(number, picks))
+  }
+
+  claim every number: Int {
+    if result.holds(number) { @holds(number) }
+  }
+
   var words = copy @words, excluded = copy @excluded
   clear_matches(edit words, study, picks)
   excluded.push(copy picks)
@@ -28,8 +72,15 @@ pub fn Pool.without(self, study: Study, picks: [Pick]) -> Pool {
 }
 
 fn ranked(take words: List<u64>, take excluded: List<List<Pick>>) -> Pool {
+  proved require 1 <= words.size <= max_combinations / 64 + 2
+  claim result.words == old words
+
   var first_ranks = List.filled(words.size, u32(0)), count: Size = 0
   for at, word in words {
+    invariant count == ones_before(words, 64 * at) and first_ranks.size == words.size
+    invariant every earlier in 0..at { first_ranks[earlier] == ones_before(words, 64 * earlier) }
+
+    proof counts_a_word(words, at, 64)
     first_ranks[at] = u32(count)
     count += word.count_ones()
   }
@@ -38,49 +89,125 @@ fn ranked(take words: List<u64>, take excluded: List<List<Pick>>) -> Pool {
 }
 
 fn clear_matches(edit words: [u64], study: Study, picks: [Pick]) {
+  proved require is_combination(study.choices, picks)
+  claim every number: Int {
+    is_set(words, number)
+      == (is_set(old words, number)
+        and not (number < study.combination_count() and study.matches(number, picks)))
+  }
+
   sorted = picks.sorted_by(pick => pick.choice)
+  proof if sorted.last() is some(last) {
+    places_divide(study.choices, last.choice + 1, study.choices.size)
+  }
+
   clear_matches_in(edit words, study, sorted, 0, study.combination_count())
 }
 
 // The variants from `start` up to `end` agree in every choice after the last pick's.
 fn clear_matches_in(edit words: [u64], study: Study, picks: [Pick], start: Size, end: Size) {
+  proved require is_combination(study.choices, picks) and is_ascending(picks)
+  proved require start <= end
+    and start % period(study, picks) == 0
+    and end % period(study, picks) == 0
+  claim every number: Int {
+    is_set(words, number)
+      == (is_set(old words, number)
+        and not (start <= number < end and study.matches(number, picks)))
+  }
+
   pick = picks.last() else return clear_run(edit words, start, end)
   choice = study.choices[pick.choice]
   place = Int(choice.place)
   var at = start + pick.option * place
+  spec var done = start
   while at < end {
+    invariant at == done + pick.option * place
+      and start <= done <= end
+      and done % period(study, picks) == 0
+    invariant every number: Int {
+      is_set(words, number)
+        == (is_set(old words, number)
+          and not (start <= number < done and study.matches(number, picks)))
+    }
+
+    proof run_of_last_pick(study, picks, done, end)
     clear_matches_in(edit words, study, picks[..picks.size - 1], at, at + place)
     at += place * choice.options.size
+    spec done += period(study, picks)
   }
 }
 
 fn clear_run(edit words: [u64], start: Size, end: Size) {
+  claim every number: Int {
+    is_set(words, number) == (is_set(old words, number) and not start <= number < end)
+  }
+
   var at = start
   while at < end {
+    invariant start <= at <= max(start, end)
+    invariant every number: Int {
+      is_set(words, number) == (is_set(old words, number) and not start <= number < at)
+    }
+
     size = min(end - at, 64 - at % 64)
-    words[at / 64] &= ~(low_bits(size) <<% (at % 64))
+    words[at / 64] = without_run(words[at / 64], at % 64, size)
     at += size
   }
+}
+
+inline fn without_run(word: u64, from: Size, size: Size) -> u64 {
+  require from < 64, size <= 64 - from
+  claim every k in 0..64 {
+    has_bit(result, k) == (has_bit(word, k) and not from <= k < from + size)
+  }
+
+  word & ~(low_bits(size) <<% from)
 }
 
 fn low_bits(count: Size) -> u64 {
   if count >= 64 { u64.max_value() } else { (u64(1) << count) - 1 }
 }
 
-pub fn Pool.has(self, variant: Variant) -> Bool { (@bits_from(u32(variant)) & 1) == 1 }
+pub fn Pool.has(self, variant: Variant) -> Bool {
+  claim result == @holds(u32(variant))
 
-pub fn Pool.rank_of(self, variant: Variant) -> Size { @count_before(u32(variant)) }
+  (@bits_from(u32(variant)) & 1) == 1
+}
+
+// Counts the pool's variants that have a lower number.
+pub spec fn Pool.rank(self, number: Int) -> Int { ones_before(@words, number) }
+
+pub fn Pool.rank_of(self, variant: Variant) -> Size {
+  claim result == @rank(u32(variant))
+
+  @count_before(u32(variant))
+}
 
 pub fn Pool.variant_at(self, rank: Size) -> Variant {
   require rank < @count
+  claim @holds(u32(result)) and @rank(u32(result)) == rank
 
   at = @first_ranks.partition_point(first => first <= rank) - 1
   var word = @words[at]
-  for _ in Int(@first_ranks[at])..rank { word &= word - 1 }
-  Variant(u32(64 * at + word.trailing_zeros()))
+  spec var from = 0
+  for passed in Int(@first_ranks[at])..rank {
+    invariant 0 <= from <= 64 and ones_before(@words, 64 * at + from) == passed
+    invariant every k in 0..64 { has_bit(word, k) == (k >= from and has_bit(@words[at], k)) }
+
+    proof next_one(@words, at, from, word)
+    spec from = masks.first_set_bit(word) + 1
+    word = masks.clear_first_set_bit(word)
+  }
+
+  proof next_one(@words, at, from, word)
+  Variant(u32(64 * at + masks.first_set_bit(word)))
 }
 
 fn Pool.count_before(self, number: Size) -> Size {
+  claim result == @rank(number)
+
+  proof if number / 64 < @words.size { counts_a_word(@words, number / 64, number % 64) }
   Int(@first_ranks[number / 64]) + (@words[number / 64] & low_bits(number % 64)).count_ones()
 }
 

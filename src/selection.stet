@@ -1,5 +1,5 @@
 // Chooses the variants to test.
-import ./effects { Effect }
+import ./effects { Effect, are_for }
 import ./exchange
 import ./field { Field }
 import ./pool { Pool }
@@ -24,13 +24,17 @@ pub data Selection {
 // Picks `wanted` different variants, or all that are allowed if there aren't that many. Returns
 // none if the arithmetic is too unstable.
 pub fn select(study: Study, effects: [Effect], wanted: VariantCount, effort: Effort) -> Selection? {
+  proved require are_for(study, effects)
+  claim if result is some(selection) { selection.allowed_count == study.allowed_count() }
   claim if result is some(selection) {
     selection.variants.first() == current
-      and every variant in selection.variants { study.allows(variant) }
+      and every variant in selection.variants { study.offers(u32(variant)) }
   }
 
   var pool = Pool.of(study)
   allowed_count = pool.count
+  prove study.offers(0)
+  prove allowed_count >= 1
   size = min(wanted, allowed_count)
 
   // The search needs columns that can all be separated, so it aims for the first ones that fit.
@@ -41,7 +45,13 @@ pub fn select(study: Study, effects: [Effect], wanted: VariantCount, effort: Eff
 
   // An effect that there's no room to measure would get mixed into nearly all the others. So this
   // drops the variants that have it, unless the targets can't be separated without them.
+  prove every at, effect in in_reach { at == 0 or not study.matches(0, effect.picks) }
+  prove targets.size >= 1 or in_reach.size == 0
   for surplus in reverse in_reach[targets.size..] {
+    invariant pool.holds(0) and every number: Int {
+      if pool.holds(number) { study.offers(number) }
+    }
+
     fewer = pool.without(study, surplus.picks)
     its_survey = fewer.survey(study, targets)
     if its_survey.span.is_full() { (pool, survey) = (fewer, its_survey) }
@@ -55,11 +65,7 @@ pub fn select(study: Study, effects: [Effect], wanted: VariantCount, effort: Eff
 
   // A design starts with candidate 0, and the current checkout is first in the pool.
   var variants: List<Variant> = [current]
-  for rank in design[1..] {
-    variant = pool.variant_at(rank)
-    if not study.allows(variant) { panic("the pool has a forbidden variant") }
-    variants.push(variant)
-  }
+  for rank in design[1..] { variants.push(pool.variant_at(rank)) }
 
   Selection { variants, allowed_count, reachable }
 }

@@ -54,6 +54,8 @@ pub fn Span.new(column_count: Size) -> Span {
 pub fn Span.is_full(self) -> Bool { @free.is_empty() }
 
 pub fn Span.pivots(self) -> List<Size> {
+  claim every at, pivot in result { pivot >= at }
+
   var pivots = List<Size>()
   for column, row in @rows {
     if row is not none { pivots.push(column) }

@@ -116,7 +116,27 @@ pub fn Study.combination_count(self) -> Size {
   Int(last.place) * last.options.size
 }
 
+// Whether the variant with this number has every one of the picks.
+pub spec fn Study.matches(self, number: Int, picks: [Pick]) -> Bool {
+  number >= 0 and every pick in picks {
+    pick.choice < @choices.size
+      and number / @choices[pick.choice].place % @choices[pick.choice].options.size == pick.option
+  }
+}
+
+// Whether the number is that of a variant, and the variant isn't forbidden.
+pub spec fn Study.offers(self, number: Int) -> Bool {
+  0 <= number < ways_to_set(@choices, @choices.size)
+    and every picks in @forbidden { not @matches(number, picks) }
+}
+
+pub spec fn Study.allowed_count(self) -> Int {
+  range_list(0, ways_to_set(@choices, @choices.size)).count(number => @offers(number))
+}
+
 pub fn Study.has_all(self, variant: Variant, picks: [Pick]) -> Bool {
+  claim result == @matches(u32(variant), picks)
+
   picks.all(pick => @choices[pick.choice].option_in(variant) == pick.option)
 }
 
@@ -129,6 +149,7 @@ pub fn Study.allows(self, variant: Variant) -> Bool {
   }
 
   claim if variant == current { result }
+  claim if u32(variant) < @combination_count() { result == @offers(u32(variant)) }
   claim never panics
 
   not @forbidden.any(picks => @has_all(variant, picks))
