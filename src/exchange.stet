@@ -17,9 +17,15 @@ const most_batches = 256
 
 pub data Search { size: Size, starts: Size, seed: Int } where size >= 1, starts >= 1
 
+pub spec fn is_design(members: [Size]) -> Bool {
+  members.size >= 1 and members[0] == 0 and members.all_distinct(member => member)
+}
+
 type Design { members: List<Size>, rows: List<List<Bool>> }
+  claim is_design(@members)
 
 type Finish { log_determinant: F64, members: List<Size> }
+  claim @members.is_empty() or is_design(@members)
 
 // Exchange only finds a design that no single swap improves, so this tries several random starts,
 // on all cores, and keeps the best. The answer doesn't depend on the number of cores, or on the
@@ -29,19 +35,32 @@ type Finish { log_determinant: F64, members: List<Size> }
 // start was too close to singular for floats.
 pub fn best_design(field: Field, basis: [Size], search: Search) -> List<Size>? {
   require field.width() <= search.size <= field.count()
+  claim if result is some(design) { is_design(design) and design.size == search.size }
 
-  best = parallel.fold(
-    search.starts,
-    min(search.starts, most_batches),
-    Finish { log_determinant: -F64.infinity(), members: [] },
-    (edit best, start) => {
-      if finish(field, basis, search, start) is some(found) { best.keep_better(found) }
-    },
-    (edit best, take later) => best.keep_better(later),
-  )
+  batches = min(search.starts, most_batches)
+  winners = parallel.filled_by(batches, batch => {
+    (first, end) = (batch * search.starts / batches, (batch + 1) * search.starts / batches)
+    best_of(field, basis, search, first, end)
+  })
 
+  var best = Finish.none_yet()
+  for winner in take winners { best.keep_better(winner) }
   if best.members.is_empty() { none } else { best.members.sorted() }
 }
+
+// Tries the starts from `first` up to `end`.
+fn best_of(field: Field, basis: [Size], search: Search, first: Size, end: Size) -> Finish {
+  claim result.members.is_empty() or result.members.size == search.size
+
+  var best = Finish.none_yet()
+  for start in first..end {
+    if finish(field, basis, search, start) is some(found) { best.keep_better(found) }
+  }
+
+  best
+}
+
+fn Finish.none_yet() -> Finish { Finish { log_determinant: -F64.infinity(), members: [] } }
 
 // Of equally good designs, the one from the earlier start stays.
 fn Finish.keep_better(edit self, take later: Finish) {
@@ -49,6 +68,8 @@ fn Finish.keep_better(edit self, take later: Finish) {
 }
 
 fn finish(field: Field, basis: [Size], search: Search, start: Size) -> Finish? {
+  claim if result is some(found) { found.members.size == search.size }
+
   var rng = random.stream(search.seed, start)
   var design = random_start(field, basis, search.size, edit rng)
   first = try design.information()
@@ -70,6 +91,9 @@ pub fn default_starts(count: Size, width: Size, size: Size) -> Size {
 
 // Picks a random design that separates all the columns.
 fn random_start(field: Field, basis: [Size], size: Size, edit rng: random.Rng) -> Design {
+  proved require size >= 1
+  claim result.members.size == size
+
   var span = Span.new(field.width()), members: List<Size> = [0]
   var rows: List<List<Bool>> = [field.row(0)]
   _ = span.add(rows[0])
@@ -77,7 +101,10 @@ fn random_start(field: Field, basis: [Size], size: Size, edit rng: random.Rng) -
   // Random draws can miss an effect that few candidates have, and then the basis supplies it.
   draws = List<Size>.filled_by(4 * size, _ => rng.below(field.count()))
   for candidate in draws + basis {
-    if span.is_full() { break }
+    invariant is_design(members) and members.size <= size
+
+    if span.is_full() or members.size == size { break }
+    if members.has(candidate) { continue }
 
     row = field.row(candidate)
     if span.add(row) {
@@ -101,6 +128,9 @@ fn Design.try_swap(
   take row: List<Bool>,
   before: Information,
 ) -> Information? {
+  proved require swap.is_open(@members)
+  claim @members.size == old @members.size
+
   left = replace(edit @rows[swap.slot], row)
   if @information() is some(after) and after.log_determinant > before.log_determinant {
     @members[swap.slot] = swap.candidate
@@ -113,6 +143,8 @@ fn Design.try_swap(
 
 // Makes the best swap until none helps, and returns the information that the design ends with.
 fn Design.improve(edit self, candidates: Candidates, take information: Information) -> Information {
+  claim @members.size == old @members.size
+
   while scores.best_swap(candidates, @members, @rows, information, least_gain) is some(swap) {
     information = @try_swap(swap, candidates.row(swap.candidate), information) else break
   }
@@ -123,6 +155,8 @@ fn Design.improve(edit self, candidates: Candidates, take information: Informati
 // Makes the same swaps as `improve`. One that's clearly the best needs no new inverse, and a close
 // call is settled by `improve`'s own steps, on just the candidates that are in the running.
 fn Design.improve_on_grid(edit self, space: Space, first: Information) -> Information? {
+  claim @members.size == old @members.size
+
   if @members.size < 2 { return first }
 
   var tracker = Tracker.new(space.grid, @rows, first), judge = Judge.new(space.grid, tracker)

@@ -3,7 +3,7 @@ import ./effects { Effect, are_for, row }
 import ./information { Information }
 import ./selection { Effort, VariantCount, select }
 import ./span { Span }
-import ./study { Study, Variant, current }
+import ./study { Study, Variant, current, different_numbers_differ_in_an_option }
 import ./traffic { all_traffic }
 
 pub type Visitors = Int where 1 <= it <= 1 << 56  // This is the largest Size.
@@ -36,7 +36,22 @@ pub table Refusal  | message: Str {
 
 pub fn make(study: Study, effects: [Effect], request: Request) -> Plan {
   proved require are_for(study, effects)
-  claim if succeeds { result.allowed_count == study.allowed_count() }
+
+  // There are as many variants as were asked for, or else all that are allowed.
+  claim if succeeds {
+    result.allowed_count == study.allowed_count()
+      and result.variants.size == min(request.variants, study.allowed_count())
+  }
+
+  // No two are the same checkout.
+  claim if succeeds {
+    every later, b in result.variants {
+      every a in result.variants[..later] {
+        any choice in study.choices { choice.option_in(a) != choice.option_in(b) }
+      }
+    }
+  }
+
   claim if succeeds {
     every variant in result.variants { study.allows(variant) }
   }
@@ -61,6 +76,14 @@ pub fn make(study: Study, effects: [Effect], request: Request) -> Plan {
   claim if succeeds { not result.visitors.has(0) }
 
   chosen = select(study, effects, request.variants, request.effort) else fail Refusal.unstable
+
+  prove every later, b in chosen.variants {
+    every a in chosen.variants[..later] {
+      any choice in study.choices { choice.option_in(a) != choice.option_in(b) }
+    }
+  } by {
+    different_numbers_differ_in_an_option(study, a, b)
+  }
 
   // What can be measured is worked out afresh from the chosen variants, whatever the search meant.
   var span = Span.new(effects.size)

@@ -19,6 +19,9 @@ type Lanes = [F32; lanes]
 // `slot` is the position in the design of the variant that would leave.
 pub data Swap { slot: Size, candidate: Size, score: F32 }
 
+// The design's first variant stays, and the candidate isn't one of those that are taken.
+pub spec fn Swap.is_open(self, taken: [Size]) -> Bool { @slot >= 1 and not taken.has(@candidate) }
+
 type Scorer {
   solved: List<[F32; block]>,  // For each block of chosen rows, and then for each column.
   slack: List<F32>,            // 1 - d(i, i) for each chosen row.
@@ -58,6 +61,8 @@ pub fn best_swap(
   information: Information,
   to_beat: F32,
 ) -> Swap? {
+  claim if result is some(swap) { swap.is_open(taken) }
+
   var scorer = Scorer.new(rows, information)
   var best: Swap? = none, best_score = to_beat
   for panel in 0..candidates.panel_count() {

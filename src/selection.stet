@@ -25,7 +25,12 @@ pub data Selection {
 // none if the arithmetic is too unstable.
 pub fn select(study: Study, effects: [Effect], wanted: VariantCount, effort: Effort) -> Selection? {
   proved require are_for(study, effects)
-  claim if result is some(selection) { selection.allowed_count == study.allowed_count() }
+  claim if result is some(selection) {
+    selection.allowed_count == study.allowed_count()
+      and selection.variants.size == min(wanted, selection.allowed_count)
+      and selection.variants.all_distinct(variant => variant)
+  }
+
   claim if result is some(selection) {
     selection.variants.first() == current
       and every variant in selection.variants { study.offers(u32(variant)) }
@@ -64,8 +69,7 @@ pub fn select(study: Study, effects: [Effect], wanted: VariantCount, effort: Eff
   design = try exchange.best_design(field, survey.basis, search)
 
   // A design starts with candidate 0, and the current checkout is first in the pool.
-  var variants: List<Variant> = [current]
-  for rank in design[1..] { variants.push(pool.variant_at(rank)) }
-
+  variants = design.map(rank => pool.variant_at(rank))
+  proof pool.first_is_lowest(u32(variants[0]))
   Selection { variants, allowed_count, reachable }
 }

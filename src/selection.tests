@@ -42,6 +42,12 @@ test "it chooses what the plain search does" (seed: Int, wanted: Wanted) {
   check_against_plain(samples.random_sample(seed).source(), wanted, 3, seed)
 }
 
+test "it does when there are more starts than batches of them" {
+  set_time_limit(120s)
+  text = "choice a: x, y, z\nchoice b: x, y, z\nchoice c: x, y\nchoice d: x, y\ninteract c, d"
+  check_against_plain(text, 9, each(257, 600), 1)
+}
+
 test "it does for the example too, with enough variants and with too few" {
   set_time_limit(120s)
   check_against_plain(samples.example.utf8_lossy(), each(30, 18), 1, 1)

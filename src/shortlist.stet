@@ -16,6 +16,15 @@ pub type Verdict =
   // Rounding could decide among the candidates with these ranks, or whether any of them gains.
   | close(List<Size>)
 
+// It offers no swap that would drop the design's first variant, or repeat one.
+pub spec fn Verdict.is_open(self, design: [Size]) -> Bool {
+  match self {
+    :no_gain => true
+    :clear(swap) => swap.is_open(design)
+    :close(ranks) => every rank in ranks { not design.has(rank) }
+  }
+}
+
 pub type Judge { terms: Terms, sweep: Sweep, leaders: Leaders = Leaders {} }
 
 type Leaders {
@@ -25,6 +34,11 @@ type Leaders {
   best: Swap? = none,
   runner_up: F32 = 0.0,
   close: List<(u32, F32)> = [],  // The rank and score of each candidate that was in the running.
+}
+
+spec fn Leaders.are_open(self, design: [Size]) -> Bool {
+  (if @best is some(swap) { swap.is_open(design) })
+    and every entry in @close { not design.has(entry.0) }
 }
 
 pub fn Judge.new(grid: Grid, tracker: Tracker) -> Judge {
@@ -48,6 +62,8 @@ pub simd fn Judge.verdict(
   design: [Size],
   to_beat: F32,
 ) -> Verdict {
+  claim result.is_open(design)
+
   @terms.update(grid, tracker)
   @sweep.run(grid, @terms)
   @leaders.reset(to_beat, tolerance(tracker, @sweep.ceiling()))
@@ -58,6 +74,8 @@ pub simd fn Judge.verdict(
   lowest = Int(@sweep.lowest[top])
   @rescore(grid, pool, design, top, 0, lowest)
   for strip in 0..@sweep.lowest.size {
+    invariant @leaders.are_open(design)
+
     @rescore(grid, pool, design, strip, if strip == top { lowest + 1 } else { 0 }, 255)
   }
 
@@ -74,6 +92,8 @@ inline fn Judge.rescore(
   from: Int,
   to: Int,
 ) {
+  claim if (old @leaders).are_open(design) { @leaders.are_open(design) }
+
   var limit = min(to, @leaders.deficit)
   if limit < max(from, @sweep.lowest[strip]) { return }
 
@@ -120,6 +140,8 @@ inline fn Leaders.consider(
   slots: Size,
   scores: Lanes,
 ) {
+  claim if (old self).are_open(design) { @are_open(design) }
+
   if not pool.has(variant) { return }
 
   candidate = pool.rank_of(variant)
@@ -152,6 +174,16 @@ fn Leaders.add(edit self, swap: Swap) {
 }
 
 fn Leaders.verdict(self, to_beat: F32) -> Verdict {
+  claim if result is :clear(swap) {
+    @best is some(best) and best.slot == swap.slot and best.candidate == swap.candidate
+  }
+
+  claim if result is :close(ranks) {
+    every rank in ranks {
+      any entry in @close { entry.0 == rank }
+    }
+  }
+
   best = @best else return :no_gain
   if best.score > max(to_beat, @runner_up) + @tolerance { return :clear(best) }
 

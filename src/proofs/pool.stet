@@ -122,3 +122,11 @@ proof fn counts_the_allowed(study: Study, words: [u64], end: Int) {
 
   if end > 0 { counts_the_allowed(study, words, end - 1) }
 }
+
+// A pool that has the current checkout gives rank 0 to no other variant.
+pub proof fn Pool.first_is_lowest(self, number: Int) {
+  require @holds(0), number >= 0
+  claim number == 0 or @rank(number) >= 1
+
+  if number > 1 { @first_is_lowest(number - 1) }
+}
