@@ -65,6 +65,11 @@ pub fn make(study: Study, effects: [Effect], request: Request) -> Plan {
     result.visitors.size == result.variants.size and result.visitors.sum() == request.visitors
   }
 
+  // Each variant keeps at least half of an even share.
+  claim if succeeds {
+    every share in result.shares { 2 * share * result.variants.size >= all_traffic }
+  }
+
   // Each variant gets its share of the visitors, to within one.
   claim if succeeds {
     every at, count in result.visitors {

@@ -17,6 +17,9 @@ const least_gain = 1e-7
 pub fn shares(rows: [List<Bool>]) -> List<Size>? {
   require 1 <= rows.size <= max_variants
   claim if result is some(parts) { parts.size == rows.size and parts.sum() == all_traffic }
+  claim if result is some(parts) {
+    every part in parts { 2 * part * rows.size >= all_traffic }
+  }
 
   least = all_traffic.ceil_div(2 * rows.size)
   spare = all_traffic - least * rows.size
