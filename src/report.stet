@@ -41,22 +41,41 @@ fn summary(plan: Plan) -> Text {
 }
 
 fn variant_table(study: Study, plan: Plan) -> Text {
-  var rows: List<List<Text>> = [["variant", "share", "visitors"]]
-  for choice in study.choices { rows[0].push(choice.name) }
-  for at, variant in plan.variants {
-    share = plan.shares[at]
-    var cells: List<Text> = [
+  "VARIANTS\n" + unicode.format_table(variant_rows(study, plan), [Align.left, :right, :right])
+}
+
+fn variant_rows(study: Study, plan: Plan) -> List<List<Text>> {
+  claim result.size == 1 + plan.variants.size
+    and every row in result { row.size == 3 + study.choices.size }
+
+  // Below each choice's name is the option that each variant has for it.
+  claim every column, choice in study.choices {
+    result[0][3 + column] == choice.name and every at, variant in plan.variants {
+      result[1 + at][3 + column] == choice.options[choice.option_in(variant)]
+    }
+  }
+
+  claim every at in 0..plan.variants.size {
+    result[1 + at][1] == percent(plan.shares[at])
+      and result[1 + at][2] == decimal_with_commas(plan.visitors[at])
+  }
+
+  var heading: List<Text> = ["variant", "share", "visitors"]
+  heading.append(study.choices.map(choice => copy choice.name))
+  [heading] + List.filled_by(plan.variants.size, at => {
+    variant = plan.variants[at]
+    cells: List<Text> = [
       if variant == current { "{at + 1} (current)" } else { "{at + 1}" },
-      "{share / 100}.{(share % 100).zero_pad(2)}%",
+      percent(plan.shares[at]),
       plan.visitors[at].with_commas(),
     ]
 
-    for choice in study.choices { cells.push(choice.options[choice.option_in(variant)]) }
-    rows.push(cells)
-  }
-
-  "VARIANTS\n" + unicode.format_table(rows, [Align.left, :right, :right])
+    cells + study.choices.map(choice => copy choice.options[choice.option_in(variant)])
+  })
 }
+
+// A share is in hundredths of a percent.
+fn percent(share: Size) -> Text { "{share / 100}.{(share % 100).zero_pad(2)}%" }
 
 fn precision_table(names: [Text], plan: Plan, conversion: Percent) -> Text {
   var rows: List<List<Text>> = [["effect", "margin", "detects"]]
