@@ -26,6 +26,10 @@ pub type Study {
   // Pairs of choices, each with the earlier one first.
   pub readonly interactions: List<(Size, Size)> = [],
 }
+  // A name stands for just one choice, or for just one of a choice's options.
+  claim @choices.all_distinct(choice => choice.name)
+  claim every choice in @choices { choice.options.all_distinct(option => option) }
+
   // A digit's value is the number of ways to set the choices before it.
   claim every at, choice in @choices { choice.place == ways_to_set(@choices, at) }
   claim ways_to_set(@choices, @choices.size) <= max_combinations
@@ -60,6 +64,8 @@ pub fn Study.new() -> Study {
 
 pub fn Study.add_choice(edit self, take name: Text, take options: List<Text>) {
   require options.size >= 2, options.size <= max_combinations / @combination_count()
+  proved require options.all_distinct(option => option)
+    and every choice in @choices { choice.name != name }
   claim @choices.size == old @choices.size + 1 and (old @choices).is_prefix_of(@choices)
   claim @choices[@choices.size - 1].name == old name
     and @choices[@choices.size - 1].options == old options
@@ -77,8 +83,16 @@ pub fn Study.forbid(edit self, take picks: List<Pick>) {
   @forbidden.push(picks)
 }
 
+pub spec fn Study.has_interaction(self, a: Size, b: Size) -> Bool {
+  @interactions.has((min(a, b), max(a, b)))
+}
+
 pub fn Study.add_interaction(edit self, a: Size, b: Size) {
   require a != b, a < @choices.size, b < @choices.size
+  claim every pair: (Size, Size) {
+    @interactions.has(pair) == ((old @interactions).has(pair) or pair == (min(a, b), max(a, b)))
+  }
+
   claim @choices == old @choices and @forbidden == old @forbidden
 
   @interactions.push_unique((min(a, b), max(a, b)))

@@ -1,7 +1,9 @@
 // Reads a study from its text, which has a line for each choice, forbidden combination and group
 // of choices that may interact. README.md describes the format.
+part study_file_meaning, proofs/study_file
+
 import unicode
-import ./study { Pick, Study, current, max_combinations }
+import ./study { Choice, Pick, Study, current, max_combinations }
 
 // `line` is none if the mistake is in the file as a whole.
 pub data Mistake { line: Int?, message: Text }
@@ -16,21 +18,43 @@ type Keyword = choice | forbid | interact
 type Line { number: Int, keyword: Keyword, rest: Str }
 
 pub fn parse(text: Str) -> Study {
-  var lines = List<Line>()
-  for index, line in text.trim_prefix("\u{feff}").lines() {
-    number = index + 1
-    found = split_line(number, line) catch e { fail Mistake { line: number, message: e.message } }
-    if found is some(statement) { lines.push(statement) }
+  spec written = text.trim_prefix("\u{feff}").lines()
+
+  // No line is lost or misread.
+  claim if succeeds {
+    every line in written {
+      every keyword: Keyword {
+        if after(keyword, line) is some(rest) { follows(result, keyword, rest) }
+      }
+    }
   }
 
-  // The choices are read first, so that a line may name one that's listed below it.
-  lines.sort_by(line => line.keyword is not :choice)
-
-  var study = Study.new()
-  for line in lines {
-    add_line(edit study, line) catch e { fail Mistake { line: line.number, message: e.message } }
+  // Nothing is made up.
+  claim if succeeds {
+    every choice in result.choices {
+      any line in written {
+        after(:choice, line) is some(rest) and spells_choice(rest, choice)
+      }
+    }
   }
 
+  claim if succeeds {
+    every picks in result.forbidden {
+      any line in written {
+        after(:forbid, line) is some(rest) and spells_picks(rest, result.choices, picks)
+      }
+    }
+  }
+
+  claim if succeeds {
+    every pair in result.interactions {
+      any line in written {
+        after(:interact, line) is some(rest) and lists_pair(rest, result.choices, pair)
+      }
+    }
+  }
+
+  study = study_of(split_lines(text.trim_prefix("\u{feff}").lines()))
   if study.choices.is_empty() {
     fail Mistake {
       line: none,
@@ -41,8 +65,64 @@ pub fn parse(text: Str) -> Study {
   study
 }
 
+fn split_lines(written: [Str]) -> List<Line> {
+  claim if succeeds {
+    every text in written {
+      every keyword: Keyword {
+        if after(keyword, text) is some(rest) {
+          any line in result { line.keyword == keyword and line.rest == rest }
+        }
+      }
+    }
+  }
+
+  claim if succeeds {
+    every line in result {
+      any text in written { after(line.keyword, text) == line.rest }
+    }
+  }
+
+  var lines = List<Line>()
+  for index, text in written {
+    number = index + 1
+    found = split_line(number, text) catch e { fail Mistake { line: number, message: e.message } }
+    if found is some(line) { lines.push(line) }
+  }
+
+  lines
+}
+
+fn study_of(lines: [Line]) -> Study {
+  claim if succeeds {
+    every line in lines { follows(result, line.keyword, line.rest) }
+  }
+
+  claim if succeeds { comes_from(result, lines) }
+
+  // The choices are read first, so that a line may name one that's listed below it.
+  ordered = lines.sorted_by(line => line.keyword is not :choice)
+  var study = Study.new()
+  for at, line in ordered {
+    invariant every done in ordered[..at] { follows(study, done.keyword, done.rest) }
+    invariant comes_from(study, lines)
+
+    spec before = study
+    add_line(edit study, line) catch e { fail Mistake { line: line.number, message: e.message } }
+    proof still_comes_from(study, before, lines, line)
+  }
+
+  study
+}
+
 // Returns none for a blank line or a comment.
 fn split_line(number: Int, text: Str) -> Line? {
+  claim if succeeds {
+    every keyword: Keyword {
+      after(keyword, text)
+        == if result is some(found) and found.keyword == keyword { found.rest } else { none }
+    }
+  }
+
   line = unicode.trim(text)
   if line.is_empty() or line.starts_with("#") { return none }
 
@@ -55,6 +135,11 @@ fn split_line(number: Int, text: Str) -> Line? {
 }
 
 fn add_line(edit study: Study, line: Line) {
+  claim if succeeds { gains_only(study, old study, line) }
+  claim if succeeds {
+    follows(study, line.keyword, line.rest) and extends(study, old study)
+  }
+
   match line.keyword {
     :choice => add_choice(edit study, line.rest)
     :forbid => add_forbidden(edit study, line.rest)
@@ -63,6 +148,12 @@ fn add_line(edit study: Study, line: Line) {
 }
 
 fn add_choice(edit study: Study, text: Str) {
+  claim if succeeds {
+    study.choices.size == old study.choices.size + 1
+      and (old study.choices).is_prefix_of(study.choices)
+      and spells_choice(text, study.choices[study.choices.size - 1])
+  }
+
   (before, some(list)) = text.cut(':')
     else fail Problem { message: "expected `choice NAME: OPTION, OPTION`" }
 
@@ -88,8 +179,20 @@ fn add_choice(edit study: Study, text: Str) {
 }
 
 fn add_forbidden(edit study: Study, text: Str) {
+  claim if succeeds {
+    study.forbidden.size == old study.forbidden.size + 1
+      and (old study.forbidden).is_prefix_of(study.forbidden)
+      and spells_picks(text, study.choices, study.forbidden[study.forbidden.size - 1])
+  }
+
   var picks = List<Pick>()
   for part in text.split(',') {
+    invariant picks.size <= text.parts(',').size
+      and _rest.remaining() == text.parts(',')[picks.size..]
+    invariant every at, pick in picks {
+      is_utf8(text.parts(',')[at]) and spells_pick(text.parts(',')[at], study.choices, pick)
+    }
+
     pick = read_pick(study, part)
 
     // No variant has two options of one choice, so such a line would forbid nothing.
@@ -111,17 +214,43 @@ fn add_forbidden(edit study: Study, text: Str) {
 }
 
 fn add_interactions(edit study: Study, text: Str) {
+  claim if succeeds {
+    every pair in study.interactions {
+      (old study).interactions.has(pair) or lists_pair(text, study.choices, pair)
+    }
+  }
+
+  claim if succeeds {
+    follows(study, :interact, text) and extends(study, old study)
+  }
+
   choices = read_names(text).map(name => find_choice(study, name))
   if choices.size < 2 {
     fail Problem { message: "an interaction needs at least two choices" }
   }
 
+  prove every at, choice in choices { spells_name(text.parts(',')[at], study.choices, choice) }
+  prove every a in choices {
+    every b in choices { lists_pair(text, study.choices, (a, b)) }
+  }
+
   for at, first in choices {
+    invariant extends(study, old study) and study.choices == old study.choices
+    invariant every pair in study.interactions {
+      (old study).interactions.has(pair) or (choices.has(pair.0) and choices.has(pair.1))
+    }
+
+    invariant every a in 0..at {
+      every b in a + 1..choices.size { study.has_interaction(choices[a], choices[b]) }
+    }
+
     for second in choices[at + 1..] { study.add_interaction(first, second) }
   }
 }
 
 fn read_pick(study: Study, text: Str) -> Pick {
+  claim if succeeds { spells_pick(text, study.choices, result) }
+
   (before, some(after)) = text.cut('=')
     else fail Problem { message: "expected `forbid CHOICE = OPTION, CHOICE = OPTION`" }
 
@@ -140,8 +269,18 @@ fn find_choice(study: Study, name: Str) -> Size {
 
 // Reads different names, separated by commas.
 fn read_names(text: Str) -> List<Text> {
+  claim if succeeds {
+    spells_names(text, result) and result.all_distinct(name => name)
+  }
+
   var names = Set<Text>()
   for part in text.split(',') {
+    invariant names.size <= text.parts(',').size
+      and _rest.remaining() == text.parts(',')[names.size..]
+    invariant every at, name in names.keys() {
+      is_utf8(text.parts(',')[at]) and name == unicode.trim(text.parts(',')[at])
+    }
+
     name = read_name(part)
     if names.has(name) { fail Problem { message: "\"{name}\" is listed twice" } }
     names.add(name)
@@ -151,6 +290,8 @@ fn read_names(text: Str) -> List<Text> {
 }
 
 fn read_name(text: Str) -> Str {
+  claim if succeeds { result == unicode.trim(text) }
+
   name = unicode.trim(text)
   if name.is_empty() { fail Problem { message: "a name is missing" } }
   if name.char_list().any(c => c.is_unsafe_to_print()) {

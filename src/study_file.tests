@@ -1,3 +1,4 @@
+import random
 import ./plain_selection
 import ./samples { example }
 
@@ -35,6 +36,38 @@ test "lines come in any order, with comments, spaces in names and Windows line e
 test "a group interacts in pairs, and a repeated pair counts once" {
   study = parse(two_choices + "choice c: x, y\ninteract c, login, button\ninteract login, c")
   expect study.interactions == [(0, 2), (1, 2), (0, 1)]
+}
+
+// The claims would hold of a reader that refused everything, and don't say what order things are
+// in.
+test "a drawn study is accepted and read back in order, however it's laid out" (seed: Int) {
+  sample = samples.random_sample(seed, most_choices: 12)
+  var rng = random.new(seed), text = ""
+
+  // Lines of one kind keep their order, and the kinds are mixed.
+  var kinds = Keyword.all.map(keyword => {
+    sample.source().lines().filter(line => line.starts_with(keyword.name)).map(line => "{line}")
+  })
+
+  while kinds.any(lines => not lines.is_empty()) {
+    edit lines = kinds[rng.below(3)]
+    line = if lines.is_empty() { "# forbid c0 = o1" } else { lines.remove(0) }
+    gap = [" ", "\t", "  \u{a0}"][rng.below(3)]
+    text.add(
+      gap + line.replace(" ", gap).replace(",", "{gap},") + ["\n", "\r\n", " \n\n"][rng.below(3)]
+    )
+  }
+
+  study = parse(text)
+  expect study.choices.size == sample.option_counts.size
+  for at, choice in study.choices {
+    expect choice.name == "c{at}"
+    expect choice.options == List.filled_by(sample.option_counts[at], option => "o{option}")
+  }
+
+  expect study.forbidden.map(picks => picks.map(pick => (Int(pick.choice), Int(pick.option))))
+    == sample.forbidden
+  expect study.interactions.map(((a, b)) => (Int(a), Int(b))) == sample.interactions
 }
 
 table Wrong      | line: Str                                  | message: Str {
