@@ -3,8 +3,9 @@
 // Floats would need a threshold for "nearly 0", so this counts modulo the prime 2^61 - 1. It agrees
 // with exact fractions unless that prime happens to divide one of the matrix's determinants. Up to
 // 36 rows or columns, none is large enough for that.
+part proofs/span
 
-const prime = (1 << 61) - 1
+pub const prime = (1 << 61) - 1
 
 type Residue = Int where 0 <= it < prime
 
@@ -14,6 +15,8 @@ fn subtract(a: Residue, b: Residue) -> Residue {
 
 // Since 2^61 leaves a remainder of 1, the product's high bits can be added to its low ones.
 fn multiply(a: Residue, b: Residue) -> Residue {
+  claim result == a * b % prime
+
   product = i128(a) * b
   sum = Int(product >> 61) + Int(product & prime)
   if sum >= prime { sum - prime } else { sum }
@@ -46,8 +49,50 @@ pub type Span {
   rows: List<List<Residue>?>,  // Each pivot has the row that starts with a 1 in that column.
   pub readonly free: List<Size>,
 }
+  claim @free.all_distinct(column => column) and every column in @free { column < @rows.size }
+  claim every column, slot in @rows {
+    if slot is some(row) {
+      row.size == @rows.size and not @free.has(column)
+    } else {
+      @free.has(column)
+    }
+  }
+
+// A change to the size of each column's effect.
+pub spec data Shift { amounts: List<Int> }
+
+pub spec fn Shift.at(self, column: Int) -> Int { @amounts.get(column) else 0 }
+
+// What the shift adds to a variant with this row, over the first `count` columns.
+pub spec fn Shift.total(self, ones: [Bool], count: Int) -> Int {
+  if count <= 0 { return 0 }
+  @total(ones, count - 1) + if ones.get(count - 1) == true { @at(count - 1) } else { 0 }
+}
+
+// The shift changes nothing for a variant with this row, so that variant can't detect it.
+pub spec fn Shift.is_hidden_from(self, ones: [Bool]) -> Bool {
+  opaque
+
+  @total(ones, ones.size) % prime == 0
+}
+
+// None of the span's rows can detect the shift.
+pub spec fn Span.misses(self, shift: Shift) -> Bool {
+  opaque
+
+  every pivot, slot in @rows {
+    if slot is some(row) {
+      (shift.at(pivot) + free_total(@free, row, shift, @rows.size)) % prime == 0
+    }
+  }
+}
+
+pub spec fn Span.width(self) -> Int { @rows.size }
 
 pub fn Span.new(column_count: Size) -> Span {
+  claim result.width() == column_count and result.free.size == column_count
+  claim every shift: Shift { result.misses(shift) }
+
   Span { rows: List.filled(column_count, none), free: List.filled_by(column_count, at => at) }
 }
 
@@ -71,43 +116,138 @@ pub fn Span.pivots_behind(self, free_column: Size) -> List<Size> {
 
 // Lists the free columns that this pivot is behind.
 pub fn Span.free_columns_using(self, pivot: Size) -> List<Size> {
+  // If there are none, then no change to this pivot's effect can go unnoticed.
+  claim every shift: Shift {
+    if result.is_empty() and @misses(shift) { shift.at(pivot) % prime == 0 }
+  }
+
   row = @rows[pivot] else panic("only a pivot has a row")
+  prove every shift: Shift {
+    if (every column in @free { row[column] == 0 }) {
+      free_total(@free, row, shift, @rows.size) == 0
+    }
+  } by {
+    zeros_add_nothing(@free, row, shift, @rows.size)
+  }
+
   @free.filter(column => row[column] != 0)
 }
 
 // Returns false, and changes nothing, if the row is a combination of those already added.
 pub fn Span.add(edit self, ones: [Bool]) -> Bool {
   require ones.size == @rows.size
+  claim @width() == (old self).width() and @free.size == old @free.size - Int(result)
+  claim every shift: Shift {
+    if (old self).misses(shift) and shift.is_hidden_from(ones) { @misses(shift) }
+  }
 
   var rest = @remainder(ones)
+  spec unscaled = rest
   at = @free.find_where(column => rest[column] != 0) else return false
   pivot = @free[at]
   scale = reciprocal(rest[pivot])
-  for column in @free { rest[column] = multiply(rest[column], scale) }
+  scale_columns(edit rest, scale, @free)
 
-  for edit slot in @rows {
+  // The proofs don't cover Fermat's theorem.
+  if rest[pivot] != 1 { panic("a number times its reciprocal isn't 1") }
+
+  for done, edit slot in @rows {
+    invariant @rows.size == old @rows.size
+    invariant every k in 0..done { is_eliminated(@free, @rows[k], (old @rows)[k], pivot, rest) }
+    invariant every k in done..@rows.size { @rows[k] == (old @rows)[k] }
+
     if edit slot is some(row) and row[pivot] != 0 {
-      factor = row[pivot]
-      for column in @free {
-        row[column] = subtract(row[column], multiply(factor, rest[column]))
-      }
+      subtract_multiple(edit row, row[pivot], rest, @free)
     }
   }
 
+  spec (reduced, scaled) = (@rows, rest)
   @rows[pivot] = rest
   _ = @free.remove(at)
+  prove every shift: Shift {
+    if (old self).misses(shift) and shift.is_hidden_from(ones) { @misses(shift) }
+  } by {
+    linear(old @free, scaled, unscaled, 1 - scale, unscaled, shift, @rows.size)
+    stays_missed(old self, self, reduced, pivot, scaled, shift)
+  }
+
   true
 }
 
 // What's left of a row after the rows of its pivots are subtracted. Only free columns can be left.
 fn Span.remainder(self, ones: [Bool]) -> List<Residue> {
+  proved require ones.size == @rows.size
+  claim result.size == ones.size
+  claim every shift: Shift {
+    if @misses(shift) and shift.is_hidden_from(ones) {
+      free_total(@free, result, shift, ones.size) % prime == 0
+    }
+  }
+
   var rest = List<Residue>.filled(ones.size, 0)
   for column in @free { rest[column] = Int(ones[column]) }
+  prove every shift: Shift { is_remainder(@free, rest, ones, shift, 0) } by {
+    splits_total(@free, rest, ones, shift, ones.size)
+  }
+
   for pivot, is_one in ones {
-    if is_one and @rows[pivot] is some(row) {
-      for column in @free { rest[column] = subtract(rest[column], row[column]) }
+    invariant rest.size == ones.size
+    invariant every shift: Shift {
+      if @misses(shift) { is_remainder(@free, rest, ones, shift, pivot) }
+    }
+
+    spec before = rest
+    if is_one and @rows[pivot] is some(row) { subtract_columns(edit rest, row, @free) }
+    prove every shift: Shift {
+      if @misses(shift) { is_remainder(@free, rest, ones, shift, pivot + 1) }
+    } by {
+      one_more_pivot(self, rest, before, ones, shift, pivot)
     }
   }
 
   rest
+}
+
+inline fn scale_columns(edit row: [Residue], scale: Residue, columns: [Size]) {
+  proved require columns.all_distinct(column => column)
+  claim is_difference(columns, row, old row, 1 - scale, old row)
+
+  for at, column in columns {
+    invariant every k in 0..at {
+      columns[k] < row.size and row[columns[k]] == (old row)[columns[k]] * scale % prime
+    }
+
+    invariant every k in 0..row.size { columns[..at].has(k) or row[k] == (old row)[k] }
+
+    row[column] = multiply(row[column], scale)
+  }
+}
+
+inline fn subtract_columns(edit row: [Residue], other: [Residue], columns: [Size]) {
+  proved require columns.all_distinct(column => column)
+  claim is_difference(columns, row, old row, 1, other)
+
+  for at, column in columns {
+    invariant is_difference(columns[..at], row, old row, 1, other)
+    invariant every k in 0..row.size { columns[..at].has(k) or row[k] == (old row)[k] }
+
+    row[column] = subtract(row[column], other[column])
+  }
+}
+
+inline fn subtract_multiple(
+  edit row: [Residue],
+  factor: Residue,
+  other: [Residue],
+  columns: [Size],
+) {
+  proved require columns.all_distinct(column => column)
+  claim is_difference(columns, row, old row, factor, other)
+
+  for at, column in columns {
+    invariant is_difference(columns[..at], row, old row, factor, other)
+    invariant every k in 0..row.size { columns[..at].has(k) or row[k] == (old row)[k] }
+
+    row[column] = subtract(row[column], multiply(factor, other[column]))
+  }
 }
