@@ -1,8 +1,10 @@
 // Plans an experiment: its variants, their traffic, and what it will be able to measure.
-import ./effects { Effect, are_for, row }
+part proofs/plan
+
+import ./effects { Effect, are_for, marks, row }
 import ./information { Information }
 import ./selection { Effort, VariantCount, select }
-import ./span { Span }
+import ./span { Shift, Span, prime }
 import ./study { Study, Variant, current, different_numbers_differ_in_an_option }
 import ./traffic { all_traffic }
 
@@ -32,6 +34,16 @@ pub data Plan {
 pub table Refusal  | message: Str {
   too_few_visitors | "there are too few visitors for every variant to get one"
   unstable         | "the effects are too nearly inseparable for their precision to be worked out"
+}
+
+spec fn is_hidden(shift: Shift, study: Study, effects: [Effect], variants: [Variant]) -> Bool {
+  every variant in variants { shift.is_hidden_from(marks(study, effects, variant)) }
+}
+
+spec fn go_together(study: Study, a: Effect, b: Effect, variants: [Variant]) -> Bool {
+  every variant in variants {
+    study.matches(u32(variant), a.picks) == study.matches(u32(variant), b.picks)
+  }
 }
 
 pub fn make(study: Study, effects: [Effect], request: Request) -> Plan {
@@ -80,6 +92,29 @@ pub fn make(study: Study, effects: [Effect], request: Request) -> Plan {
   // The current checkout isn't included in name only, and nor is any other variant.
   claim if succeeds { not result.visitors.has(0) }
 
+  // If the effects' sizes could be shifted without any chosen variant showing it, then none of
+  // those that moved is called separate.
+  claim if succeeds {
+    result.findings.size == effects.size and every shift: Shift {
+      if is_hidden(shift, study, effects, result.variants) {
+        every column, finding in result.findings {
+          if finding.is_separate() { shift.at(column) % prime == 0 }
+        }
+      }
+    }
+  }
+
+  // In particular, nor are two effects that the chosen variants only have together.
+  claim if succeeds {
+    every a in 0..effects.size {
+      every b in 0..effects.size {
+        if a != b and go_together(study, effects[a], effects[b], result.variants) {
+          not result.findings[a].is_separate()
+        }
+      }
+    }
+  }
+
   chosen = select(study, effects, request.variants, request.effort) else fail Refusal.unstable
 
   prove every later, b in chosen.variants {
@@ -92,7 +127,14 @@ pub fn make(study: Study, effects: [Effect], request: Request) -> Plan {
 
   // What can be measured is worked out afresh from the chosen variants, whatever the search meant.
   var span = Span.new(effects.size)
-  for variant in chosen.variants { _ = span.add(row(study, effects, variant)) }
+  for at, variant in chosen.variants {
+    invariant every shift: Shift {
+      if is_hidden(shift, study, effects, chosen.variants[..at]) { span.misses(shift) }
+    }
+
+    _ = span.add(row(study, effects, variant))
+  }
+
   pivots = span.pivots()
   measured = pivots.map(column => effects[column])
   rows = List.filled_by(chosen.variants.size, at => row(study, measured, chosen.variants[at]))
@@ -115,6 +157,24 @@ pub fn make(study: Study, effects: [Effect], request: Request) -> Plan {
 
     :unmeasured(cause, span.pivots_behind(column))
   })
+
+  prove every shift: Shift {
+    if span.misses(shift) {
+      every column, finding in findings {
+        if finding.is_separate() { shift.at(column) % prime == 0 }
+      }
+    }
+  }
+
+  prove every a in 0..effects.size {
+    every b in 0..effects.size {
+      if a != b and go_together(study, effects[a], effects[b], chosen.variants) {
+        not findings[a].is_separate()
+      }
+    }
+  } by {
+    trade_is_hidden(study, effects, chosen.variants, a, b)
+  }
 
   Plan {
     variants: chosen.variants,

@@ -11,6 +11,8 @@ const z_margin = 1.959964
 const z_power = 0.841621
 
 pub fn write(study: Study, effects: [Effect], plan: Plan, conversion: Percent) -> Text {
+  claim result.starts_with(summary(plan))
+
   names = effects.map(effect => effect.name(study))
   var sections: List<Text> = [summary(plan), variant_table(study, plan)]
   sections.push(precision_table(names, plan, conversion))
@@ -22,6 +24,8 @@ pub fn write(study: Study, effects: [Effect], plan: Plan, conversion: Percent) -
 }
 
 fn summary(plan: Plan) -> Text {
+  claim result.ends_with(verdict(plan))
+
   allowed = plan.allowed_count.with_commas()
   which = if plan.variants.size == plan.allowed_count {
     "every allowed variant ({allowed})"
@@ -29,15 +33,20 @@ fn summary(plan: Plan) -> Text {
     "{plan.variants.size.with_commas()} of the {allowed} allowed variants"
   }
 
+  "Test {which}. Visitors in all: {plan.visitors.sum().with_commas()}.\n{verdict(plan)}"
+}
+
+fn verdict(plan: Plan) -> Text {
+  claim result.starts_with("WARNING")
+    == any finding in plan.findings[1..] { not finding.is_separate() }
+
   findings = plan.findings[1..]
   lost = findings.count(finding => not finding.is_separate())
-  verdict = if lost == 0 {
-    "Every requested effect can be measured separately."
-  } else {
-    "WARNING: {lost} of the {findings.size} requested effects can't be measured separately. See the end."
+  if lost == 0 {
+    return "Every requested effect can be measured separately.\n"
   }
 
-  "Test {which}. Visitors in all: {plan.visitors.sum().with_commas()}.\n{verdict}\n"
+  "WARNING: {lost} of the {findings.size} requested effects can't be measured separately. See the end.\n"
 }
 
 fn variant_table(study: Study, plan: Plan) -> Text {
