@@ -74,7 +74,15 @@ type Extra = Int where 0 <= it <= 30
 
 test "a search on any grid ends where one on the list does" (seed: Int, extra: Extra) {
   set_time_limit(120s)
-  text = samples.random_sample(seed, most_choices: 7).source()
+  check_grid_search(samples.random_sample(seed, most_choices: 7).source(), extra, seed)
+}
+
+test "it does with many options, forbid lines and variants" (seed: Int, extra: Extra) {
+  set_time_limit(120s)
+  check_grid_search(samples.wide_sample(seed).source(), extra, seed)
+}
+
+fn check_grid_search(text: Str, extra: Size, seed: Int) {
   setting = designs.random_setting(text, extra, seed)
   (study, effects, pool) = (setting.study, setting.effects, setting.pool)
   basis = pool.survey(study, effects).basis

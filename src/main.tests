@@ -99,19 +99,32 @@ fn digits_in(cell: Str) -> Int {
 
 // Whether a variant has an effect with a name such as c0=o1*c2=o1.
 fn has_effect(options: [Int], name: Str) -> Bool {
-  name.split('*').all(pick => options[digits_in(pick[..2])] == digits_in(pick[2..]))
-}
-
-fn Sample.effect_count(self) -> Int {
-  changes = @option_counts.map(count => count - 1)
-  changes.sum() + @interactions.sum(((a, b)) => changes[a] * changes[b])
+  name.split('*').all(pick => {
+    (choice, option) = pick.cut('=')
+    options[digits_in(choice)] == digits_in(option else panic("no option"))
+  })
 }
 
 type Wanted = Int where 2 <= it <= 20
 type Crowd = Int where 100 <= it <= 1_000_000
 
 test "every rule holds of what's printed" (seed: Int, wanted: Wanted, crowd: Crowd) with scenarios {
-  sample = samples.random_sample(seed)
+  check_report(samples.random_sample(seed), wanted, crowd)
+}
+
+type ManyWanted = Int where 2 <= it <= 70
+type LargeCrowd = Int where 1000 <= it <= 1_000_000
+
+test "they hold with many options, forbid lines and variants" (
+  seed: Int,
+  wanted: ManyWanted,
+  crowd: LargeCrowd,
+) with scenarios {
+  set_time_limit(120s)
+  check_report(samples.wide_sample(seed), wanted, crowd)
+}
+
+fn check_report(sample: Sample, wanted: Int, crowd: Int) {
   with_tool(() => {
     result =
       run_command("- --starts 1 --variants {wanted} --visitors {crowd}", input: sample.source())
@@ -124,7 +137,9 @@ test "every rule holds of what's printed" (seed: Int, wanted: Wanted, crowd: Cro
     expect chosen[0] == sample.option_counts.map(_ => 0)
     expect variants.sum(cells => digits_in(cells[1])) == 10_000
     expect variants.sum(cells => digits_in(cells[2])) == crowd
+    expect variants.all(cells => 2 * digits_in(cells[1]) * variants.size >= 10_000)
 
+    check_problems(result.stdout, sample, chosen)
     check_precision(result.stdout, sample, chosen, variants.map(cells => F64(digits_in(cells[2]))))
   })
 }
@@ -149,5 +164,46 @@ fn check_precision(output: Str, sample: Sample, chosen: [List<Int>], visitors: [
     margin = cells[1].trim_prefix("±").to_float() else panic("no margin")
     expected = 100.0 * 1.959964 * (0.03 * 0.97 * plain.variance(model, visitors, at + 1)).sqrt()
     expect margin.is_near(expected, 0.00501)
+
+    detects = cells[2].to_float() else panic("no number")
+    expect detects.is_near(expected * (1.959964 + 0.841621) / 1.959964, 0.00501)
   }
+}
+
+fn rank_of(variants: [List<Int>], names: [Text]) -> Int {
+  plain.rank(variants.map(options => [true] + names.map(name => has_effect(options, name))))
+}
+
+// Each effect that has no margin is explained once, with the right cause and the right partners.
+fn check_problems(output: Str, sample: Sample, chosen: [List<Int>]) {
+  table = table_below(output, "effect ")
+  names = table.map(cells => copy cells[0])
+  allowed = sample.allowed().map(options => [true] + names.map(name => has_effect(options, name)))
+  reachable = plain.independent_columns(allowed)
+
+  var explained = List<Text>(), is_forbidden = false
+  for line in output.replace(" x ", "*").lines() {
+    if line.starts_with("Because") {
+      is_forbidden = line.contains("forbidden")
+      if not is_forbidden { expect digits_in(line) == reachable.size }
+    }
+
+    problem = line.strip_prefix("  ") else continue
+    name = problem.cut(' ').0
+    explained.push(name)
+    column = 1 + (names.find(name) else panic("no such effect"))
+    expect is_forbidden == not reachable.has(column)
+
+    // It's a combination of the effects that are named, and every one of those is needed.
+    listed = problem.trim_suffix(".").cut_text(" from ").1 else ""
+    partners = listed.replace(",", "").words().map(word => "{word}")
+    expect rank_of(chosen, partners + [name]) == 1 + partners.size
+    for partner in partners {
+      expect rank_of(chosen, partners.filter(other => other != partner) + [name])
+        == 1 + partners.size
+    }
+  }
+
+  expect explained.sorted()
+    == table.filter(cells => cells[1] == "-").map(cells => copy cells[0]).sorted()
 }

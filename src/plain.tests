@@ -10,25 +10,30 @@ pub fn numbers(rows: [List<Bool>]) -> List<List<F64>> {
   rows.map(row => row.map(is_one => F64(Int(is_one))))
 }
 
-// Gaussian elimination. Returns the size of each pivot that it finds.
-fn pivot_sizes(matrix: [List<F64>]) -> List<F64> {
-  var rows = copy matrix, sizes = List<F64>()
+// Gaussian elimination. Returns the column and the size of each pivot that it finds.
+fn pivots(matrix: [List<F64>]) -> List<(Int, F64)> {
+  var rows = copy matrix, found = List<(Int, F64)>()
   for column in 0..(rows.first()?.size else 0) {
     best = rows.find_max_by(row => row[column].abs()) else break
     if rows[best][column].abs() < 1e-9 { continue }
 
     pivot = rows.remove(best)
-    sizes.push(pivot[column].abs())
+    found.push((column, pivot[column].abs()))
     for edit row in rows {
       factor = row[column] / pivot[column]
       for k in column..row.size { row[k] -= factor * pivot[k] }
     }
   }
 
-  sizes
+  found
 }
 
-pub fn rank(rows: [List<Bool>]) -> Int { pivot_sizes(numbers(rows)).size }
+pub fn rank(rows: [List<Bool>]) -> Int { pivots(numbers(rows)).size }
+
+// The columns that aren't combinations of earlier ones.
+pub fn independent_columns(rows: [List<Bool>]) -> List<Int> {
+  pivots(numbers(rows)).map(pivot => pivot.0)
+}
 
 // An effect can be measured if a row with it alone is a combination of the variants' rows.
 pub fn is_measurable(rows: [List<Bool>], column: Int) -> Bool {
@@ -50,7 +55,7 @@ pub fn information(rows: [List<Bool>], weights: [F64]) -> List<List<F64>> {
 }
 
 fn determinant(matrix: [List<F64>]) -> F64 {
-  sizes = pivot_sizes(matrix)
+  sizes = pivots(matrix).map(pivot => pivot.1)
   if sizes.size < matrix.size { return 0.0 }
 
   var product = 1.0

@@ -14,7 +14,15 @@ fn check_pool(study: Study, pool: Pool, expected: [Variant]) {
 }
 
 test "it holds the allowed variants, and its survey is that of trying them all" (seed: Int) {
-  study = study_file.parse(samples.random_sample(seed, most_choices: 7).source())
+  check_study(study_file.parse(samples.random_sample(seed, most_choices: 7).source()))
+}
+
+test "so it does with many options and forbid lines" (seed: Int) {
+  set_time_limit(120s)
+  check_study(study_file.parse(samples.wide_sample(seed).source()))
+}
+
+fn check_study(study: Study) {
   allowed = plain_selection.allowed_variants(study)
   pool = Pool.of(study)
   check_pool(study, pool, allowed)

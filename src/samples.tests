@@ -33,6 +33,46 @@ pub fn random_sample(seed: Int, most_choices: Int = 5) -> Sample {
   Sample { option_counts, forbidden, interactions }
 }
 
+// Has up to twelve choices, up to twenty options for each, and up to sixty forbid lines.
+pub fn wide_sample(seed: Int, most_combinations: Int = 600, most_effects: Int = 48) -> Sample {
+  var rng = random.new(seed)
+  var sample = Sample { option_counts: [], forbidden: [], interactions: [] }, combinations = 1
+  most_options = [3, 6, 12, 20][rng.below(4)]
+  for _ in 0..12 {
+    count = rng.between(2, most_options)
+    if combinations * count > most_combinations
+        or sample.effect_count() + count - 1 > most_effects {
+      continue
+    }
+
+    sample.option_counts.push(count)
+    combinations *= count
+  }
+
+  choices = List<Int>.filled_by(sample.option_counts.size, at => at)
+  for _ in 0..rng.below([4, 16, 61][rng.below(3)]) {
+    // A line that names few choices rules out so much that many of those would leave nothing.
+    size = if rng.chance(0.05) { 1 } else { rng.between(2, 5) }
+    picks = rng.sample(choices, size).map(at => (at, rng.below(sample.option_counts[at])))
+    if picks.any(pick => pick.1 != 0) { sample.forbidden.push(picks) }
+  }
+
+  for _ in 0..rng.below(8) {
+    (a, b) = (rng.below(choices.size), rng.below(choices.size))
+    if a == b or sample.interactions.has((min(a, b), max(a, b))) { continue }
+
+    sample.interactions.push((min(a, b), max(a, b)))
+    if sample.effect_count() > most_effects { _ = sample.interactions.pop() }
+  }
+
+  sample
+}
+
+pub fn Sample.effect_count(self) -> Int {
+  changes = @option_counts.map(count => count - 1)
+  changes.sum() + @interactions.sum(((a, b)) => changes[a] * changes[b])
+}
+
 pub fn Sample.source(self) -> Text {
   var text = ""
   for choice, count in @option_counts {

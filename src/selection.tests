@@ -42,6 +42,13 @@ test "it chooses what the plain search does" (seed: Int, wanted: Wanted) {
   check_against_plain(samples.random_sample(seed).source(), wanted, 3, seed)
 }
 
+type ManyWanted = Int where 2 <= it <= 70
+
+test "it does with many options, forbid lines and variants" (seed: Int, wanted: ManyWanted) {
+  set_time_limit(120s)
+  check_against_plain(samples.wide_sample(seed).source(), wanted, 1, seed)
+}
+
 test "it does when there are more starts than batches of them" {
   set_time_limit(120s)
   text = "choice a: x, y, z\nchoice b: x, y, z\nchoice c: x, y\nchoice d: x, y\ninteract c, d"

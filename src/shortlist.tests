@@ -43,6 +43,14 @@ test "a verdict agrees with the plain search's scores" (seed: Int, spare: Spare,
   }
 }
 
+type ManySpare = Int where 0 <= it <= 150
+
+test "it does with many options, forbid lines and variants" (seed: Int, spare: ManySpare) {
+  set_time_limit(120s)
+  setting = designs.random_setting(samples.wide_sample(seed).source(), spare, seed)
+  if setting.design.size >= 2 { check_verdict(setting, 1.00001) }
+}
+
 test "it does for the example, with variants to spare and without" {
   set_time_limit(120s)
   check_verdict(designs.random_setting(samples.example.utf8_lossy(), each(0, 9), 2), 1.00001)

@@ -41,7 +41,7 @@ test "a group interacts in pairs, and a repeated pair counts once" {
 // The claims would hold of a reader that refused everything, and don't say what order things are
 // in.
 test "a drawn study is accepted and read back in order, however it's laid out" (seed: Int) {
-  sample = samples.random_sample(seed, most_choices: 12)
+  sample = samples.wide_sample(seed, max_combinations, 999)
   var rng = random.new(seed), text = ""
 
   // Lines of one kind keep their order, and the kinds are mixed.
