@@ -1,4 +1,5 @@
 // Random designs on a grid, for tests of the code that scores their swaps.
+import math
 import random
 import ./effects { Effect, requested, row }
 import ./grid { Grid }
@@ -41,6 +42,42 @@ pub fn Setting.chosen(self) -> List<List<Bool>> { @design.map(rank => @rows[rank
 
 pub fn Setting.information(self) -> Information? {
   Information.of(@chosen(), List.filled(@design.size, 1.0))
+}
+
+fn Setting.trace(self) -> F64? {
+  information = try @information()
+  math.sum(List.filled_by(information.width, column => information.variance(column)))
+}
+
+const twenty_five_effects = """
+  choice a: 0, 1, 2, 3
+  choice b: 0, 1, 2, 3
+  choice c: 0, 1, 2, 3, 4
+  choice d: 0, 1, 2, 3
+  choice e: 0, 1, 2
+  forbid a = 1, c = 2
+  forbid b = 3, d = 1, e = 2
+  interact a, b
+  """
+
+// A design that barely separates its effects, so that its inverse's diagonal adds up to more than
+// `least_trace`. Large designs start out like that by chance, and this one is made so by swaps.
+pub fn fragile_setting(least_trace: F64, seed: Int) -> Setting {
+  var setting = random_setting(twenty_five_effects, 0, seed), rng = random.new(seed)
+  var reached = 0.0
+  while reached <= least_trace {
+    (slot, rank) = (rng.between(1, setting.design.size - 1), rng.below(setting.pool.count))
+    if setting.design.has(rank) { continue }
+
+    left = replace(edit setting.design[slot], rank)
+    if setting.trace() is some(trace) and trace >= reached * 0.9 {
+      reached = trace
+    } else {
+      setting.design[slot] = left
+    }
+  }
+
+  setting
 }
 
 // The plain search's score for each variant in the pool, and then for each slot.

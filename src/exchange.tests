@@ -1,6 +1,7 @@
-import ./designs
+import ./designs { Setting }
 import ./plain
 import ./samples
+import ./shortlist { Verdict }
 
 // Every combination of some on-or-off choices, with a first column for the baseline.
 fn on_or_off(choices: Int) -> List<List<Bool>> {
@@ -89,4 +90,31 @@ fn check_grid_search(text: Str, extra: Size, seed: Int) {
   search = Search { size: setting.design.size, starts: 2, seed }
   expect best_design(:on_grid(Space { study, effects, pool, grid: setting.grid }), basis, search)
     == best_design(Field.new(study, effects, pool, none), basis, search)
+}
+
+// Searches on from this design in both ways. Returns the verdict on its first swap.
+fn check_fragile(setting: Setting) -> Verdict {
+  (study, effects, pool, grid) = (setting.study, setting.effects, setting.pool, setting.grid)
+  first = setting.information() else panic("singular")
+  tracker = Tracker.new(grid, setting.chosen(), first)
+  expect not tracker.can_update()
+
+  var on_grid = Design { members: setting.design, rows: setting.chosen() }, listed = copy on_grid
+  last = on_grid.improve_on_grid(Space { study, effects, pool, grid }, first) else panic("singular")
+  expected = listed.improve(Candidates.new(pool.count, effects.size, at => setting.rows[at]), first)
+  expect on_grid.members == listed.members and on_grid.rows == listed.rows
+  expect last.log_determinant == expected.log_determinant
+
+  var judge = Judge.new(grid, tracker)
+  judge.verdict(grid, pool, tracker, setting.design, least_gain)
+}
+
+test "a design whose inverse is too large to update is improved as on the list" {
+  set_time_limit(120s)
+  least_trace = each(1e4, 1e5)
+  verdicts = List.filled_by(4, seed => check_fragile(designs.fragile_setting(least_trace, seed)))
+
+  // A clear swap and a close call take different paths from there.
+  expect verdicts.any(verdict => verdict is :clear(_))
+    and verdicts.any(verdict => verdict is :close(_))
 }

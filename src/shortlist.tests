@@ -51,6 +51,11 @@ test "it does with many options, forbid lines and variants" (seed: Int, spare: M
   if setting.design.size >= 2 { check_verdict(setting, 1.00001) }
 }
 
+test "it does for a design that barely separates its effects" {
+  set_time_limit(120s)
+  check_verdict(designs.fragile_setting(each(1e3, 1e4, 1e5), each(0..4)), 1.00001)
+}
+
 test "it does for the example, with variants to spare and without" {
   set_time_limit(120s)
   check_verdict(designs.random_setting(samples.example.utf8_lossy(), each(0, 9), 2), 1.00001)

@@ -52,6 +52,11 @@ test "nor is it with many options, forbid lines and variants" (seed: Int, spare:
   if setting.design.size >= 2 { expect check_sweep(setting) <= 3 }
 }
 
+test "nor is it for a design that barely separates its effects" {
+  set_time_limit(120s)
+  expect check_sweep(designs.fragile_setting(each(1e3, 1e4, 1e5), each(0..4))) <= 3
+}
+
 test "nor is it for the example, with variants to spare and without" {
   set_time_limit(120s)
   expect check_sweep(designs.random_setting(samples.example.utf8_lossy(), each(0, 9), 1)) <= 3

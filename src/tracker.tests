@@ -1,6 +1,9 @@
+import math
 import random
+import ./candidates { Candidates }
 import ./designs
 import ./samples
+import ./scores
 
 fn check_near(found: [Wide], expected: [Wide]) {
   for at, values in expected {
@@ -34,4 +37,25 @@ test "after any swaps, it has what a new one would" (seed: Int, spare: Spare) {
     expect tracker.rows == fresh.rows
     information = next
   }
+}
+
+// The best swap shrinks a large inverse, but not the errors that were in it.
+test "an inverse that's nearly too large to update is still updated accurately" {
+  set_time_limit(120s)
+  var setting = designs.fragile_setting(largest_to_update / 4.0, each(0..3))
+  information = setting.information() else panic("singular")
+  var tracker = Tracker.new(setting.grid, setting.chosen(), information)
+  variances = List.filled_by(tracker.width - 1, column => information.variance(column + 1))
+  expect tracker.trace() >= math.sum(variances) * 0.999
+  expect tracker.can_update()
+
+  candidates = Candidates.new(setting.pool.count, tracker.width, at => setting.rows[at])
+  best = scores.best_swap(candidates, setting.design, setting.chosen(), information, 1.0)
+    else panic("no gain")
+  setting.design[best.slot] = best.candidate
+  _ = tracker.swap(setting.grid, best.slot, setting.rows[best.candidate])
+
+  fresh = Tracker.new(setting.grid, setting.chosen(), setting.information() else panic("singular"))
+  check_near(tracker.products, fresh.products)
+  check_near(tracker.leverages, fresh.leverages)
 }
