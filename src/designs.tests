@@ -4,7 +4,7 @@ import random
 import ./effects { Effect, requested, row }
 import ./grid { Grid }
 import ./information { Information }
-import ./plain_selection
+import /test/plain_selection
 import ./pool { Pool }
 import ./split { Splitter }
 import ./study { Study }

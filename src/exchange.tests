@@ -1,6 +1,6 @@
 import ./designs { Setting }
 import ./plain
-import ./samples
+import /test/samples
 import ./shortlist { Verdict }
 
 // Every combination of some on-or-off choices, with a first column for the baseline.

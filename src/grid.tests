@@ -1,6 +1,6 @@
 import random
 import ./effects { requested, row }
-import ./samples
+import /test/samples
 import ./split { Splitter }
 import ./study_file
 

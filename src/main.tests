@@ -1,7 +1,7 @@
 // These tests run the real main on a simulated machine, and look only at what it prints.
 import server/scenarios { CommandResult, run_command }
 import ./plain
-import ./samples { Sample }
+import /test/samples { Sample }
 
 fn with_tool(scene: fn()) { scenarios.run(main, autostart: false, scene) }
 

@@ -1,7 +1,7 @@
 import random
 import ./effects { requested }
 import ./plain
-import ./samples
+import /test/samples
 import ./study_file
 
 fn plan_for(text: Str, variants: VariantCount, visitors: Visitors = 100_000) -> Plan {

@@ -1,6 +1,6 @@
 import ./effects { requested }
-import ./plain_selection
-import ./samples
+import /test/plain_selection
+import /test/samples
 import ./study_file
 
 fn check_pool(study: Study, pool: Pool, expected: [Variant]) {

@@ -1,7 +1,7 @@
 import ./effects { requested, row }
 import ./plain
-import ./plain_selection
-import ./samples
+import /test/plain_selection
+import /test/samples
 import ./study_file
 
 type Wanted = Int where 2 <= it <= 24

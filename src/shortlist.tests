@@ -1,5 +1,5 @@
 import ./designs { Setting }
-import ./samples
+import /test/samples
 
 // Compares a verdict with the plain search's scores, and so the tolerance with the real rounding.
 fn check_verdict(setting: Setting, to_beat: F32) {

@@ -1,5 +1,5 @@
 import ./effects { requested }
-import ./samples
+import /test/samples
 import ./study_file
 
 fn best_for(text: Str, count: Size) -> Split? {

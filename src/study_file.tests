@@ -1,6 +1,6 @@
 import random
-import ./plain_selection
-import ./samples { example }
+import /test/plain_selection
+import /test/samples { example }
 
 const two_choices = "choice login: required, guest\nchoice button: bottom, top, sticky\n"
 

@@ -1,5 +1,5 @@
 import ./designs { Setting }
-import ./samples
+import /test/samples
 import ./tracker { Tracker }
 
 // Checks that no rough score is too low, and returns by how many units the worst is too high,

@@ -1,6 +1,6 @@
 import ./designs { Setting }
 import ./plain
-import ./samples
+import /test/samples
 
 // A score may be off by this much, times the candidate's highest score if that's above 1.
 const tolerance = 1e-4

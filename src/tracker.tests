@@ -2,7 +2,7 @@ import math
 import random
 import ./candidates { Candidates }
 import ./designs
-import ./samples
+import /test/samples
 import ./scores
 
 fn check_near(found: [Wide], expected: [Wide]) {

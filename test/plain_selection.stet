@@ -2,10 +2,10 @@
 // lists every allowed variant, scores one swap at a time, and inverts the matrix after each swap.
 // The program has to choose the very same variants, so the order of the F32 sums here matters.
 import random
-import ./effects { Effect }
-import ./information { Information }
-import ./span { Span }
-import ./study { Study, Variant }
+import /src/effects { Effect }
+import /src/information { Information }
+import /src/span { Span }
+import /src/study { Study, Variant }
 
 pub fn allowed_variants(study: Study) -> List<Variant> {
   all = List.filled_by(study.combination_count(), number => Variant(u32(number)))
