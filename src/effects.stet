@@ -100,11 +100,7 @@ fn interaction(study: Study, pair: (Size, Size)) -> List<Effect> {
 
   (firsts, seconds) = (new_options(study, pair.0), new_options(study, pair.1))
   var effects = List<Effect>()
-  for at, first in firsts {
-    invariant every a in firsts[..at] {
-      every b in seconds { lists(effects, [a, b]) }
-    }
-
+  for first in firsts {
     effects.append(seconds.map(second => Effect { picks: [first, second] }))
   }
 

@@ -101,8 +101,6 @@ fn random_start(field: Field, basis: [Size], size: Size, edit rng: random.Rng) -
   // Random draws can miss an effect that few candidates have, and then the basis supplies it.
   draws = List<Size>.filled_by(4 * size, _ => rng.below(field.count()))
   for candidate in draws + basis {
-    invariant is_design(members) and members.size <= size
-
     if span.is_full() or members.size == size { break }
     if members.has(candidate) { continue }
 

@@ -4,9 +4,7 @@ part proofs/pool
 import masks
 import ./effects { Effect, row }
 import ./span { Span }
-import ./study {
-  Choice, Pick, Study, Variant, is_combination, max_combinations, top_digit, ways_to_set,
-}
+import ./study { Choice, Pick, Study, Variant, is_combination, max_combinations, ways_to_set }
 
 // A variant's rank is its position among those in the pool.
 pub type Pool {
@@ -41,7 +39,6 @@ pub fn Pool.of(study: Study) -> Pool {
   var words = List.filled(combinations / 64 + 2, u64.max_value())
   clear_run(edit words, combinations, 64 * (combinations / 64 + 2))
   for at, picks in study.forbidden {
-    invariant words.size == combinations / 64 + 2
     invariant every number: Int {
       is_set(words, number)
         == (0 <= number < combinations
@@ -78,7 +75,6 @@ fn ranked(take words: List<u64>, take excluded: List<List<Pick>>) -> Pool {
   var first_ranks = List.filled(words.size, u32(0)), count: Size = 0
   for at, word in words {
     invariant count == ones_before(words, 64 * at) and first_ranks.size == words.size
-    invariant every earlier in 0..at { first_ranks[earlier] == ones_before(words, 64 * earlier) }
 
     proof counts_a_word(words, at, 64)
     first_ranks[at] = u32(count)
@@ -146,9 +142,6 @@ fn clear_run(edit words: [u64], start: Size, end: Size) {
   var at = start
   while at < end {
     invariant start <= at <= max(start, end)
-    invariant every number: Int {
-      is_set(words, number) == (is_set(old words, number) and not start <= number < at)
-    }
 
     size = min(end - at, 64 - at % 64)
     words[at / 64] = without_run(words[at / 64], at % 64, size)
@@ -193,6 +186,8 @@ pub fn Pool.variant_at(self, rank: Size) -> Variant {
   spec var from = 0
   for passed in Int(@first_ranks[at])..rank {
     invariant 0 <= from <= 64 and ones_before(@words, 64 * at + from) == passed
+
+    // `word` has the bits that haven't been passed yet.
     invariant every k in 0..64 { has_bit(word, k) == (k >= from and has_bit(@words[at], k)) }
 
     proof next_one(@words, at, from, word)

@@ -51,7 +51,6 @@ pub fn select(study: Study, effects: [Effect], wanted: VariantCount, effort: Eff
   // An effect that there's no room to measure would get mixed into nearly all the others. So this
   // drops the variants that have it, unless the targets can't be separated without them.
   prove every at, effect in in_reach { at == 0 or not study.matches(0, effect.picks) }
-  prove targets.size >= 1 or in_reach.size == 0
   for surplus in reverse in_reach[targets.size..] {
     invariant pool.holds(0) and every number: Int {
       if pool.holds(number) { study.offers(number) }

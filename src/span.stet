@@ -126,8 +126,6 @@ pub fn Span.free_columns_using(self, pivot: Size) -> List<Size> {
     if (every column in @free { row[column] == 0 }) {
       free_total(@free, row, shift, @rows.size) == 0
     }
-  } by {
-    zeros_add_nothing(@free, row, shift, @rows.size)
   }
 
   @free.filter(column => row[column] != 0)
@@ -152,7 +150,7 @@ pub fn Span.add(edit self, ones: [Bool]) -> Bool {
   if rest[pivot] != 1 { panic("a number times its reciprocal isn't 1") }
 
   for done, edit slot in @rows {
-    invariant @rows.size == old @rows.size
+    // Each row loses the multiple of the new one that clears its entry in the new pivot's column.
     invariant every k in 0..done { is_eliminated(@free, @rows[k], (old @rows)[k], pivot, rest) }
     invariant every k in done..@rows.size { @rows[k] == (old @rows)[k] }
 
@@ -191,7 +189,6 @@ fn Span.remainder(self, ones: [Bool]) -> List<Residue> {
   }
 
   for pivot, is_one in ones {
-    invariant rest.size == ones.size
     invariant every shift: Shift {
       if @misses(shift) { is_remainder(@free, rest, ones, shift, pivot) }
     }
@@ -213,10 +210,6 @@ inline fn scale_columns(edit row: [Residue], scale: Residue, columns: [Size]) {
   claim is_difference(columns, row, old row, 1 - scale, old row)
 
   for at, column in columns {
-    invariant every k in 0..at {
-      columns[k] < row.size and row[columns[k]] == (old row)[columns[k]] * scale % prime
-    }
-
     invariant every k in 0..row.size { columns[..at].has(k) or row[k] == (old row)[k] }
 
     row[column] = multiply(row[column], scale)
@@ -227,12 +220,7 @@ inline fn subtract_columns(edit row: [Residue], other: [Residue], columns: [Size
   proved require columns.all_distinct(column => column)
   claim is_difference(columns, row, old row, 1, other)
 
-  for at, column in columns {
-    invariant is_difference(columns[..at], row, old row, 1, other)
-    invariant every k in 0..row.size { columns[..at].has(k) or row[k] == (old row)[k] }
-
-    row[column] = subtract(row[column], other[column])
-  }
+  for column in columns { row[column] = subtract(row[column], other[column]) }
 }
 
 inline fn subtract_multiple(
@@ -245,7 +233,6 @@ inline fn subtract_multiple(
   claim is_difference(columns, row, old row, factor, other)
 
   for at, column in columns {
-    invariant is_difference(columns[..at], row, old row, factor, other)
     invariant every k in 0..row.size { columns[..at].has(k) or row[k] == (old row)[k] }
 
     row[column] = subtract(row[column], multiply(factor, other[column]))

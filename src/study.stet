@@ -72,7 +72,6 @@ pub fn Study.add_choice(edit self, take name: Text, take options: List<Text>) {
   claim @forbidden == old @forbidden and @interactions == old @interactions
 
   @choices.push(Choice { name, options, place: u32(@combination_count()) })
-  proof earlier_ways_stay(old @choices, @choices, old @choices.size)
 }
 
 pub fn Study.forbid(edit self, take picks: List<Pick>) {

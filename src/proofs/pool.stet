@@ -33,7 +33,6 @@ proof fn run_of_last_pick(study: Study, picks: [Pick], done: Int, end: Int) {
 
   base = study.choices[pick.choice].options.size
   if others.last() is some(before) { places_divide(study.choices, before.choice + 1, pick.choice) }
-  run_is_aligned(done, place, base, pick.option, period(study, others))
   prove every number in done..done + place * base {
     (number / place % base == pick.option) == (at <= number < at + place)
   } by {
@@ -45,28 +44,7 @@ proof fn places_divide(choices: [Choice], low: Int, high: Int) {
   require 0 <= low <= high <= choices.size
   claim ways_to_set(choices, high) % ways_to_set(choices, low) == 0
 
-  if low < high {
-    places_divide(choices, low, high - 1)
-    multiple(
-      ways_to_set(choices, high - 1),
-      choices[high - 1].options.size,
-      ways_to_set(choices, low),
-    )
-  }
-}
-
-proof fn multiple(number: Int, times: Int, divisor: Int) {
-  require number >= 0, times >= 0, divisor >= 1, number % divisor == 0
-  claim number * times % divisor == 0
-}
-
-proof fn run_is_aligned(done: Int, place: Int, base: Int, option: Int, divisor: Int) {
-  require done >= 0, place >= 1, 0 <= option < base, divisor >= 1
-  require done % (place * base) == 0, place % divisor == 0
-  claim (done + option * place) % divisor == 0 and (done + option * place + place) % divisor == 0
-
-  multiple(place, done / (place * base) * base + option, divisor)
-  multiple(place, done / (place * base) * base + option + 1, divisor)
+  if low < high { places_divide(choices, low, high - 1) }
 }
 
 proof fn digit_in_period(number: Int, done: Int, place: Int, base: Int, option: Int) {
@@ -74,10 +52,6 @@ proof fn digit_in_period(number: Int, done: Int, place: Int, base: Int, option: 
   require done % (place * base) == 0
   claim (number / place % base == option)
     == (done + option * place <= number < done + option * place + place)
-
-  prove number % (place * base) == number - done
-
-  top_digit(number, place, base)
 }
 
 proof fn counts_a_word(words: [u64], at: Int, count: Int) {

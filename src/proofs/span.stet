@@ -66,12 +66,6 @@ spec fn is_eliminated(
     and is_difference(free, row, from, from.get(pivot) else 0, scaled)
 }
 
-proof fn multiple_of_prime(number: Int, times: Int) {
-  claim if number % prime == 0 { number * times % prime == 0 }
-
-  prove if number % prime == 0 { number * times == prime * (number / prime * times) }
-}
-
 proof fn linear(
   free: [Size],
   row: [Residue],
@@ -91,21 +85,10 @@ proof fn linear(
     (free_total(free, row, shift, count) - free_total(free, from, shift, count)) % prime == 0
   }
 
-  multiple_of_prime(taken, factor)
   if count > 0 {
     last = count - 1
     linear(free, row, from, factor, other, shift, last)
-    if is_among(last, free) {
-      multiple_of_prime(row[last] - from[last] + factor * other[last], shift.at(last))
-    }
   }
-}
-
-proof fn zeros_add_nothing(free: [Size], row: [Residue], shift: Shift, count: Int) {
-  require every column in free { column < row.size and row[column] == 0 }
-  claim free_total(free, row, shift, count) == 0
-
-  if count > 0 { zeros_add_nothing(free, row, shift, count - 1) }
 }
 
 proof fn splits_total(free: [Size], rest: [Residue], ones: [Bool], shift: Shift, count: Int) {

@@ -24,14 +24,7 @@ proof fn same_digits(study: Study, a: Variant, b: Variant, count: Int) {
   }
 }
 
-pub proof fn top_digit(number: Int, place: Int, base: Int) {
+proof fn top_digit(number: Int, place: Int, base: Int) {
   require number >= 0, place >= 1, base >= 1
   claim number % (place * base) == number / place % base * place + number % place
-}
-
-proof fn earlier_ways_stay(choices: [Choice], more: [Choice], count: Int) {
-  require choices.is_prefix_of(more), 0 <= count <= choices.size
-  claim every at in 0..=count { ways_to_set(more, at) == ways_to_set(choices, at) }
-
-  if count > 0 { earlier_ways_stay(choices, more, count - 1) }
 }
