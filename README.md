@@ -99,27 +99,54 @@ split, times the effects too. So one that's near all three limits at once won't 
 time.
 
 ## What's proved, and what's tested
-Proved, for every plan that the program makes:
+### Proved
+The proofs cover every study that's accepted and every plan that's made. They don't show that a
+valid study is accepted, or that the search ends without a panic. That's only tested.
+
+Reading the study (src/study_file.stet, src/effects.stet):
+- Every `choice`, `forbid` and `interact` line is in the study, under the names that were written,
+  and nothing else is. A choice's options keep their order, so the first is the current one.
+- Every new option has an effect, and so has every pair of them that may interact.
+
+The plan (src/plan.stet):
+- No chosen variant has a forbidden combination, and the count of allowed variants is exact.
 - The first variant is the current checkout.
+- Any two variants differ in at least one option. There are as many as were asked for, or else all
+  that are allowed.
 - The shares add up to exactly 100%, and the visitors to exactly the number given.
-- Each variant's visitors are less than one away from its share of them.
+- Each variant keeps at least half of an even share, and its visitors are less than one away from
+  that variant's share of them.
+- If the chosen variants only ever have two effects together, neither is called separate. More
+  generally, if the effects' sizes could be changed without any chosen variant showing it, none of
+  those that changed is called separate. The program counts modulo the prime 2^61 - 1, so that
+  leaves out a change that's a multiple of it, which takes over 36 variants and effects.
 
-Reading the study's text, turning a variant's number into its options, and printing the plan are
-only tested, by reading the reports for generated studies.
+The report (src/report.stet):
+- The table of variants has a row for each one, with its visitors, and its option below each
+  choice's name.
+- The summary at the top says WARNING just when some requested effect isn't called separate.
 
-Checked on every run, and it's proved that no plan gets past these checks:
-- No chosen variant has a forbidden combination. The program would panic if one did. That the
-  search only offers allowed variants is only tested.
-- Each variant gets at least one visitor, or the study is refused.
+The proofs stop at that table's cells and the summary. Writing a share as a percentage, lining up
+the columns, the rest of the report, and passing the command line's options on are only tested.
 
-Only tested:
+### Checked on every run
+- Each variant gets at least one visitor, or the study is refused. It's proved that no plan gets
+  past this check.
+- Row reduction checks that each reciprocal it works out is right, and would panic if one weren't.
+  The proof about separate effects relies on that.
+
+### Only tested
 - Swap scores match a plain ratio of determinants, to within 0.0001 times the candidate's highest
   score, or 0.0001 if that's below 1. The tests use random designs of up to 30 variants.
 - A swap's score in bytes is never too low, and the search chooses the same variants as a plain one
   that inverts the matrix after every swap. What counts as a close call is an estimate of rounding,
-  and not a proved bound.
+  and not a proved bound. The drawn studies have up to 20 options for a choice and 60 `forbid`
+  lines, and the designs up to about 200 variants. Some are made to barely separate their effects.
+- The built program, with its real vector code, chooses the plain search's variants for 61 studies
+  and sizes (test/same_as_plain.stet). That only tries the instructions of the machine that runs it.
+  The two searches share the code that reduces rows and inverts a matrix, which has its own tests.
 - No single swap improves a finished design, and the search finds known orthogonal designs.
-- The report marks exactly the effects that can't be measured separately, as plain elimination finds
-  them. The program counts modulo a 61-bit prime, which in theory could hide a difference once there
-  are over 36 variants and effects.
+- The report warns of no effect that can be measured. It marks the right ones, and says rightly what
+  each is mixed with and why, as plain elimination finds them.
 - The margins match Cramer's rule, a textbook A/B test and simulated experiments.
+- The choices and the effects come in the order that they were listed.
