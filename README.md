@@ -89,7 +89,7 @@ On four cores:
 
 | Study | Allowed variants | Options | Time | Memory |
 |-|-|-|-|-|
-| examples/checkout.txt | 4,752 | `--starts 5000` | 0.5 s | 2.7 MB |
+| examples/checkout.txt | 4,752 | `--starts 5000` | 0.5 s | 3.1 MB |
 | examples/mixed.txt | 52,030 | `--starts 500` | 0.3 s | 3.7 MB |
 | examples/threes.txt | 346,112 | `--variants 48 --starts 20` | 0.12 s | 5.8 MB |
 
@@ -118,8 +118,9 @@ The plan (src/plan.stet):
   that variant's share of them.
 - If the chosen variants only ever have two effects together, neither is called separate. More
   generally, if the effects' sizes could be changed without any chosen variant showing it, none of
-  those that changed is called separate. The program counts modulo the prime 2^61 - 1, so that
-  leaves out a change that's a multiple of it, which takes over 36 variants and effects.
+  those that changed is called separate. The program counts modulo the prime 2^61 - 1, so the proof
+  leaves out an effect that changes by a multiple of it. In theory that could matter once there are
+  over 36 variants and effects.
 
 The report (src/report.stet):
 - The table of variants has a row for each one, with its visitors, and its option below each
@@ -146,7 +147,7 @@ the columns, the rest of the report, and passing the command line's options on a
   and sizes (test/same_as_plain.stet). That only tries the instructions of the machine that runs it.
   The two searches share the code that reduces rows and inverts a matrix, which has its own tests.
 - No single swap improves a finished design, and the search finds known orthogonal designs.
-- The report warns of no effect that can be measured. It marks the right ones, and says rightly what
-  each is mixed with and why, as plain elimination finds them.
+- The report marks only the effects that can't be measured separately, and names what each is mixed
+  with and why, as plain elimination finds them.
 - The margins match Cramer's rule, a textbook A/B test and simulated experiments.
 - The choices and the effects come in the order that they were listed.
