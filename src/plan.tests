@@ -36,6 +36,21 @@ test "an effect that an earlier one needs can't be left out, so the two are repo
   expect plan.findings[2] == :unmeasured(:too_few_variants, [1])
 }
 
+test "an effect that no number of variants could measure is left out too, where it can be" {
+  text = """
+    choice login: required, guest, social
+    choice button: bottom, top, sticky
+    choice coupon: field, link, none
+    forbid login = social, coupon = field
+    forbid login = required, button = sticky
+    interact button, coupon
+    interact login, button
+    """
+
+  // The last effect is login=social x button=sticky.
+  expect plan_for(text, 11).findings.last() == :unmeasured(:forbidden_combinations, [])
+}
+
 test "the current checkout may be all that's allowed" {
   plan = plan_for("choice a: off, on\nforbid a=on", 30)
   expect plan.shares == [10_000] and plan.visitors == [100_000]
