@@ -31,6 +31,27 @@ test "the variants are different and allowed, and separate as much as that many 
     == min(wanted, most)
 }
 
+test "an effect that isn't measured is only in the variants if the measured ones need it" (
+  seed: Int,
+) {
+  set_time_limit(120s)
+  study = study_file.parse(samples.dependent_sample(seed).source())
+  effects = requested(study)
+  allowed = plain_selection.rows_of(study, effects, plain_selection.allowed_variants(study))
+  for wanted in 2..=effects.size {
+    selection = select(study, effects, wanted, Effort { starts: 1, seed }) else panic("unstable")
+    rows = plain_selection.rows_of(study, effects, selection.variants)
+    measured = plain.independent_columns(rows)
+    absent = List.filled_by(effects.size, at => at).filter(at => not rows.any(marks => marks[at]))
+    for column in 0..effects.size {
+      if measured.has(column) or absent.has(column) { continue }
+
+      without = allowed.filter(marks => not marks[column] and not absent.any(at => marks[at]))
+      expect plain.rank(without.map(marks => measured.map(at => marks[at]))) < measured.size
+    }
+  }
+}
+
 fn check_against_plain(text: Str, wanted: VariantCount, starts: StartCount, seed: Int) {
   study = study_file.parse(text)
   effects = requested(study)

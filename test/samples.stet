@@ -33,6 +33,21 @@ pub fn random_sample(seed: Int, most_choices: Int = 5) -> Sample {
   Sample { option_counts, forbidden, interactions }
 }
 
+// Every pair of its choices interacts, and some new options need another choice to change too. That
+// makes some effects combinations of several others.
+pub fn dependent_sample(seed: Int) -> Sample {
+  var rng = random.new(seed)
+  option_counts = List.filled_by(3, _ => rng.between(2, 3))
+  forbidden = List<List<(Int, Int)>>.filled_by(rng.between(1, 3), _ => {
+    changed = rng.below(3)
+    [(changed, rng.between(1, option_counts[changed] - 1)), ((changed + rng.between(1, 2)) % 3, 0)]
+  })
+
+  var interactions: List<(Int, Int)> = [(0, 1), (0, 2), (1, 2)]
+  rng.shuffle(edit interactions)
+  Sample { option_counts, forbidden, interactions }
+}
+
 // Has up to twelve choices, up to twenty options for each, and up to sixty forbid lines.
 pub fn wide_sample(seed: Int, most_combinations: Int = 600, most_effects: Int = 48) -> Sample {
   var rng = random.new(seed)
