@@ -2,9 +2,9 @@
 import ./effects { Effect, are_for }
 import ./exchange
 import ./field { Field }
-import ./pool { Pool }
+import ./pool { Pool, Survey }
 import ./split { Splitter }
-import ./study { Study, Variant, current }
+import ./study { Study, Variant, current, is_change, is_combination }
 import ./traffic { max_variants }
 
 pub type VariantCount = Int where 2 <= it <= max_variants
@@ -44,21 +44,28 @@ pub fn select(study: Study, effects: [Effect], wanted: VariantCount, effort: Eff
 
   // The search needs columns that can all be separated, so it aims for the first ones that fit.
   var survey = pool.survey(study, effects)
-  reachable = survey.span.pivots()
-  in_reach = reachable.map(column => effects[column])
-  targets = in_reach.first_items(size)
+  span = copy survey.span
+  reachable = span.pivots()
+  targets = reachable.first_items(size).map(column => effects[column])
 
-  // An effect that there's no room to measure would get mixed into nearly all the others. So this
-  // drops the variants that have it, unless the targets can't be separated without them.
-  prove every at, effect in in_reach { at == 0 or not study.matches(0, effect.picks) }
-  for surplus in reverse in_reach[targets.size..] {
-    invariant pool.holds(0) and every number: Int {
-      if pool.holds(number) { study.offers(number) }
+  // An effect that there's no room to measure would get mixed into nearly all the others.
+  var stuck = List<Size>()
+  for at in reverse targets.size..reachable.size {
+    invariant is_usable(pool, study)
+
+    if not keep_out(edit pool, edit survey, study, targets, effects[reachable[at]]) {
+      stuck.push(reachable[at])
     }
+  }
 
-    fewer = pool.without(study, surplus.picks)
-    its_survey = fewer.survey(study, targets)
-    if its_survey.span.is_full() { (pool, survey) = (fewer, its_survey) }
+  // So would one that's out of reach. It's only worth trying those that involve a stuck effect,
+  // since a combination of targets alone has to stay.
+  for column in reverse 1..effects.size {
+    invariant is_usable(pool, study)
+
+    if span.free.has(column) and span.pivots_behind(column).any(pivot => stuck.has(pivot)) {
+      _ = keep_out(edit pool, edit survey, study, targets, effects[column])
+    }
   }
 
   split = Splitter.new(study, targets, pool.excluded, size).best(pool.count)
@@ -71,4 +78,32 @@ pub fn select(study: Study, effects: [Effect], wanted: VariantCount, effort: Eff
   variants = design.map(rank => pool.variant_at(rank))
   proof pool.first_is_lowest(u32(variants[0]))
   Selection { variants, allowed_count, reachable }
+}
+
+// The pool has the current checkout, and nothing that's forbidden.
+spec fn is_usable(pool: Pool, study: Study) -> Bool {
+  pool.holds(0) and every number: Int {
+    if pool.holds(number) { study.offers(number) }
+  }
+}
+
+// Drops the variants that have the effect, and surveys the rest. Returns false, and changes
+// nothing, if the targets can't be separated without them.
+fn keep_out(
+  edit pool: Pool,
+  edit survey: Survey,
+  study: Study,
+  targets: [Effect],
+  effect: Effect,
+) -> Bool {
+  proved require is_combination(study.choices, effect.picks) and is_change(effect.picks)
+  proved require is_usable(pool, study)
+  claim is_usable(pool, study)
+
+  fewer = pool.without(study, effect.picks)
+  its_survey = fewer.survey(study, targets)
+  if not its_survey.span.is_full() { return false }
+
+  (pool, survey) = (fewer, its_survey)
+  true
 }

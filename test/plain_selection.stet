@@ -38,7 +38,7 @@ pub fn select(
   size = min(wanted, pool.size)
   in_reach = span.pivots().map(column => effects[column])
   targets = in_reach.first_items(size)
-  for surplus in reverse in_reach[targets.size..] {
+  for surplus in reverse span.free.map(column => effects[column]) + in_reach[targets.size..] {
     fewer = pool.filter(variant => not study.has_all(variant, surplus.picks))
     (narrower, its_basis) = survey(rows_of(study, targets, fewer))
     if narrower.is_full() { (pool, basis) = (fewer, its_basis) }
