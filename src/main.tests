@@ -55,6 +55,26 @@ test "the report names effects that can't be separated, and why" with scenarios 
   })
 }
 
+test "it doesn't say that more variants wouldn't separate effects when they would" with scenarios {
+  study = """
+    choice pages: three, one
+    choice login: required, guest
+    choice wallet: off, on
+    forbid wallet = on, login = required
+    forbid pages = one, wallet = off
+    interact login, wallet
+    """
+
+  with_tool(() => {
+    pair = "login=guest x wallet=on can't be separated from pages=one"
+    expect not run_command("- --variants 4", input: study).stdout.contains(pair)
+
+    output = run_command("- --variants 2", input: study).stdout
+    expect output.contains(pair)
+    expect not output.contains("more variants wouldn't help")
+  })
+}
+
 test "a tiny margin isn't printed as 0" with scenarios {
   with_tool(() => {
     result = run_command("- --visitors 100000000000000 --conversion 10", input: "choice a: x, y")
