@@ -144,6 +144,10 @@ test "they hold with many options, forbid lines and variants" (
   check_report(samples.wide_sample(seed), wanted, crowd)
 }
 
+test "they hold when options depend on each other" (seed: Int, wanted: Wanted) with scenarios {
+  check_report(samples.dependent_sample(seed), wanted, 100_000)
+}
+
 fn check_report(sample: Sample, wanted: Int, crowd: Int) {
   with_tool(() => {
     result =
@@ -201,11 +205,12 @@ fn check_problems(output: Str, sample: Sample, chosen: [List<Int>]) {
   allowed = sample.allowed().map(options => [true] + names.map(name => has_effect(options, name)))
   reachable = plain.independent_columns(allowed)
 
-  var explained = List<Text>(), is_forbidden = false
+  var explained = List<Text>(), is_forbidden = false, is_final = false
   for line in output.replace(" x ", "*").lines() {
     if line.starts_with("Because") {
       is_forbidden = line.contains("forbidden")
-      if not is_forbidden { expect digits_in(line) == reachable.size }
+      is_final = line.contains("wouldn't help")
+      if not is_final { expect digits_in(line) == reachable.size }
     }
 
     problem = line.strip_prefix("  ") else continue
@@ -221,6 +226,12 @@ fn check_problems(output: Str, sample: Sample, chosen: [List<Int>]) {
     for partner in partners {
       expect rank_of(chosen, partners.filter(other => other != partner) + [name])
         == 1 + partners.size
+
+      // If more variants wouldn't help, then even all that are allowed leave the two mixed.
+      if is_final {
+        others = reachable.filter(at => at == 0 or names[at - 1] != partner) + [column]
+        expect plain.rank(allowed.map(marks => others.map(at => marks[at]))) == others.size
+      }
     }
   }
 
