@@ -12,7 +12,11 @@ pub type Visitors = Int where 1 <= it <= 1 << 56  // This is the largest Size.
 
 pub data Request { variants: VariantCount, visitors: Visitors, effort: Effort = Effort {} }
 
-pub type Cause = forbidden_combinations | too_few_variants
+pub type Cause =
+  | forbidden_combinations
+  // No number of variants could measure the effect, but more would free one that it's mixed with.
+  | both
+  | too_few_variants
 
 pub type Finding =
   // `variance` is for a visitor's outcome with a variance of 1. The effects at the positions in
@@ -149,13 +153,8 @@ pub fn make(study: Study, effects: [Effect], request: Request) -> Plan {
       return :measured(information.variance(at), span.free_columns_using(column))
     }
 
-    cause = if chosen.reachable.has(column) {
-      Cause.too_few_variants
-    } else {
-      :forbidden_combinations
-    }
-
-    :unmeasured(cause, span.pivots_behind(column))
+    mixed_with = span.pivots_behind(column)
+    :unmeasured(cause_of(column, mixed_with, chosen.reach), mixed_with)
   })
 
   prove every shift: Shift {
@@ -182,8 +181,16 @@ pub fn make(study: Study, effects: [Effect], request: Request) -> Plan {
     visitors,
     findings,
     allowed_count: chosen.allowed_count,
-    variants_needed: chosen.reachable.size,
+    variants_needed: chosen.reach.pivots().size,
   }
+}
+
+// Says why an effect isn't measured. `reach` is the span of every allowed variant.
+fn cause_of(column: Size, mixed_with: [Size], reach: Span) -> Cause {
+  if not reach.free.has(column) { return :too_few_variants }
+
+  inseparable = reach.pivots_behind(column)
+  if mixed_with.all(other => inseparable.has(other)) { :forbidden_combinations } else { :both }
 }
 
 // Whether the effect can be measured by itself.

@@ -143,6 +143,7 @@ fn advice(cause: Cause, plan: Plan) -> Text {
   match cause {
     :forbidden_combinations =>
       "Because of the forbidden combinations, so more variants wouldn't help:"
+    :both => "Because of the forbidden combinations, though {plan.variants_needed} variants would change what these are mixed with:"
     :too_few_variants =>
       "Because there are too few variants. It takes at least {plan.variants_needed}:"
   }

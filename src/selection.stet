@@ -6,6 +6,7 @@ import ./pool { Pool, Survey }
 import ./split { Splitter }
 import ./study { Study, Variant, current, is_change, is_combination }
 import ./traffic { max_variants }
+import ./span
 
 pub type VariantCount = Int where 2 <= it <= max_variants
 pub type StartCount = Int where 1 <= it <= 1_000_000
@@ -16,9 +17,9 @@ pub data Selection {
   variants: List<Variant>,
   allowed_count: Size,
 
-  // The effects that testing every allowed variant would tell apart from those before them. It
-  // takes one variant for each of these, counting the baseline.
-  reachable: List<Size>,
+  // What testing every allowed variant would separate. It takes one variant for each of its pivots,
+  // counting the baseline.
+  reach: span.Span,
 }
 
 // Picks `wanted` different variants, or all that are allowed if there aren't that many. Returns
@@ -44,8 +45,8 @@ pub fn select(study: Study, effects: [Effect], wanted: VariantCount, effort: Eff
 
   // The search needs columns that can all be separated, so it aims for the first ones that fit.
   var survey = pool.survey(study, effects)
-  span = copy survey.span
-  reachable = span.pivots()
+  reach = copy survey.span
+  reachable = reach.pivots()
   targets = reachable.first_items(size).map(column => effects[column])
 
   // An effect that there's no room to measure would get mixed into nearly all the others.
@@ -63,7 +64,7 @@ pub fn select(study: Study, effects: [Effect], wanted: VariantCount, effort: Eff
   for column in reverse 1..effects.size {
     invariant is_usable(pool, study)
 
-    if span.free.has(column) and span.pivots_behind(column).any(pivot => stuck.has(pivot)) {
+    if reach.free.has(column) and reach.pivots_behind(column).any(pivot => stuck.has(pivot)) {
       _ = keep_out(edit pool, edit survey, study, targets, effects[column])
     }
   }
@@ -77,7 +78,7 @@ pub fn select(study: Study, effects: [Effect], wanted: VariantCount, effort: Eff
   // A design starts with candidate 0, and the current checkout is first in the pool.
   variants = design.map(rank => pool.variant_at(rank))
   proof pool.first_is_lowest(u32(variants[0]))
-  Selection { variants, allowed_count, reachable }
+  Selection { variants, allowed_count, reach }
 }
 
 // The pool has the current checkout, and nothing that's forbidden.

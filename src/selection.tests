@@ -26,7 +26,7 @@ test "the variants are different and allowed, and separate as much as that many 
 
   allowed = plain_selection.allowed_variants(study)
   most = plain.rank(allowed.map(variant => row(study, effects, variant)))
-  expect selection.reachable.size == most
+  expect selection.reach.pivots().size == most
   expect plain.rank(selection.variants.map(variant => row(study, effects, variant)))
     == min(wanted, most)
 }
