@@ -30,3 +30,9 @@ test "the example is split, and a tiny or a tangled study isn't" {
   choices = names.map(name => "choice {name}: x, y\n").join("")
   expect best_for("{choices}interact {names.join(", ")}", 1 << 16) is none
 }
+
+test "a repeated forbid line doesn't put most of the choices in one group" {
+  choices = List.filled_by(12, at => "choice c{at}: x, y, z\n").join("")
+  split = best_for(choices + "forbid c0 = y\n".repeat(40), 354_294) else panic("not split")
+  expect split.all(group => group.count_ones() <= 6)
+}
