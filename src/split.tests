@@ -1,4 +1,6 @@
 import ./effects { requested }
+import ./grid { Grid }
+import ./pool { Pool }
 import /test/samples
 import ./study_file
 
@@ -35,4 +37,25 @@ test "a repeated forbid line doesn't put most of the choices in one group" {
   choices = List.filled_by(12, at => "choice c{at}: x, y, z\n").join("")
   split = best_for(choices + "forbid c0 = y\n".repeat(40), 354_294) else panic("not split")
   expect split.all(group => group.count_ones() <= 6)
+}
+
+// Each line names one of a few options, so the lines rule out many of the same variants.
+test "a split's tables stay near their limit, however the forbid lines overlap" (seed: Int) {
+  set_time_limit(120s)
+  var rng = random.new(seed)
+  (hubs, spokes, line_count) = (rng.between(1, 3), rng.between(1, 6), rng.below(150))
+  sample = samples.Sample {
+    option_counts: List.filled_by(12, _ => if rng.chance(0.3) { 2 } else { 3 }),
+    forbidden: List.filled_by(line_count, _ => [
+      (9 + rng.below(hubs), 1),
+      (8 - rng.below(spokes), 1),
+    ]),
+    interactions: [],
+  }
+
+  study = study_file.parse(sample.source())
+  (effects, pool) = (requested(study), Pool.of(study))
+  split = best_for(sample.source(), pool.count) else return
+  members = Grid.new(study, effects, pool, split).sides.sum(side => side.members.size)
+  expect F64(members * (effects.size + 30)) <= 1.5 * most_entries
 }
