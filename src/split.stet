@@ -2,7 +2,7 @@
 // together, and its row is the sum of theirs. Choices that share an effect stay in one group.
 import random
 import ./effects { Effect }
-import ./study { Pick, Study }
+import ./study { Pick, Study, Variant }
 
 // A set of choices, with a bit for each. A study has at most 22.
 pub type Choices = u32
@@ -28,8 +28,27 @@ pub fn choices_of(picks: [Pick]) -> Choices {
 // Some choices that have to stay together, and how many ways they can be set.
 type Cluster { choices: Choices, combinations: F64 }
 
-// The choices of an excluded combination, and the fraction of variants that it leaves.
-type Rule { choices: Choices, kept: F64 }
+// Excluded combinations may overlap, so the fractions that they leave can't be multiplied. They're
+// tried on some random variants instead, with a bit for each of those probes.
+const probe_words = 16
+const probe_count = 64 * probe_words
+
+// The probes that are ruled out by the excluded combinations of just these choices.
+type Rule { choices: Choices, hits: [u64; probe_words] }
+
+fn rules_of(study: Study, excluded: [List<Pick>]) -> List<Rule> {
+  var rng = random.new(1), rules = Map<Choices, Rule>()
+  probes = List.filled_by(probe_count, _ => Variant(u32(rng.below(study.combination_count()))))
+  for picks in excluded {
+    choices = choices_of(picks)
+    edit rule = rules.get_or_insert(choices, Rule { choices, hits: [0; probe_words] })
+    for at, probe in probes {
+      rule.hits[at / 64] |= u64(Int(study.has_all(probe, picks))) << (at % 64)
+    }
+  }
+
+  rules.values()
+}
 
 pub type Splitter { clusters: List<Cluster>, rules: List<Rule>, width: F64, size: Size }
 
@@ -55,10 +74,7 @@ pub fn Splitter.new(
 
   Splitter {
     clusters: sets.map(choices => Cluster { choices, combinations: combinations(study, choices) }),
-    rules: excluded.map(picks => {
-      choices = choices_of(picks)
-      Rule { choices, kept: 1.0 - 1.0 / combinations(study, choices) }
-    }),
+    rules: rules_of(study, excluded),
     width: F64(effects.size),
     size,
   }
@@ -134,15 +150,20 @@ fn Splitter.cost(self, split: Split) -> F64 {
   (chunks * per_chunk + once) * (1.0 + 0.25 * F64(min(spanning, 4)))
 }
 
+// Estimates how many ways to set the group aren't excluded. It errs high if few probes are left.
 fn Splitter.members(self, group: Choices) -> F64 {
   var count = 1.0
   for cluster in @clusters {
     if (cluster.choices & group) != 0 { count *= cluster.combinations }
   }
 
+  var hits = [u64(0); probe_words]
   for rule in @rules {
-    if (rule.choices & ~group) == 0 { count *= rule.kept }
+    if (rule.choices & ~group) != 0 { continue }
+
+    for at in 0..probe_words { hits[at] |= rule.hits[at] }
   }
 
-  max(count.round(), 1.0)
+  kept = 1.0 - F64(hits.sum(word => Int(word.count_ones()))) / F64(probe_count + 1)
+  max((count * kept).round(), 1.0)
 }
