@@ -106,3 +106,12 @@ test "simulated experiments scatter as much as the plan says" {
     expect (squares[column] / F64(runs) / (0.2 * 0.8 * variance)).is_near(1.0, 0.12)
   }
 }
+
+fn plan_for_only(variants: [List<Int>]) -> Plan {
+  plan_for(samples.allowing_only(variants).source(), variants.size)
+}
+
+test "a study is refused if floats can't hold its margins" {
+  chain = samples.doubling_chain(27) + [[1, 0, 0]]
+  expect plan_for_only(samples.renumbered(chain, 1)) fails Refusal.unstable
+}

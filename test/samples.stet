@@ -83,6 +83,57 @@ pub fn wide_sample(seed: Int, most_combinations: Int = 600, most_effects: Int = 
   sample
 }
 
+// Variants of three choices, in which each step's effects are found by doubling the step before's.
+// The chain starts at c0=o1, and ends at option `steps + 1` of c0.
+pub fn doubling_chain(steps: Int) -> List<List<Int>> {
+  var variants: List<List<Int>> = [[0, 0, 0]]
+  for at in 1..=steps {
+    variants.append([[at, at, 0], [at, 0, at], [at + 1, at, at]])
+  }
+
+  variants
+}
+
+// Lists each choice's new options in another order. Seed 0 keeps it, and 1 reverses it.
+pub fn renumbered(take variants: List<List<Int>>, seed: Int) -> List<List<Int>> {
+  var rng = random.new(seed)
+  for choice, count in option_counts_of(variants) {
+    var order = List<Int>.filled_by(count, option => option)
+    if seed == 1 { order[1..].reverse() } else if seed != 0 { rng.shuffle(edit order[1..]) }
+    for edit options in variants { options[choice] = order[options[choice]] }
+  }
+
+  variants
+}
+
+fn option_counts_of(variants: [List<Int>]) -> List<Int> {
+  var counts = List.filled(variants[0].size, 2)
+  for options in variants {
+    for choice, option in options { counts[choice] = max(counts[choice], option + 1) }
+  }
+
+  counts
+}
+
+// A study that forbids every variant but these.
+pub fn allowing_only(variants: [List<Int>]) -> Sample {
+  option_counts = option_counts_of(variants)
+  var forbidden = List<List<(Int, Int)>>()
+  for choice, count in option_counts {
+    used = Set.of(variants.map(options => copy options[..=choice]))
+    for start in Set.of(variants.map(options => copy options[..choice])) {
+      for option in 0..count {
+        options = start + [option]
+        if not used.has(options) {
+          forbidden.push(List.filled_by(options.size, at => (at, options[at])))
+        }
+      }
+    }
+  }
+
+  Sample { option_counts, forbidden, interactions: [] }
+}
+
 pub fn Sample.effect_count(self) -> Int {
   changes = @option_counts.map(count => count - 1)
   changes.sum() + @interactions.sum(((a, b)) => changes[a] * changes[b])
