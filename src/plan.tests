@@ -115,3 +115,50 @@ test "a study is refused if floats can't hold its margins" {
   chain = samples.doubling_chain(27) + [[1, 0, 0]]
   expect plan_for_only(samples.renumbered(chain, 1)) fails Refusal.unstable
 }
+
+// Each variant of a chain has one option that those before it lack. So that option's effect is the
+// variant's result, less the current checkout's and its other options' effects. This returns how
+// much of each variant's result goes into each option's effect.
+fn estimators(chain: [List<Int>]) -> Map<(Int, Int), List<F64>> {
+  var found = Map<(Int, Int), List<F64>>()
+  for at in 1..chain.size {
+    var weights = List.filled_by(chain.size, k => F64(Int(k == at) - Int(k == 0)))
+    picks = List.filled_by(3, choice => (choice, chain[at][choice])).filter(pick => pick.1 != 0)
+    for pick in picks {
+      known = found.get(pick) else continue
+      for k, weight in known { weights[k] -= weight }
+    }
+
+    new = picks.first_where(pick => not found.has(pick)) else panic("no new option")
+    found[new] = weights
+  }
+
+  found
+}
+
+test "however nearly inseparable the effects are, a plan's variances are right" {
+  set_time_limit(120s)
+  (steps, order) = (each(8, 14, 17, 20, 23, 26), each(0..6))
+  var straight = samples.doubling_chain(steps)
+  straight.insert(1, [1, 0, 0])
+  chain = samples.renumbered(straight, order)
+  plan = plan_for_only(chain) catch Refusal(refusal) {
+    expect refusal == :unstable and steps > 14
+    return
+  }
+
+  study = study_file.parse(samples.allowing_only(chain).source())
+  weights = estimators(chain)
+  for column, effect in requested(study) {
+    [pick] = effect.picks else continue
+    var expected = 0.0
+    for at, variant in plan.variants {
+      link =
+        chain.find(study.options_in(variant).map(option => Int(option))) else panic("forbidden")
+      expected += weights[(pick.choice, pick.option)][link].powi(2) / F64(plan.visitors[at])
+    }
+
+    :measured(variance, _) = plan.findings[column] else panic("not measured")
+    expect (variance / expected).is_near(1.0, 1e-4)
+  }
+}
