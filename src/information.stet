@@ -75,6 +75,12 @@ inline fn invert(edit matrix: [Vector], width: Size) -> F64? {
     own[home][lane] = reciprocal
   }
 
+  // Every pivot can be large and M still be nearly singular. So this also tests the pivot that each
+  // column would have had if it came last, which is its smallest.
+  for k, size in diagonal {
+    if 1.0 / matrix[k * stride + k / lanes][k % lanes] <= smallest_pivot * size { return none }
+  }
+
   log_determinant
 }
 
