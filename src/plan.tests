@@ -162,3 +162,13 @@ test "however nearly inseparable the effects are, a plan's variances are right" 
     expect (variance / expected).is_near(1.0, 1e-4)
   }
 }
+
+// Its effect is mixed with 2^61 - 1 times the first's, which is 0 modulo the prime.
+test "an effect isn't called separate because its mixture is a multiple of the prime" {
+  set_time_limit(120s)
+  plan = plan_for_only(samples.doubling_chain(61) + [[62, 62, 1]]) catch Refusal(:unstable) {
+    return
+  }
+
+  expect not plan.findings[1..].any(finding => finding.is_separate())
+}
