@@ -172,3 +172,24 @@ test "an effect isn't called separate because its mixture is a multiple of the p
 
   expect not plan.findings[1..].any(finding => finding.is_separate())
 }
+
+// Closing a chain into a ring pins down every effect, and tying a new option to its ends pins down
+// none. Either way, a difference of two powers of 2 turns up in the row reduction.
+test "long chains and rings get the findings that exact fractions would" {
+  set_time_limit(120s)
+  (steps, is_ring) = (each(5, 31, 61, 62), each(true, false))
+  variants = if is_ring {
+    open = samples.doubling_chain(steps)
+    samples.renumbered(open[..open.size - 1] + [[1, steps, steps]], steps)
+  } else {
+    samples.doubling_chain(steps) + [[steps + 1, steps + 1, each(1, 2)]]
+  }
+
+  plan = plan_for_only(variants) catch Refusal(:unstable) {
+    // The numbers are too small to reach the prime before then.
+    expect steps >= 61
+    return
+  }
+
+  expect plan.findings[1..].all(finding => finding.is_separate() == is_ring)
+}
