@@ -3,6 +3,7 @@ part proofs/plan
 
 import ./effects { Effect, are_for, marks, row }
 import ./information { Information }
+import ./mixture { Fit }
 import ./selection { Effort, VariantCount, select }
 import ./span { Shift, Span, prime }
 import ./study { Study, Variant, current, different_numbers_differ_in_an_option }
@@ -147,7 +148,10 @@ pub fn make(study: Study, effects: [Effect], request: Request) -> Plan {
   visitors = traffic.apportion(request.visitors, shares)
   if visitors.has(0) { fail Refusal.too_few_visitors }
 
-  information = Information.of(rows, visitors.map(count => F64(count))) else fail Refusal.unstable
+  weights = visitors.map(count => F64(count))
+  information = Information.of(rows, weights) else fail Refusal.unstable
+  confirm_mixtures(study, effects, chosen.variants, span, Fit.new(rows, weights, information))
+
   findings = List<Finding>.filled_by(effects.size, column => {
     if pivots.find(column) is some(at) {
       return :measured(information.variance(at), span.free_columns_using(column))
@@ -182,6 +186,17 @@ pub fn make(study: Study, effects: [Effect], request: Request) -> Plan {
     findings,
     allowed_count: chosen.allowed_count,
     variants_needed: chosen.reach.pivots().size,
+  }
+}
+
+// Fails unless floats agree with the span about what each effect that isn't measured is mixed with.
+fn confirm_mixtures(study: Study, effects: [Effect], variants: [Variant], span: Span, fit: Fit) {
+  pivots = span.pivots()
+  for column in span.free {
+    has_effect = variants.map(variant => study.has_all(variant, effects[column].picks))
+    partners: List<Size> =
+      span.pivots_behind(column).map(pivot => pivots.find(pivot) else panic("not a pivot"))
+    if not fit.is_mixture(has_effect, partners) { fail Refusal.unstable }
   }
 }
 

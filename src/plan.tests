@@ -163,14 +163,10 @@ test "however nearly inseparable the effects are, a plan's variances are right" 
   }
 }
 
-// Its effect is mixed with 2^61 - 1 times the first's, which is 0 modulo the prime.
+// The last variant mixes c1=o62 with 2^61 - 1 times the first effect, which is 0 modulo the prime.
 test "an effect isn't called separate because its mixture is a multiple of the prime" {
   set_time_limit(120s)
-  plan = plan_for_only(samples.doubling_chain(61) + [[62, 62, 1]]) catch Refusal(:unstable) {
-    return
-  }
-
-  expect not plan.findings[1..].any(finding => finding.is_separate())
+  expect plan_for_only(samples.doubling_chain(61) + [[62, 62, 1]]) fails Refusal.unstable
 }
 
 // Closing a chain into a ring pins down every effect, and tying a new option to its ends pins down

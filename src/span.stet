@@ -2,7 +2,7 @@
 //
 // Floats would need a threshold for "nearly 0", so this counts modulo the prime 2^61 - 1. It agrees
 // with exact fractions unless that prime happens to divide one of the matrix's determinants. Up to
-// 36 rows or columns, none is large enough for that.
+// 36 rows or columns, none is large enough for that. Beyond that, mixture.stet checks its findings.
 part proofs/span
 
 pub const prime = (1 << 61) - 1
