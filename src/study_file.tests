@@ -95,6 +95,11 @@ test "a mistake is reported with its line" {
 
 expect mistake_in("# nothing") == "0: no choices: add a line like `choice login: required, guest`"
 
+test "a comment can't swallow a forbid line that follows a lone carriage return" {
+  expect mistake_in(two_choices + "# Not yet.\rforbid login = guest")
+    == "3: this line has an unusual line break in it: end each line with LF or CR LF"
+}
+
 test "the limit on combinations is exact" {
   largest = List.filled_by(22, i => "choice c{i}: off, on\n").join("")
   expect parse(largest).combination_count() == max_combinations
