@@ -100,6 +100,23 @@ test "a comment can't swallow a forbid line that follows a lone carriage return"
     == "3: this line has an unusual line break in it: end each line with LF or CR LF"
 }
 
+test "whatever ends its lines, a study is read in full or refused" (seed: Int) {
+  // These are all that Unicode says must end a line.
+  odd = each("\n", "\r\n", "\r", "\u{b}", "\u{c}", "\u{85}", "\u{2028}", "\u{2029}")
+  source = samples.random_sample(seed).source()
+  var rng = random.new(seed), text = ""
+  for line in source.replace("forbid", "# why\nforbid").lines() {
+    text.add(line + if rng.chance(0.2) { odd } else { "\n" })
+  }
+
+  study = parse(text) catch _ {
+    expect not odd.ends_with("\n")
+    return
+  }
+
+  expect study == parse(source)
+}
+
 test "the limit on combinations is exact" {
   largest = List.filled_by(22, i => "choice c{i}: off, on\n").join("")
   expect parse(largest).combination_count() == max_combinations
