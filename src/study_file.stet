@@ -123,7 +123,14 @@ fn split_line(number: Int, text: Str) -> Line? {
     }
   }
 
+  // An editor may show this as two lines, and the second would be lost in a comment or a name.
   line = unicode.trim(text)
+  if line.char_list().any(c => c is '\u{b}'..='\r' | '\u{85}' | '\u{2028}' | '\u{2029}') {
+    fail Problem {
+      message: "this line has an unusual line break in it: end each line with LF or CR LF",
+    }
+  }
+
   if line.is_empty() or line.starts_with("#") { return none }
 
   end = line.find_in(ascii_set(" \t")) else line.size
