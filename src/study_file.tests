@@ -117,6 +117,14 @@ test "whatever ends its lines, a study is read in full or refused" (seed: Int) {
   expect study == parse(source)
 }
 
+test "a name is listed twice even if its accent is typed in two ways" {
+  (whole, parts) = ("caf\u{e9}", "cafe\u{301}")
+  expect mistake_in("choice shop: none, {whole}, {parts}") == "1: \"{parts}\" is listed twice"
+  expect mistake_in("choice {parts}: x, y\nchoice {whole}: x, y")
+    == "2: the choice \"{whole}\" is listed twice"
+  expect mistake_in("choice label: cafe, {whole}, CAFE") == "no mistake"
+}
+
 test "the limit on combinations is exact" {
   largest = List.filled_by(22, i => "choice c{i}: off, on\n").join("")
   expect parse(largest).combination_count() == max_combinations
