@@ -169,7 +169,7 @@ fn add_choice(edit study: Study, text: Str) {
     fail Problem { message: "a choice's name can't have a comma or an equals sign" }
   }
 
-  if study.choices.any(choice => choice.name == name) {
+  if study.choices.any(choice => unicode.nfc(choice.name) == unicode.nfc(name)) {
     fail Problem { message: "the choice \"{name}\" is listed twice" }
   }
 
@@ -274,26 +274,30 @@ fn find_choice(study: Study, name: Str) -> Size {
     else fail Problem { message: "there's no choice \"{name}\"" }
 }
 
-// Reads different names, separated by commas.
+// Reads different names, separated by commas. How an accent is typed doesn't make a name different,
+// but case does, since "Buy" and "BUY" are worth testing.
 fn read_names(text: Str) -> List<Text> {
   claim if succeeds {
     spells_names(text, result) and result.all_distinct(name => name)
   }
 
-  var names = Set<Text>()
+  var names = List<Text>(), seen = Set<Text>()
   for part in text.split(',') {
     invariant names.size <= text.parts(',').size
       and _rest.remaining() == text.parts(',')[names.size..]
-    invariant every at, name in names.keys() {
+    invariant every at, name in names {
       is_utf8(text.parts(',')[at]) and name == unicode.trim(text.parts(',')[at])
     }
 
+    invariant names.all_distinct(name => name)
+      and every name in names { seen.has(unicode.nfc(name)) }
+
     name = read_name(part)
-    if names.has(name) { fail Problem { message: "\"{name}\" is listed twice" } }
-    names.add(name)
+    if not seen.add(unicode.nfc(name)) { fail Problem { message: "\"{name}\" is listed twice" } }
+    names.push(name)
   }
 
-  names.keys()
+  names
 }
 
 fn read_name(text: Str) -> Str {
