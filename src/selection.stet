@@ -3,10 +3,10 @@ import ./effects { Effect, are_for }
 import ./exchange
 import ./field { Field }
 import ./pool { Pool, Survey }
+import ./span { Span }
 import ./split { Splitter }
 import ./study { Study, Variant, current, is_change, is_combination }
 import ./traffic { max_variants }
-import ./span
 
 pub type VariantCount = Int where 2 <= it <= max_variants
 pub type StartCount = Int where 1 <= it <= 1_000_000
@@ -19,7 +19,7 @@ pub data Selection {
 
   // What testing every allowed variant would separate. It takes one variant for each of its pivots,
   // counting the baseline.
-  reach: span.Span,
+  reach: Span,
 }
 
 // Picks `wanted` different variants, or all that are allowed if there aren't that many. Returns
