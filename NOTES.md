@@ -8,6 +8,14 @@
   variants. Should a larger one be sampled instead?
 - SPEC.md calls for scoring every possible swap, so the search does, though at first only roughly.
   Skipping swaps that a bound rules out would give the same reports, probably sooner. Is that allowed?
+- With too few variants, as many effects as possible get a margin, even if that mixes some. If
+  wallets need one of two new logins and those interact, `wallet=on` stays mixed however many variants
+  there are, since it's defined at today's login. Should such an interaction be dropped instead?
+- `choice a: x, y # new, untried` has the options `y # new` and `untried`, because a name may have
+  `#` in it. Should ` # ` start a comment? Likewise, names that differ only by an invisible character
+  count as different. Should they be refused?
+- With under two visitors for each variant, rounding decides whether the study is refused: the
+  example is accepted with 34 and refused with 43. Should each variant be given one visitor first?
 
 ## Rules that must always hold
 1. A forbidden combination never appears in a chosen variant.
@@ -27,4 +35,10 @@
   variants it would take.
 - Of effects that can't be separated, the earlier ones get a margin, marked as mixed, and the last
   gets none. That margin is for the mixture.
+- The report only says that more variants wouldn't help an effect if even all the allowed ones
+  couldn't measure it, or separate it from any effect that its line names.
+- A study is refused, with no report, if the arithmetic can't be trusted for its margins or for what's
+  mixed with what.
+- Two names that differ only in how an accent is typed count as one name listed twice. A `forbid` or
+  `interact` line has to spell a name exactly as its `choice` line does.
 - Shares are in hundredths of a percent, so an even split may differ by 0.01% between variants.

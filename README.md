@@ -22,7 +22,8 @@ Save this as small.txt:
 - `choice` lists two or more options, with the current one first. Names may have spaces.
 - `forbid` rules out every variant that has all of the options on its line.
 - `interact` asks for the interaction of each pair of the choices on its line.
-- A line that starts with `#` is a comment.
+- A line that starts with `#` is a comment. Anywhere else, `#` is part of a name, as in `#f00`.
+- Lines end with LF or CR LF. One that has another kind of line break inside it is refused.
 
 Then `tmp/checkouts small.txt --variants 8 --visitors 50000 --conversion 4.5` prints:
 
@@ -89,7 +90,7 @@ On four cores:
 
 | Study | Allowed variants | Options | Time | Memory |
 |-|-|-|-|-|
-| examples/checkout.txt | 4,752 | `--starts 5000` | 0.5 s | 3.1 MB |
+| examples/checkout.txt | 4,752 | `--starts 5000` | 0.5 s | 3.2 MB |
 | examples/mixed.txt | 52,030 | `--starts 500` | 0.3 s | 3.7 MB |
 | examples/threes.txt | 346,112 | `--variants 48 --starts 20` | 0.12 s | 5.8 MB |
 
@@ -116,11 +117,12 @@ The plan (src/plan.stet):
 - The shares add up to exactly 100%, and the visitors to exactly the number given.
 - Each variant keeps at least half of an even share, and its visitors are less than one away from
   that variant's share of them.
+- A study isn't refused for too few visitors if there are two for each variant.
 - If the chosen variants only ever have two effects together, neither is called separate. More
   generally, if the effects' sizes could be changed without any chosen variant showing it, none of
   those that changed is called separate. The program counts modulo the prime 2^61 - 1, so the proof
-  leaves out an effect that changes by a multiple of it. In theory that could matter once there are
-  over 36 variants and effects.
+  leaves out an effect that changes by a multiple of it. That can happen once there are over 36
+  variants and effects, so there's a check for it below.
 
 The report (src/report.stet):
 - The table of variants has a row for each one, with its visitors, and its option below each
@@ -135,6 +137,9 @@ the columns, the rest of the report, and passing the command line's options on a
   past this check.
 - Row reduction checks that each reciprocal it works out is right, and would panic if one weren't.
   The proof about separate effects relies on that.
+- Each effect without a margin is a combination of just the effects that it's said to be mixed with,
+  to within 0.0001 in floats, or the study is refused.
+- A study whose effects are too nearly inseparable for floats is refused.
 
 ### Only tested
 - Swap scores match a plain ratio of determinants, to within 0.0001 times the candidate's highest
@@ -149,5 +154,8 @@ the columns, the rest of the report, and passing the command line's options on a
 - No single swap improves a finished design, and the search finds known orthogonal designs.
 - The report marks only the effects that can't be measured separately, and names what each is mixed
   with and why, as plain elimination finds them.
-- The margins match Cramer's rule, a textbook A/B test and simulated experiments.
+- The margins match Cramer's rule, a textbook A/B test and simulated experiments. For nearly
+  inseparable effects they match exact ones to within 0.01% of their size.
+- With too few variants, an effect without a margin is only in them if the measured ones need it,
+  given the others that were kept out.
 - The choices and the effects come in the order that they were listed.
