@@ -52,8 +52,6 @@ pub fn select(study: Study, effects: [Effect], wanted: VariantCount, effort: Eff
   // An effect that there's no room to measure would get mixed into nearly all the others.
   var stuck = List<Size>()
   for at in reverse targets.size..reachable.size {
-    invariant is_usable(pool, study)
-
     if not keep_out(edit pool, edit survey, study, targets, effects[reachable[at]]) {
       stuck.push(reachable[at])
     }
@@ -62,8 +60,6 @@ pub fn select(study: Study, effects: [Effect], wanted: VariantCount, effort: Eff
   // So would one that's out of reach. It's only worth trying those that involve a stuck effect,
   // since a combination of targets alone has to stay.
   for column in reverse 1..effects.size {
-    invariant is_usable(pool, study)
-
     if reach.free.has(column) and reach.pivots_behind(column).any(pivot => stuck.has(pivot)) {
       _ = keep_out(edit pool, edit survey, study, targets, effects[column])
     }

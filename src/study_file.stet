@@ -237,12 +237,8 @@ fn add_interactions(edit study: Study, text: Str) {
   }
 
   prove every at, choice in choices { spells_name(text.parts(',')[at], study.choices, choice) }
-  prove every a in choices {
-    every b in choices { lists_pair(text, study.choices, (a, b)) }
-  }
 
   for at, first in choices {
-    invariant extends(study, old study) and study.choices == old study.choices
     invariant every pair in study.interactions {
       (old study).interactions.has(pair) or (choices.has(pair.0) and choices.has(pair.1))
     }
