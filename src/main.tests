@@ -75,6 +75,25 @@ test "it doesn't say that more variants wouldn't separate effects when they woul
   })
 }
 
+test "it doesn't promise that more variants would separate what none could" with scenarios {
+  study = """
+    choice badges: off, on
+    choice login: required, guest
+    choice cards: saved, typed
+    forbid login = guest, cards = saved
+    forbid login = required, cards = typed
+    """
+
+  with_tool(() => {
+    expect run_command("- --variants 3", input: study).stdout
+      .contains("cards=typed can't be separated from login=guest.")
+
+    output = run_command("- --variants 2", input: study).stdout
+    expect not output.contains("It takes at least")
+    expect output.contains("would still leave these mixed with others:\n  login=guest ")
+  })
+}
+
 test "a tiny margin isn't printed as 0" with scenarios {
   with_tool(() => {
     result = run_command("- --visitors 100000000000000 --conversion 10", input: "choice a: x, y")
