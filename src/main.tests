@@ -224,10 +224,11 @@ fn check_problems(output: Str, sample: Sample, chosen: [List<Int>]) {
   allowed = sample.allowed().map(options => [true] + names.map(name => has_effect(options, name)))
   reachable = plain.independent_columns(allowed)
 
-  var explained = List<Text>(), is_forbidden = false, is_final = false
+  var explained = List<Text>(), is_forbidden = false, is_short = false, is_final = false
   for line in output.replace(" x ", "*").lines() {
     if line.starts_with("Because") {
       is_forbidden = line.contains("forbidden")
+      is_short = line.contains("too few")
       is_final = line.contains("wouldn't help")
       if not is_final { expect digits_in(line) == reachable.size }
     }
@@ -236,7 +237,11 @@ fn check_problems(output: Str, sample: Sample, chosen: [List<Int>]) {
     name = problem.cut(' ').0
     explained.push(name)
     column = 1 + (names.find(name) else panic("no such effect"))
-    expect is_forbidden == not reachable.has(column)
+
+    // Too few variants are blamed if more would give it a margin, and forbid lines are if even all
+    // the allowed variants couldn't measure it by itself.
+    expect is_short == reachable.has(column)
+    expect is_forbidden == not plain.is_measurable(allowed, column)
 
     // It's a combination of the effects that are named, and every one of those is needed.
     listed = problem.trim_suffix(".").cut_text(" from ").1 else ""
