@@ -32,7 +32,7 @@
 - If there are too few variants for every effect, the options' own effects come first, and then the
   interactions, each in the order listed. The rest are kept out of the variants where that's
   possible, so that they don't get mixed into the others. The report names them, and says how many
-  variants it would take.
+  variants it would take. Those that would be mixed even then are listed apart.
 - Of effects that can't be separated, the earlier ones get a margin, marked as mixed, and the last
   gets none. That margin is for the mixture.
 - The report only says that more variants wouldn't help an effect if even all the allowed ones

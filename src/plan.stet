@@ -17,6 +17,8 @@ pub type Cause =
   | forbidden_combinations
   // No number of variants could measure the effect, but more would free one that it's mixed with.
   | both
+  // More variants would give the effect a margin, but no number of them could separate it.
+  | too_few_and_mixed
   | too_few_variants
 
 pub type Finding =
@@ -207,7 +209,10 @@ fn confirm_mixtures(study: Study, effects: [Effect], variants: [Variant], span: 
 
 // Says why an effect isn't measured. `reach` is the span of every allowed variant.
 fn cause_of(column: Size, mixed_with: [Size], reach: Span) -> Cause {
-  if not reach.free.has(column) { return :too_few_variants }
+  if not reach.free.has(column) {
+    is_separable = reach.free_columns_using(column).is_empty()
+    return if is_separable { :too_few_variants } else { :too_few_and_mixed }
+  }
 
   inseparable = reach.pivots_behind(column)
   if mixed_with.all(other => inseparable.has(other)) { :forbidden_combinations } else { :both }

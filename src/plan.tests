@@ -75,7 +75,8 @@ test "an effect is called separate just when the variants can measure it" (
   }
 
   // With as many variants as it says are needed, a shortage of them is never the cause.
-  is_short = plan.findings.any(finding => finding is :unmeasured(:too_few_variants, _))
+  is_short =
+    plan.findings.any(finding => finding is :unmeasured(:too_few_variants | :too_few_and_mixed, _))
   expect is_short == (wanted < plan.variants_needed)
 }
 

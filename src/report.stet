@@ -144,6 +144,7 @@ fn advice(cause: Cause, plan: Plan) -> Text {
     :forbidden_combinations =>
       "Because of the forbidden combinations, so more variants wouldn't help:"
     :both => "Because of the forbidden combinations, though {plan.variants_needed} variants would change what these are mixed with:"
+    :too_few_and_mixed => "Because there are too few variants, though with {plan.variants_needed} or more, the forbidden combinations would still leave these mixed with others:"
     :too_few_variants =>
       "Because there are too few variants. It takes at least {plan.variants_needed}:"
   }
