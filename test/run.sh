@@ -39,3 +39,14 @@ grep -q 'of the 4,194,304 allowed variants' combinations.out
   "$PROGRAM" - --variants 1000 --starts 1 > effects.out
 check_split effects.out 1000
 grep -q 'Every requested effect can be measured separately' effects.out
+
+# Twelve choices that all interact, with three million variants. This takes under a second.
+{
+  n=0
+  for last in 1 1 1 1 1 2 3 4 4 5 7 8; do n=$((n + 1)); echo "choice c$n: a, $(seq -s , "$last")"; done
+  echo 'forbid c1 = 1, c2 = 1'
+  echo "interact $(seq -s , -f c%g 12)"
+} > tangled
+timeout 20 "$PROGRAM" tangled > tangled.out || { echo 'the tangled study was slow, or failed'; exit 1; }
+check_split tangled.out 30
+grep -q 'It takes at least 666:' tangled.out
