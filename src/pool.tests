@@ -1,6 +1,7 @@
+import random
 import ./effects { requested }
 import /test/plain_selection
-import /test/samples
+import /test/samples { Sample }
 import ./study_file
 
 fn check_pool(study: Study, pool: Pool, expected: [Variant]) {
@@ -20,6 +21,38 @@ test "it holds the allowed variants, and its survey is that of trying them all" 
 test "so it does with many options and forbid lines" (seed: Int) {
   set_time_limit(120s)
   check_study(study_file.parse(samples.wide_sample(seed).source()))
+}
+
+// Many or all of the pairs of choices interact.
+fn tangled(take sample: Sample, seed: Int) -> Study {
+  var rng = random.new(seed)
+  (count, density) = (sample.option_counts.size, [0.5, 0.8, 1.0][rng.below(3)])
+  pairs = List.filled_by(count * count, at => (at / count, at % count))
+  sample.interactions = pairs.filter(((a, b)) => a < b and rng.chance(density))
+  study_file.parse(sample.source())
+}
+
+test "so it does when most choices interact" (seed: Int) {
+  set_time_limit(120s)
+  check_study(tangled(samples.random_sample(seed, most_choices: 6), seed))
+}
+
+// This is held to a test's usual limits, which leave no time to try each of millions of variants.
+test "a survey of twelve choices is quick, however they interact" (seed: Int) {
+  var rng = random.new(seed), option_counts: List<Int> = [2, 2, 2, 2, 2, 3, 4, 5, 5, 6, 8, 9]
+  rng.shuffle(edit option_counts)
+  forbidden = List<List<(Int, Int)>>.filled_by(rng.between(1, 3), _ => {
+    rng.sample(List<Int>.filled_by(12, at => at), 2).map(choice => (choice, 1))
+  })
+
+  study = tangled(Sample { option_counts, forbidden, interactions: [] }, seed)
+  effects = requested(study)
+
+  // Only the forbidden pairs are out of reach.
+  expect Pool.of(study).survey(study, effects).span.free.map(column => effects[column])
+    == effects.filter(
+      effect => study.forbidden.any(picks => picks.all(pick => effect.picks.has(pick)))
+    )
 }
 
 fn check_study(study: Study) {
