@@ -240,7 +240,7 @@ fn Surveyor.visit(self, edit survey: Survey, level: Size, start: Size, size: Siz
   count = @pool.count_before(start + size) - rank
   if count == 0 { return }
 
-  if count == 1 or @repeats_earlier_block(level, start, size) {
+  if count == 1 or @follows_earlier_blocks(level, start, size) {
     if survey.span.add(row(@study, @effects, @pool.variant_at(rank))) { survey.basis.push(rank) }
     return
   }
@@ -251,16 +251,23 @@ fn Surveyor.visit(self, edit survey: Survey, level: Size, start: Size, size: Siz
   }
 }
 
-// Whether a block's rows are those of an earlier block plus one fixed row, so that only its first
-// can add anything. That's so if setting one choice back to today's option keeps all its variants
-// in the pool, and that choice interacts with none that the block varies.
-fn Surveyor.repeats_earlier_block(self, level: Size, start: Size, size: Size) -> Bool {
+// Whether a block's rows are made of earlier blocks' rows and one fixed row, so that only its first
+// can add anything. An earlier block comes of setting choices back to today's option, and counts if
+// that keeps all the variants in the pool.
+fn Surveyor.follows_earlier_blocks(self, level: Size, start: Size, size: Size) -> Bool {
+  var distances = List<Size>()
   for at in level..@study.choices.size {
-    if @partners[at] < level { continue }
-
     choice = @study.choices[at]
     distance = choice.option_in(Variant(u32(start))) * Int(choice.place)
-    if distance > 0 and @pool.covers(start - distance, start, size) { return true }
+    if distance == 0 or not @pool.covers(start - distance, start, size) { continue }
+
+    // One choice will do, if it interacts with none that the block varies.
+    if @partners[at] >= level { return true }
+
+    // Any two will, since no effect has more than two picks. Add the rows with just one of them set
+    // back, and subtract those with both.
+    if distances.any(other => @pool.covers(start - distance - other, start, size)) { return true }
+    distances.push(distance)
   }
 
   false
