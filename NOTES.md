@@ -3,6 +3,10 @@
 ## Open questions
 - SPEC.md doesn't say what the experiment measures. The precision is worked out for a conversion
   rate, with effects that add up in percentage points.
+- The precision takes every variant to convert at about today's rate, and to get plenty of orders.
+  So a small experiment looks better than it is. In an A/B test at 3%, the effect under "detects" is
+  found 80% of the time with 100,000 visitors, 76% with 1,000 and 68% with 100. Should the report
+  warn when few orders are expected?
 - SPEC.md speaks of thousands of variants and gives no limit. Every possible swap is scored, so a
   study is refused if it has over 4,194,304 combinations or 999 effects, or asks for over 1,000
   variants. Should a larger one be sampled instead?
@@ -14,8 +18,13 @@
 - `choice a: x, y # new, untried` has the options `y # new` and `untried`, because a name may have
   `#` in it. Should ` # ` start a comment? Likewise, names that differ only by an invisible character
   count as different. Should they be refused?
+- A comma always ends a name, so `choice minimum: $1,000, $2,500` has four options. Should there be a
+  way to quote a name?
 - With under two visitors for each variant, rounding decides whether the study is refused: the
   example is accepted with 34 and refused with 43. Should each variant be given one visitor first?
+- What more variants would do is only worked out modulo a prime, so a study that's built to hit it
+  can get wrong advice. A ring of 61 doublings, in nearly 15,000 `forbid` lines, is told that more
+  variants wouldn't help an effect that all of them could measure. Is that worth exact arithmetic?
 
 ## Rules that must always hold
 1. A forbidden combination never appears in a chosen variant.

@@ -19,7 +19,8 @@ Save this as small.txt:
     forbid login = guest, cards = saved
     interact login, button
 
-- `choice` lists two or more options, with the current one first. Names may have spaces.
+- `choice` lists two or more options, with the current one first. Names may have spaces, but not
+  commas.
 - `forbid` rules out every variant that has all of the options on its line.
 - `interact` asks for the interaction of each pair of the choices on its line.
 - A line that starts with `#` is a comment. Anywhere else, `#` is part of a name, as in `#f00`.
@@ -54,9 +55,9 @@ Then `tmp/checkouts small.txt --variants 8 --visitors 50000 --conversion 4.5` pr
 
 `login=guest` is the change in conversion from that one switch, while any choice that it interacts
 with stays as it is today. `login=guest x button=top` is what the two add when they're together,
-beyond their own effects. The margins assume that no other choices interact, and that there are
-enough orders for the normal approximation. Each is for one effect, with no correction for looking
-at many.
+beyond their own effects. The margins assume that no other choices interact, that every variant
+converts at about today's rate, and that there are enough orders for the normal approximation. Each
+is for one effect, with no correction for looking at many.
 
 | Option | Default | |
 |-|-|-|
@@ -138,7 +139,8 @@ the columns, the rest of the report, and passing the command line's options on a
 - Row reduction checks that each reciprocal it works out is right, and would panic if one weren't.
   The proof about separate effects relies on that.
 - Each effect without a margin is a combination of just the effects that it's said to be mixed with,
-  to within 0.0001 in floats, or the study is refused.
+  to within 0.0001 in floats, or the study is refused. This covers the chosen variants, and not the
+  advice about what more of them would do.
 - A study whose effects are too nearly inseparable for floats is refused.
 
 ### Only tested
