@@ -122,6 +122,12 @@ test "each refusal has its exit code" with scenarios {
   })
 }
 
+test "a price isn't split in two at its comma" with scenarios {
+  study = "choice minimum: $1,000, $2,500\nchoice login: required, guest\n"
+  message = "line 1: a comma is between two digits: drop it from the number, or put a space after it if it separates options"
+  with_tool(() => { expect run_command("-", input: study) == refusal(1, message) })
+}
+
 // The words of each line of a table, from below its heading to the next blank line.
 fn table_below(output: Str, heading: Str) -> List<List<Text>> {
   lines = output.replace(" (current)", "").replace(" x ", "*").lines().map(line => "{line}")
