@@ -29,6 +29,13 @@ pub fn parse(text: Str) -> Study {
     }
   }
 
+  // No number is cut into two options.
+  claim if succeeds {
+    every line in written {
+      if after(:choice, line) is some(rest) { keeps_numbers_whole(rest) }
+    }
+  }
+
   // Nothing is made up.
   claim if succeeds {
     every choice in result.choices {

@@ -125,6 +125,31 @@ test "a name is listed twice even if its accent is typed in two ways" {
   expect mistake_in("choice label: cafe, {whole}, CAFE") == "no mistake"
 }
 
+test "options are refused just when a comma is directly between two digits" {
+  // Besides digits, these are their neighbors in ASCII, a letter and an Arabic digit.
+  ends = ["0", "5", "9", "/", ":", "x", "\u{663}"]
+  (left, comma, right) = (each(ends), each(",", ", ", " ,", ",\t"), each(ends))
+  (lead, tail) = each(("", "z"), ("a", ""), ("a, b", "y,z"))
+  text = "{two_choices}choice c:{lead}{left}{comma}{right}{tail}"
+  if comma == "," and "059".contains(left) and "059".contains(right) {
+    expect mistake_in(text).starts_with("3: a comma is between two digits")
+  } else {
+    options = parse(text).choices[2].options
+    expect options.join(",") == "{lead}{left},{right}{tail}".replace(" ", "")
+  }
+}
+
+test "a number's comma is reported, and not what splitting there would lead to" {
+  line = each("choice c:4,9", "choice c: 1,2,3", "choice c: $1,000, $2,000")
+  expect mistake_in(line).starts_with("1: a comma is between two digits")
+}
+
+test "a forbid or interact line may have a comma between digits" {
+  study = parse("choice a1: 1, 2\nchoice 2b: 1,two\nforbid a1 = 2,2b = 1\ninteract a1,2b")
+  expect allowed_names(study) == ["1 1", "1 two", "2 two"]
+  expect study.interactions == [(0, 1)]
+}
+
 test "the limit on combinations is exact" {
   largest = List.filled_by(22, i => "choice c{i}: off, on\n").join("")
   expect parse(largest).combination_count() == max_combinations

@@ -15,6 +15,16 @@ spec fn spells_names(text: Str, names: [Text]) -> Bool {
     and every at, part in parts { is_utf8(part) and names[at] == unicode.trim(part) }
 }
 
+// Whether no comma in the options of `NAME: OPTION, OPTION` has a digit on both sides.
+spec fn keeps_numbers_whole(text: Str) -> Bool {
+  (_, some(list)) = text.cut(':') else return true
+  every at in 1..list.size - 1 {
+    if list[at] == ',' {
+      not ('0' <= list[at - 1] <= '9' and '0' <= list[at + 1] <= '9')
+    }
+  }
+}
+
 // Whether the text is `CHOICE = OPTION, CHOICE = OPTION`, with the names of these picks.
 spec fn spells_picks(text: Str, choices: [Choice], picks: [Pick]) -> Bool {
   opaque
