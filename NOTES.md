@@ -18,8 +18,6 @@
 - `choice a: x, y # new, untried` has the options `y # new` and `untried`, because a name may have
   `#` in it. Should ` # ` start a comment? Likewise, names that differ only by an invisible character
   count as different. Should they be refused?
-- A comma always ends a name, so `choice minimum: $1,000, $2,500` has four options. Should there be a
-  way to quote a name?
 - With under two visitors for each variant, rounding decides whether the study is refused: the
   example is accepted with 34 and refused with 43. Should each variant be given one visitor first?
 - What more variants would do is only worked out modulo a prime, so a study that's built to hit it
@@ -33,6 +31,7 @@
 4. The fast swap scores match a plain version's, within tolerance.
 5. If the chosen variants can't separate effects that I asked for, the report says so.
 6. The precision that's printed is what the printed variants and split would really give me.
+7. A study that's accepted has no comma directly between two digits in its lists of options.
 
 ## Other rules
 - The chosen variants are all different. If fewer are allowed than were asked for, all are tested.

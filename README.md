@@ -20,7 +20,8 @@ Save this as small.txt:
     interact login, button
 
 - `choice` lists two or more options, with the current one first. Names may have spaces, but not
-  commas.
+  commas, and there's no quoting. A comma directly between two digits is refused, so write `$1000`
+  for one option, and `1, 2` for two.
 - `forbid` rules out every variant that has all of the options on its line.
 - `interact` asks for the interaction of each pair of the choices on its line.
 - A line that starts with `#` is a comment. Anywhere else, `#` is part of a name, as in `#f00`.
@@ -108,6 +109,7 @@ valid study is accepted, or that the search ends without a panic. That's only te
 Reading the study (src/study_file.stet, src/effects.stet):
 - Every `choice`, `forbid` and `interact` line is in the study, under the names that were written,
   and nothing else is. A choice's options keep their order, so the first is the current one.
+- No list of options has a comma directly between two digits.
 - Every new option has an effect, and so has every pair of them that may interact.
 
 The plan (src/plan.stet):

@@ -171,6 +171,12 @@ fn add_choice(edit study: Study, text: Str) {
   (before, some(list)) = text.cut(':')
     else fail Problem { message: "expected `choice NAME: OPTION, OPTION`" }
 
+  if has_comma_between_digits(list) {
+    fail Problem {
+      message: "a comma is between two digits: drop it from the number, or put a space after it if it separates options",
+    }
+  }
+
   name = read_name(before)
   if name.has(',') or name.has('=') {
     fail Problem { message: "a choice's name can't have a comma or an equals sign" }
@@ -190,6 +196,14 @@ fn add_choice(edit study: Study, text: Str) {
   }
 
   study.add_choice(name, options)
+}
+
+fn has_comma_between_digits(text: [u8]) -> Bool {
+  for at in 2..text.size {
+    if text[at - 2].is_digit() and text[at - 1] == ',' and text[at].is_digit() { return true }
+  }
+
+  false
 }
 
 fn add_forbidden(edit study: Study, text: Str) {

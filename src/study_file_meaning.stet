@@ -1,12 +1,15 @@
 // What the lines of a study's text mean, in the terms that the reader's claims use.
 part of study_file
 
-// Whether the text is `NAME: OPTION, OPTION`, with this choice's name and its options in order.
+// Whether the text is `NAME: OPTION, OPTION`, with this choice's name and its options in order,
+// and none of them is a piece of a number.
 spec fn spells_choice(text: Str, choice: Choice) -> Bool {
   opaque
 
   (name, some(list)) = text.cut(':') else return false
-  choice.name == unicode.trim(name) and spells_names(list, choice.options)
+  choice.name == unicode.trim(name)
+    and spells_names(list, choice.options)
+    and keeps_numbers_whole(text)
 }
 
 spec fn spells_names(text: Str, names: [Text]) -> Bool {

@@ -35,7 +35,7 @@ check_split combinations.out 30
 grep -q 'of the 4,194,304 allowed variants' combinations.out
 
 # The most effects and variants.
-{ choices 1 "a, $(seq -s , 124)"; echo 'choice d: a, 1, 2, 3, 4, 5, 6, 7'; echo 'interact c1, d'; } |
+{ choices 1 "a, $(seq -s ', ' 124)"; echo 'choice d: a, 1, 2, 3, 4, 5, 6, 7'; echo 'interact c1, d'; } |
   "$PROGRAM" - --variants 1000 --starts 1 > effects.out
 check_split effects.out 1000
 grep -q 'Every requested effect can be measured separately' effects.out
@@ -43,7 +43,7 @@ grep -q 'Every requested effect can be measured separately' effects.out
 # Twelve choices that all interact, with three million variants. This takes under a second.
 {
   n=0
-  for last in 1 1 1 1 1 2 3 4 4 5 7 8; do n=$((n + 1)); echo "choice c$n: a, $(seq -s , "$last")"; done
+  for last in 1 1 1 1 1 2 3 4 4 5 7 8; do n=$((n + 1)); echo "choice c$n: a, $(seq -s ', ' "$last")"; done
   echo 'forbid c1 = 1, c2 = 1'
   echo "interact $(seq -s , -f c%g 12)"
 } > tangled
