@@ -128,6 +128,14 @@ test "a price isn't split in two at its comma" with scenarios {
   with_tool(() => { expect run_command("-", input: study) == refusal(1, message) })
 }
 
+test "a comment after the options isn't read as more of them" with scenarios {
+  line = each("choice a: x, y # new, untried", "choice a: x, y # new, 1,000 tried")
+  with_tool(() => {
+    expect run_command("-", input: "choice login: required, guest\n{line}\n")
+      == refusal(1, "line 2: a comment needs a line of its own")
+  })
+}
+
 // The words of each line of a table, from below its heading to the next blank line.
 fn table_below(output: Str, heading: Str) -> List<List<Text>> {
   lines = output.replace(" (current)", "").replace(" x ", "*").lines().map(line => "{line}")
