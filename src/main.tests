@@ -136,6 +136,38 @@ test "a comment after the options isn't read as more of them" with scenarios {
   })
 }
 
+test "a comment's own line may hold anything, and a name may have a #" with scenarios {
+  study = """
+    # Over $1,000 # a comment may hold anything
+    choice field: design #2, PO #\u{20}
+    choice steps: 1,two
+    """
+
+  expected = """
+    Test every allowed variant (4). Visitors in all: 100,000.
+    Every requested effect can be measured separately.
+
+    VARIANTS
+    variant       share  visitors  field      steps
+    1 (current)  25.00%    25,000  design #2  1
+    2            25.00%    25,000  PO #       1
+    3            25.00%    25,000  design #2  two
+    4            25.00%    25,000  PO #       two
+
+    PRECISION
+    In percentage points, at a conversion rate of 3%. "margin" is for 95% confidence, and
+    "detects" is the smallest effect that would clear it 80% of the time.
+    effect      margin  detects
+    field=PO #   ±0.21     0.30
+    steps=two    ±0.21     0.30
+
+    """
+
+  with_tool(() => {
+    expect run_command("-", input: study) == CommandResult { stdout: expected }
+  })
+}
+
 // The words of each line of a table, from below its heading to the next blank line.
 fn table_below(output: Str, heading: Str) -> List<List<Text>> {
   lines = output.replace(" (current)", "").replace(" x ", "*").lines().map(line => "{line}")

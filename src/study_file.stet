@@ -36,6 +36,15 @@ pub fn parse(text: Str) -> Study {
     }
   }
 
+  // No comment is read as part of a name.
+  claim if succeeds {
+    every line in written {
+      every keyword: Keyword {
+        if after(keyword, line) is some(rest) { not holds_comment(rest) }
+      }
+    }
+  }
+
   // Nothing is made up.
   claim if succeeds {
     every choice in result.choices {

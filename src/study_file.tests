@@ -150,6 +150,28 @@ test "a forbid or interact line may have a comma between digits" {
   expect study.interactions == [(0, 1)]
 }
 
+test "a line is refused for a comment just when a # in it has a space or tab on both sides" {
+  line = each("choice c: x, y", "forbid login = guest", "interact login, button")
+  sides = ["", " ", "\t", "\u{a0}", "#"]
+  (left, right, line_end) = (each(sides), each(sides), each("", " \t\r\n"))
+
+  // The mark goes in each place after the keyword and its space.
+  for at in line.find_or_end(' ') + 1..=line.size {
+    (before, after) = (line[..at] + left, right + line[at..])
+    is_comment = [" ", "\t"].any(gap => before.ends_with(gap))
+      and [" ", "\t"].any(gap => after.starts_with(gap))
+      and not after.is_blank()
+
+    mistake = mistake_in("{two_choices}{before}#{after}{line_end}")
+    expect (mistake == "3: a comment needs a line of its own") == is_comment
+  }
+}
+
+test "a name may have a # that isn't between spaces" {
+  study = parse("choice PO #: #f00, design #2, y #new, PO #\nforbid PO #= PO # \t")
+  expect allowed_names(study) == ["#f00", "design #2", "y #new"]
+}
+
 test "the limit on combinations is exact" {
   largest = List.filled_by(22, i => "choice c{i}: off, on\n").join("")
   expect parse(largest).combination_count() == max_combinations

@@ -65,6 +65,13 @@ spec fn spells_name(text: [u8], choices: [Choice], at: Int) -> Bool {
 // The rest of a line, if it starts with this keyword.
 spec fn after(keyword: Keyword, line: Str) -> Str? { unicode.trim(line).strip_prefix(keyword.name) }
 
+// Whether some `#` has a space or a tab on both sides.
+spec fn holds_comment(text: Str) -> Bool {
+  any at in 1..text.size - 1 {
+    text[at] == '#' and text[at - 1] is ' ' | '\t' and text[at + 1] is ' ' | '\t'
+  }
+}
+
 // Whether the study has what a line asks for.
 spec fn follows(study: Study, keyword: Keyword, rest: Str) -> Bool {
   opaque
