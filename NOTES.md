@@ -15,9 +15,7 @@
 - With too few variants, as many effects as possible get a margin, even if that mixes some. If
   wallets need one of two new logins and those interact, `wallet=on` stays mixed however many variants
   there are, since it's defined at today's login. Should such an interaction be dropped instead?
-- `choice a: x, y # new, untried` has the options `y # new` and `untried`, because a name may have
-  `#` in it. Should ` # ` start a comment? Likewise, names that differ only by an invisible character
-  count as different. Should they be refused?
+- Names that differ only by an invisible character count as different. Should they be refused?
 - With under two visitors for each variant, rounding decides whether the study is refused: the
   example is accepted with 34 and refused with 43. Should each variant be given one visitor first?
 - What more variants would do is only worked out modulo a prime, so a study that's built to hit it
@@ -31,12 +29,14 @@
 4. The fast swap scores match a plain version's, within tolerance.
 5. If the chosen variants can't separate effects that I asked for, the report says so.
 6. The precision that's printed is what the printed variants and split would really give me.
-7. A study that's accepted has no comma directly between two digits in its lists of options.
+7. A study that's accepted has no comma directly between two digits in its lists of options, and no
+   comment inside a line: a `#` with a space or tab on both sides, before the line's trailing space.
 
 ## Other rules
 - The chosen variants are all different. If fewer are allowed than were asked for, all are tested.
 - A `forbid` line that rules out the current checkout is refused, and so is one that names a choice
   twice.
+- A line that has both a comment and a comma between digits is refused for the comment.
 - If there are too few variants for every effect, the options' own effects come first, and then the
   interactions, each in the order listed. The rest are kept out of the variants where that's
   possible, so that they don't get mixed into the others. The report names them, and says how many

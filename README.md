@@ -24,7 +24,10 @@ Save this as small.txt:
   for one option, and `1, 2` for two.
 - `forbid` rules out every variant that has all of the options on its line.
 - `interact` asks for the interaction of each pair of the choices on its line.
-- A line that starts with `#` is a comment. Anywhere else, `#` is part of a name, as in `#f00`.
+- A line that starts with `#` is a comment, and a comment needs a line of its own. Any other line is
+  refused if it has a `#` with a space or tab on both sides, not counting white space at its end.
+- Every other `#` is part of a name, as in `#f00`, `design #2` and `PO #`. So a comment with no space
+  after its `#` isn't noticed: `choice a: x, y #new` has an option named `y #new`.
 - Lines end with LF or CR LF. One that has another kind of line break inside it is refused.
 
 Then `tmp/checkouts small.txt --variants 8 --visitors 50000 --conversion 4.5` prints:
@@ -109,7 +112,8 @@ valid study is accepted, or that the search ends without a panic. That's only te
 Reading the study (src/study_file.stet, src/effects.stet):
 - Every `choice`, `forbid` and `interact` line is in the study, under the names that were written,
   and nothing else is. A choice's options keep their order, so the first is the current one.
-- No list of options has a comma directly between two digits.
+- No list of options has a comma directly between two digits, and no `choice`, `forbid` or
+  `interact` line has a `#` with a space or tab on both sides.
 - Every new option has an effect, and so has every pair of them that may interact.
 
 The plan (src/plan.stet):

@@ -14,6 +14,8 @@ pub fn Mistake.describe(self) -> Text {
 
 type Problem { message: Text }
 
+const blank = ascii_set(" \t")
+
 type Keyword = choice | forbid | interact
 type Line { number: Int, keyword: Keyword, rest: Str }
 
@@ -98,6 +100,10 @@ fn split_lines(written: [Str]) -> List<Line> {
     }
   }
 
+  claim if succeeds {
+    every line in result { not holds_comment(line.rest) }
+  }
+
   var lines = List<Line>()
   for index, text in written {
     number = index + 1
@@ -139,6 +145,10 @@ fn split_line(number: Int, text: Str) -> Line? {
     }
   }
 
+  claim if succeeds {
+    if result is some(found) { not holds_comment(found.rest) }
+  }
+
   // An editor may show this as two lines, and the second would be lost in a comment or a name.
   line = unicode.trim(text)
   if line.char_list().any(c => c is '\u{b}'..='\r' | '\u{85}' | '\u{2028}' | '\u{2029}') {
@@ -149,12 +159,25 @@ fn split_line(number: Int, text: Str) -> Line? {
 
   if line.is_empty() or line.starts_with("#") { return none }
 
-  end = line.find_in(ascii_set(" \t")) else line.size
+  end = line.find_in(blank) else line.size
   keyword = Keyword.from_name(line[..end]) else fail Problem {
     message: "expected choice, forbid or interact, but found \"{line[..end]}\"",
   }
 
-  Line { number, keyword, rest: line[end..] }
+  rest = line[end..]
+  if has_hash_between_blanks(rest) {
+    fail Problem { message: "a comment needs a line of its own" }
+  }
+
+  Line { number, keyword, rest }
+}
+
+fn has_hash_between_blanks(text: [u8]) -> Bool {
+  for at in 2..text.size {
+    if blank.has(text[at - 2]) and text[at - 1] == '#' and blank.has(text[at]) { return true }
+  }
+
+  false
 }
 
 fn add_line(edit study: Study, line: Line) {
