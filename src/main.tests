@@ -101,6 +101,75 @@ test "a tiny margin isn't printed as 0" with scenarios {
   })
 }
 
+fn rough_line(limit: Str) -> Text {
+  "With so few visitors, the figures are only rough where \"detects\" is {limit} or more.\n"
+}
+
+test "figures are called rough from where \"detects\" reaches half the rate, before rounding"
+    with scenarios {
+  (visitors, in_all, half, last_line) =
+    each((4060, "4,060", "2,030", rough_line("1.50")), (4062, "4,062", "2,031", ""))
+  expected = """
+    Test every allowed variant (2). Visitors in all: {in_all}.
+    Every requested effect can be measured separately.
+
+    VARIANTS
+    variant       share  visitors  login
+    1 (current)  50.00%     {half}  required
+    2            50.00%     {half}  guest
+
+    PRECISION
+    In percentage points, at a conversion rate of 3%. "margin" is for 95% confidence, and
+    "detects" is the smallest effect that would clear it 80% of the time.
+    effect       margin  detects
+    login=guest   ±1.05     1.50
+    {last_line}
+    """
+
+  with_tool(() => {
+    expect run_command("- --visitors {visitors}", input: "choice login: required, guest\n")
+      == CommandResult { stdout: expected }
+  })
+}
+
+test "a mixed effect can be rough too, and a high rate's limit is half of what's left"
+    with scenarios {
+  study = """
+    choice login: required, guest
+    choice cards: saved, typed
+    forbid login = guest, cards = saved
+    forbid login = required, cards = typed
+    """
+
+  expected = """
+    Test every allowed variant (2). Visitors in all: 1,000.
+    WARNING: 2 of the 2 requested effects can't be measured separately. See the end.
+
+    VARIANTS
+    variant       share  visitors  login     cards
+    1 (current)  50.00%       500  required  saved
+    2            50.00%       500  guest     typed
+
+    PRECISION
+    In percentage points, at a conversion rate of 90%. "margin" is for 95% confidence, and
+    "detects" is the smallest effect that would clear it 80% of the time.
+    effect       margin  detects
+    login=guest   ±3.72     5.32  only mixed with others: see the end
+    cards=typed       -        -  can't be measured
+    With so few visitors, the figures are only rough where "detects" is 5.00 or more.
+
+    WHAT CAN'T BE SEPARATED
+    Because of the forbidden combinations, so more variants wouldn't help:
+      cards=typed can't be separated from login=guest.
+
+    """
+
+  with_tool(() => {
+    expect run_command("- --visitors 1000 --conversion 90", input: study)
+      == CommandResult { stdout: expected }
+  })
+}
+
 test "each refusal has its exit code" with scenarios {
   with_tool(() => {
     expect run_command("x") == refusal(2, `"x": no such file or folder`)
