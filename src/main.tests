@@ -1,4 +1,5 @@
 // These tests run the real main on a simulated machine, and look only at what it prints.
+import random
 import server/scenarios { CommandResult, run_command }
 import ./plain
 import /test/samples { Sample }
@@ -237,14 +238,13 @@ test "a comment's own line may hold anything, and a name may have a #" with scen
   })
 }
 
-// The words of each line of a table, from below its heading to the next blank line.
+// The words of each line of a table, from below its heading to its last row.
 fn table_below(output: Str, heading: Str) -> List<List<Text>> {
   lines = output.replace(" (current)", "").replace(" x ", "*").lines().map(line => "{line}")
   start = lines.find_where(line => line.starts_with(heading)) else panic("no such table")
   rest = lines[start + 1..]
-  rest[..rest.find_where(line => line.is_empty()) else rest.size].map(
-    line => line.words().map(word => "{word}")
-  )
+  end = rest.find_where(line => line.is_empty() or line.starts_with("With so few")) else rest.size
+  rest[..end].map(line => line.words().map(word => "{word}"))
 }
 
 fn digits_in(cell: Str) -> Int {
@@ -282,10 +282,17 @@ test "they hold when options depend on each other" (seed: Int, wanted: Wanted) w
   check_report(samples.dependent_sample(seed), wanted, 100_000)
 }
 
-fn check_report(sample: Sample, wanted: Int, crowd: Int) {
+test "they hold at any rate, for small experiments and large" (seed: Int, wanted: Wanted)
+    with scenarios {
+  var rng = random.new(seed)
+  crowd = rng.between(40, 80) << rng.below(12)
+  check_report(samples.random_sample(seed), wanted, crowd, rate: F64(rng.between(2, 98)))
+}
+
+fn check_report(sample: Sample, wanted: Int, crowd: Int, rate: F64 = 3.0) {
   with_tool(() => {
-    result =
-      run_command("- --starts 1 --variants {wanted} --visitors {crowd}", input: sample.source())
+    flags = "--starts 1 --variants {wanted} --visitors {crowd} --conversion {rate}"
+    result = run_command("- {flags}", input: sample.source())
     expect result.exit_code == 0
 
     variants = table_below(result.stdout, "variant ")
@@ -298,11 +305,12 @@ fn check_report(sample: Sample, wanted: Int, crowd: Int) {
     expect variants.all(cells => 2 * digits_in(cells[1]) * variants.size >= 10_000)
 
     check_problems(result.stdout, sample, chosen)
-    check_precision(result.stdout, sample, chosen, variants.map(cells => F64(digits_in(cells[2]))))
+    visitors = variants.map(cells => F64(digits_in(cells[2])))
+    check_precision(result.stdout, sample, chosen, visitors, rate)
   })
 }
 
-fn check_precision(output: Str, sample: Sample, chosen: [List<Int>], visitors: [F64]) {
+fn check_precision(output: Str, sample: Sample, chosen: [List<Int>], visitors: [F64], rate: F64) {
   lines = table_below(output, "effect ")
   expect lines.size == sample.effect_count()
 
@@ -318,14 +326,58 @@ fn check_precision(output: Str, sample: Sample, chosen: [List<Int>], visitors: [
 
   measured = lines.filter(cells => cells[1] != "-")
   model = chosen.map(options => [true] + measured.map(cells => has_effect(options, cells[0])))
+  limit = if rate <= 50.0 { rate / 2.0 } else { 50.0 - rate / 2.0 }
+  var is_rough = false
   for at, cells in measured {
     margin = cells[1].trim_prefix("±").to_float() else panic("no margin")
-    expected = 100.0 * 1.959964 * (0.03 * 0.97 * plain.variance(model, visitors, at + 1)).sqrt()
+    expected = 1.959964 * (rate * (100.0 - rate) * plain.variance(model, visitors, at + 1)).sqrt()
     expect margin.is_near(expected, 0.00501)
 
     detects = cells[2].to_float() else panic("no number")
-    expect detects.is_near(expected * (1.959964 + 0.841621) / 1.959964, 0.00501)
+    unrounded = expected * (1.959964 + 0.841621) / 1.959964
+    expect detects.is_near(unrounded, 0.00501)
+    if unrounded >= limit { is_rough = true }
   }
+
+  expect output.count("rough") == Int(is_rough)
+  section = output.split_text("\nWHAT CAN'T BE SEPARATED").first() else panic("no report")
+  expect section.ends_with(rough_line(limit.to_fixed(2))) == is_rough
+}
+
+// The chance of each number of orders, from none up.
+fn order_chances(visitors: Int, rate: F64) -> List<F64> {
+  var log_chance = F64(visitors) * (1.0 - rate).ln()
+  List.filled_by(visitors + 1, orders => {
+    chance = log_chance.exp()
+    log_chance += (F64(visitors - orders) / F64(orders + 1) * rate / (1.0 - rate)).ln()
+    chance
+  })
+}
+
+// This counts orders exactly, where the program has the normal approximation.
+test "unless it's called rough, an A/B test finds the effect under \"detects\" over 75% of the time"
+    with scenarios {
+  (rate, arm) = (each(3.0, 20.0, 50.0, 90.0), each(50, 70, 150, 300, 600, 2100))
+  with_tool(() => {
+    output =
+      run_command("- --visitors {2 * arm} --conversion {rate}", input: "choice a: x, y").stdout
+    if output.contains("only rough") { return }
+
+    cells = table_below(output, "effect ")[0]
+    margin = cells[1].trim_prefix("±").to_float() else panic("no margin")
+    detects = cells[2].to_float() else panic("no number")
+    least_gap = (margin / 100.0 * F64(arm)).ceil().to_int() else panic("no gap")
+    for (low, high) in [(rate, rate + detects), (rate - detects, rate)] {
+      (worse, better) = (order_chances(arm, low / 100.0), order_chances(arm, high / 100.0))
+      var found = 0.0, far_enough_behind = 0.0
+      for orders in least_gap..=arm {
+        far_enough_behind += worse[orders - least_gap]
+        found += better[orders] * far_enough_behind
+      }
+
+      expect found > 0.75
+    }
+  })
 }
 
 fn rank_of(variants: [List<Int>], names: [Text]) -> Int {

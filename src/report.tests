@@ -1,5 +1,36 @@
+import ./plan { Finding }
+
 test "every share is printed exactly" {
   for share in 0..=10_000 {
     expect percent(share) == "{(F64(share) / 100.0).to_fixed(2)}%"
   }
+}
+
+fn precision_of(findings: [Finding], conversion: Percent) -> Text {
+  plan = Plan {
+    variants: [],
+    shares: [],
+    visitors: [],
+    findings,
+    allowed_count: 0,
+    variants_needed: 0,
+  }
+
+  precision_table(findings.map(_ => "name"), plan, conversion)
+}
+
+test "any effect that just reaches the limit makes the figures rough, but the baseline doesn't" {
+  // At a rate of 3%, this variance gives a "detects" of exactly 1.5.
+  tie = 0.0009851036362511798
+  expect (z_margin + z_power) * (3.0 * 97.0 * tie).sqrt() == 1.5
+
+  var findings: List<Finding> = List.filled(4, Finding.measured(tie * 0.999999, []))
+  column = each(0..4)
+  findings[column] = :measured(tie, [])
+  expect precision_of(findings, 3.0).ends_with(" is 1.50 or more.\n") == (column > 0)
+}
+
+test "a small limit shows two digits, as the table's figures do" {
+  findings: List<Finding> = [:measured(1.0, []), :measured(1.0, [])]
+  expect precision_of(findings, each(0.05, 99.95)).ends_with(" is 0.025 or more.\n")
 }
