@@ -3,10 +3,6 @@
 ## Open questions
 - SPEC.md doesn't say what the experiment measures. The precision is worked out for a conversion
   rate, with effects that add up in percentage points.
-- The precision takes every variant to convert at about today's rate, and to get plenty of orders.
-  So a small experiment looks better than it is. In an A/B test at 3%, the effect under "detects" is
-  found 80% of the time with 100,000 visitors, 76% with 1,000 and 68% with 100. Should the report
-  warn when few orders are expected?
 - SPEC.md speaks of thousands of variants and gives no limit. Every possible swap is scored, so a
   study is refused if it has over 4,194,304 combinations or 999 effects, or asks for over 1,000
   variants. Should a larger one be sampled instead?
@@ -31,6 +27,8 @@
 6. The precision that's printed is what the printed variants and split would really give me.
 7. A study that's accepted has no comma directly between two digits in its lists of options, and no
    comment inside a line: a `#` with a space or tab on both sides, before the line's trailing space.
+8. The report calls its figures rough just when some "detects" reaches the limit, which is half of the
+   conversion rate, or half of 100 minus the rate if that's smaller.
 
 ## Other rules
 - The chosen variants are all different. If fewer are allowed than were asked for, all are tested.

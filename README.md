@@ -63,6 +63,13 @@ beyond their own effects. The margins assume that no other choices interact, tha
 converts at about today's rate, and that there are enough orders for the normal approximation. Each
 is for one effect, with no correction for looking at many.
 
+A small experiment looks better than it is: at 3% with 100 visitors, an A/B test finds the effect
+under "detects" 68% of the time. So the limit for "detects" is half of the conversion rate, or half
+of 100 minus the rate if that's smaller. If any effect reaches it, before rounding, and whether it's
+mixed or not, this line follows the table:
+
+    With so few visitors, the figures are only rough where "detects" is 1.50 or more.
+
 | Option | Default | |
 |-|-|-|
 | `--variants N` | 30 | How many to test, including the current checkout |
@@ -164,6 +171,9 @@ the columns, the rest of the report, and passing the command line's options on a
   with and why, as plain elimination finds them.
 - The margins match Cramer's rule, a textbook A/B test and simulated experiments. For nearly
   inseparable effects they match exact ones to within 0.01% of their size.
+- The report calls its figures rough just when some "detects" reaches the limit. In the A/B tests
+  that were tried and aren't called rough, the effect under "detects" is found over 75% of the time,
+  by an exact count of orders.
 - With too few variants, an effect without a margin is only in them if the measured ones need it,
   given the others that were kept out.
 - The choices and the effects come in the order that they were listed.

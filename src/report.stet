@@ -87,17 +87,19 @@ fn variant_rows(study: Study, plan: Plan) -> List<List<Text>> {
 fn percent(share: Size) -> Text { "{share / 100}.{(share % 100).zero_pad(2)}%" }
 
 fn precision_table(names: [Text], plan: Plan, conversion: Percent) -> Text {
-  var rows: List<List<Text>> = [["effect", "margin", "detects"]]
+  // The figures take every variant to convert at about today's rate, and an effect this large is
+  // too far from that.
+  rough_from = min(conversion, 100.0 - conversion) / 2.0
+
+  var rows: List<List<Text>> = [["effect", "margin", "detects"]], is_rough = false
   for column in 1..names.size {
     match plan.findings[column] {
       :measured(variance, includes) => {
         error = (conversion * (100.0 - conversion) * variance).sqrt()
-        var cells: List<Text> = [
-          names[column],
-          "±{points(z_margin * error)}",
-          points((z_margin + z_power) * error),
-        ]
+        detects = (z_margin + z_power) * error
+        if detects >= rough_from { is_rough = true }
 
+        var cells: List<Text> = [names[column], "±{points(z_margin * error)}", points(detects)]
         if not includes.is_empty() { cells.push("only mixed with others: see the end") }
         rows.push(cells)
       }
@@ -105,11 +107,17 @@ fn precision_table(names: [Text], plan: Plan, conversion: Percent) -> Text {
     }
   }
 
+  caution = if is_rough {
+    "With so few visitors, the figures are only rough where \"detects\" is {points(rough_from)} or more.\n"
+  } else {
+    ""
+  }
+
   """
     PRECISION
     In percentage points, at a conversion rate of {conversion}%. "margin" is for 95% confidence, and
     "detects" is the smallest effect that would clear it 80% of the time.
-    {unicode.format_table(rows, [Align.left, :right, :right])}
+    {unicode.format_table(rows, [Align.left, :right, :right])}{caution}
     """
 }
 
