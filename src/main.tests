@@ -171,6 +171,50 @@ test "a mixed effect can be rough too, and a high rate's limit is half of what's
   })
 }
 
+fn too_few_visitors(needed: Int) -> CommandResult {
+  refusal(
+    1,
+    "there are too few visitors: it takes at least {needed}, which is two for each variant",
+  )
+}
+
+test "the example takes 60 visitors, however fewer would round" with scenarios {
+  visitors = each(34, 43, 59, 60)
+  with_tool(() => {
+    result = run_command("- --starts 1 --visitors {visitors}", input: samples.example.utf8_lossy())
+    expect if visitors < 60 { result == too_few_visitors(60) } else { result.exit_code == 0 }
+  })
+}
+
+test "a study that allows only four variants takes eight visitors" with scenarios {
+  study = "choice login: required, guest\nchoice steps: 1, 2\n"
+  expected = """
+    Test every allowed variant (4). Visitors in all: 8.
+    Every requested effect can be measured separately.
+
+    VARIANTS
+    variant       share  visitors  login     steps
+    1 (current)  25.00%         2  required  1
+    2            25.00%         2  guest     1
+    3            25.00%         2  required  2
+    4            25.00%         2  guest     2
+
+    PRECISION
+    In percentage points, at a conversion rate of 3%. "margin" is for 95% confidence, and
+    "detects" is the smallest effect that would clear it 80% of the time.
+    effect       margin  detects
+    login=guest  ±23.64    33.79
+    steps=2      ±23.64    33.79
+    With so few visitors, the figures are only rough where "detects" is 1.50 or more.
+
+    """
+
+  with_tool(() => {
+    expect run_command("- --visitors 7", input: study) == too_few_visitors(8)
+    expect run_command("- --visitors 8", input: study) == CommandResult { stdout: expected }
+  })
+}
+
 test "each refusal has its exit code" with scenarios {
   with_tool(() => {
     expect run_command("x") == refusal(2, `"x": no such file or folder`)
