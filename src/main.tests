@@ -333,6 +333,23 @@ test "they hold at any rate, for small experiments and large" (seed: Int, wanted
   check_report(samples.random_sample(seed), wanted, crowd, rate: F64(rng.between(2, 98)))
 }
 
+test "a study is refused until it has as many visitors as the refusal asks for" (
+  seed: Int,
+  wanted: Wanted,
+) with scenarios {
+  sample = samples.random_sample(seed)
+  needed = 2 * min(wanted, sample.allowed().size)
+  var rng = random.new(seed)
+  with_tool(() => {
+    for crowd in [rng.between(1, needed - 1), needed - 1] {
+      expect run_command("- --variants {wanted} --visitors {crowd}", input: sample.source())
+        == too_few_visitors(needed)
+    }
+  })
+
+  check_report(sample, wanted, needed)
+}
+
 fn check_report(sample: Sample, wanted: Int, crowd: Int, rate: F64 = 3.0) {
   with_tool(() => {
     flags = "--starts 1 --variants {wanted} --visitors {crowd} --conversion {rate}"

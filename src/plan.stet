@@ -99,10 +99,9 @@ pub fn make(study: Study, effects: [Effect], request: Request) -> Plan {
   // The current checkout isn't included in name only, and nor is any other variant.
   claim if succeeds { not result.visitors.has(0) }
 
-  // Two visitors for each variant are always enough.
-  claim if fails Refusal.too_few_visitors {
-    request.visitors < 2 * min(request.variants, study.allowed_count())
-  }
+  // Two visitors for each variant are always enough, and fewer never are.
+  claim (fails Refusal.too_few_visitors)
+    == (request.visitors < 2 * min(request.variants, study.allowed_count()))
 
   // If the effects' sizes could be shifted without any chosen variant showing it, then none of
   // those that moved is called separate.
