@@ -12,8 +12,6 @@
   wallets need one of two new logins and those interact, `wallet=on` stays mixed however many variants
   there are, since it's defined at today's login. Should such an interaction be dropped instead?
 - Names that differ only by an invisible character count as different. Should they be refused?
-- With under two visitors for each variant, rounding decides whether the study is refused: the
-  example is accepted with 34 and refused with 43. Should each variant be given one visitor first?
 - What more variants would do is only worked out modulo a prime, so a study that's built to hit it
   can get wrong advice. A ring of 61 doublings, in nearly 15,000 `forbid` lines, is told that more
   variants wouldn't help an effect that all of them could measure. Is that worth exact arithmetic?

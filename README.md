@@ -73,7 +73,7 @@ mixed or not, this line follows the table:
 | Option | Default | |
 |-|-|-|
 | `--variants N` | 30 | How many to test, including the current checkout |
-| `--visitors N` | 100000 | Visitors in the whole experiment |
+| `--visitors N` | 100000 | Visitors in the whole experiment: at least two for each variant that's tested |
 | `--conversion PERCENT` | 3 | Today's conversion rate |
 | `--starts N` | 4 to 500, by size | More random starts may find a better design |
 | `--seed N` | 1 | The same study, options and seed give the same report |
@@ -131,7 +131,8 @@ The plan (src/plan.stet):
 - The shares add up to exactly 100%, and the visitors to exactly the number given.
 - Each variant keeps at least half of an even share, and its visitors are less than one away from
   that variant's share of them.
-- A study isn't refused for too few visitors if there are two for each variant.
+- A study is refused for too few visitors just when it has under two for each variant that would be
+  tested, and the refusal holds the number that it takes. In a plan, every variant gets a visitor.
 - If the chosen variants only ever have two effects together, neither is called separate. More
   generally, if the effects' sizes could be changed without any chosen variant showing it, none of
   those that changed is called separate. The program counts modulo the prime 2^61 - 1, so the proof
@@ -147,8 +148,6 @@ The proofs stop at that table's cells and the summary. Writing a share as a perc
 the columns, the rest of the report, and passing the command line's options on are only tested.
 
 ### Checked on every run
-- Each variant gets at least one visitor, or the study is refused. It's proved that no plan gets
-  past this check.
 - Row reduction checks that each reciprocal it works out is right, and would panic if one weren't.
   The proof about separate effects relies on that.
 - Each effect without a margin is a combination of just the effects that it's said to be mixed with,

@@ -47,7 +47,7 @@ fn main() -> u8 {
       Mistake(mistake) => mistake.describe()
       TooManyEffects(excess) =>
         "the study has {excess.count} effects, and the limit is {max_effects}"
-      Refusal(refusal) => refusal.message
+      Refusal(refusal) => refusal.describe()
     })
   }
 

@@ -220,8 +220,7 @@ test "each refusal has its exit code" with scenarios {
     expect run_command("x") == refusal(2, `"x": no such file or folder`)
     expect run_command("-", input: "choice a: x, y\nforbid b = y")
       == refusal(1, `line 2: there's no choice "b"`)
-    expect run_command("- --visitors 1", input: "choice a: x, y")
-      == refusal(1, "there are too few visitors for every variant to get one")
+    expect run_command("- --visitors 1", input: "choice a: x, y") == too_few_visitors(4)
 
     options = List.filled_by(1001, at => "o{at}").join(",")
     expect run_command("-", input: "choice a: {options}")

@@ -4,6 +4,7 @@ part proofs/plan
 import ./effects { Effect, are_for, marks, row }
 import ./information { Information }
 import ./mixture { Fit }
+import ./pool { Pool }
 import ./selection { Effort, VariantCount, select }
 import ./span { Shift, Span, prime }
 import ./study { Study, Variant, current, different_numbers_differ_in_an_option }
@@ -38,9 +39,14 @@ pub data Plan {
   variants_needed: Size,  // To measure all that the forbidden combinations leave measurable.
 }
 
-pub table Refusal  | message: Str {
-  too_few_visitors | "there are too few visitors for every variant to get one"
-  unstable         | "the effects are too nearly inseparable for their precision to be worked out"
+pub type Refusal = too_few_visitors(needed: Int) | unstable
+
+pub fn Refusal.describe(self) -> Text {
+  match self {
+    :too_few_visitors(needed) =>
+      "there are too few visitors: it takes at least {needed}, which is two for each variant"
+    :unstable => "the effects are too nearly inseparable for their precision to be worked out"
+  }
 }
 
 spec fn is_hidden(shift: Shift, study: Study, effects: [Effect], variants: [Variant]) -> Bool {
@@ -100,8 +106,9 @@ pub fn make(study: Study, effects: [Effect], request: Request) -> Plan {
   claim if succeeds { not result.visitors.has(0) }
 
   // Two visitors for each variant are always enough, and fewer never are.
-  claim (fails Refusal.too_few_visitors)
-    == (request.visitors < 2 * min(request.variants, study.allowed_count()))
+  spec enough = 2 * min(request.variants, study.allowed_count())
+  claim (fails Refusal.too_few_visitors(_)) == (request.visitors < enough)
+  claim if fails Refusal.too_few_visitors(asked_for) { asked_for == enough }
 
   // If the effects' sizes could be shifted without any chosen variant showing it, then none of
   // those that moved is called separate.
@@ -124,6 +131,12 @@ pub fn make(study: Study, effects: [Effect], request: Request) -> Plan {
         }
       }
     }
+  }
+
+  // The allowed variants take time to count, and only matter here if the visitors might fall short.
+  if request.visitors < 2 * request.variants {
+    needed = 2 * min(request.variants, Pool.of(study).count)
+    if request.visitors < needed { fail Refusal.too_few_visitors(needed) }
   }
 
   chosen = select(study, effects, request.variants, request.effort) else fail Refusal.unstable
@@ -152,8 +165,6 @@ pub fn make(study: Study, effects: [Effect], request: Request) -> Plan {
 
   shares = traffic.shares(rows) else fail Refusal.unstable
   visitors = traffic.apportion(request.visitors, shares)
-  if visitors.has(0) { fail Refusal.too_few_visitors }
-
   weights = visitors.map(count => F64(count))
   information = Information.of(rows, weights) else fail Refusal.unstable
   confirm_mixtures(study, effects, chosen.variants, span, Fit.new(rows, weights, information))

@@ -56,8 +56,9 @@ test "the current checkout may be all that's allowed" {
   expect plan.shares == [10_000] and plan.visitors == [100_000]
 }
 
-test "every variant needs a visitor" {
-  expect plan_for(two_choices, 4, 3) fails Refusal.too_few_visitors
+test "every variant needs two visitors, even if it's the only one" {
+  expect plan_for(two_choices, 4, 3) fails Refusal.too_few_visitors(8)
+  expect plan_for("choice a: off, on\nforbid a=on", 30, 1) fails Refusal.too_few_visitors(2)
 }
 
 type Wanted = Int where 2 <= it <= 24
