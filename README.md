@@ -22,12 +22,13 @@ Save this as small.txt:
 - `choice` lists two or more options, with the current one first. Names may have spaces, but not
   commas, and there's no quoting. A comma directly between two digits is refused, so write `$1000`
   for one option, and `1, 2` for two.
+- Names that differ by an invisible character are different names.
 - `forbid` rules out every variant that has all of the options on its line.
 - `interact` asks for the interaction of each pair of the choices on its line.
 - A line that starts with `#` is a comment, and a comment needs a line of its own. Any other line is
   refused if it has a `#` with a space or tab on both sides, not counting white space at its end.
-- Every other `#` is part of a name, as in `#f00`, `design #2` and `PO #`. So a comment with no space
-  after its `#` isn't noticed: `choice a: x, y #new` has an option named `y #new`.
+- Every other `#` is part of a name, as in `#f00`, `design #2` and `PO #`. So a comment with no
+  space after its `#` isn't noticed: `choice a: x, y #new` has an option named `y #new`.
 - Lines end with LF or CR LF. One that has another kind of line break inside it is refused.
 
 Then `tmp/checkouts small.txt --variants 8 --visitors 50000 --conversion 4.5` prints:
@@ -57,6 +58,7 @@ Then `tmp/checkouts small.txt --variants 8 --visitors 50000 --conversion 4.5` pr
     login=guest x button=top      ±0.94     1.35
     login=guest x button=sticky   ±0.94     1.35
 
+The outcome is always a conversion rate, and effects add up in percentage points.
 `login=guest` is the change in conversion from that one switch, while any choice that it interacts
 with stays as it is today. `login=guest x button=top` is what the two add when they're together,
 beyond their own effects. The margins assume that no other choices interact, that every variant
@@ -69,6 +71,13 @@ of 100 minus the rate if that's smaller. If any effect reaches it, before roundi
 mixed or not, this line follows the table:
 
     With so few visitors, the figures are only rough where "detects" is 1.50 or more.
+
+An interaction that was asked for is never dropped to unmix an option. If wallets need one of two
+new logins, and those choices interact, then `wallet=on` stays mixed however many variants there
+are, since it's defined at today's login.
+
+Advice about what more variants would do is only worked out modulo a prime, so a study that's built
+to hit that prime can get wrong advice. The one that's known has nearly 15,000 `forbid` lines.
 
 | Option | Default | |
 |-|-|-|
@@ -106,10 +115,10 @@ On four cores:
 | examples/mixed.txt | 52,030 | `--starts 500` | 0.3 s | 3.7 MB |
 | examples/threes.txt | 346,112 | `--variants 48 --starts 20` | 0.12 s | 5.8 MB |
 
-A study may have up to 4,194,304 combinations, 999 effects and 1,000 chosen variants. Time grows
-with the allowed variants, times the square of the number chosen, and for a study that can't be
-split, times the effects too. So one that's near all three limits at once won't finish in useful
-time.
+A study may have up to 4,194,304 combinations, 999 effects and 1,000 chosen variants. A larger one
+is refused, since nothing is sampled and every swap is scored. Time grows with the allowed variants,
+times the square of the number chosen, and for a study that can't be split, times the effects too.
+So one that's near all three limits at once won't finish in useful time.
 
 ## What's proved, and what's tested
 ### Proved
