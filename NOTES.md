@@ -15,6 +15,11 @@ None.
    end.
 8. The report calls its figures rough just when some "detects" reaches the limit, which is half of
    the conversion rate, or half of 100 minus the rate if that's smaller.
+9. The checkout named best is allowed, the results predict it, and no other such variant beats it by
+   more than a tie.
+10. The results never call an effect separate, better or worse if the tested variants can't separate
+    it.
+11. A sheet that's printed, and then filled in, reads back as exactly the planned variants.
 
 ## Other rules
 - The chosen variants are all different. If fewer are allowed than were asked for, all are tested.
@@ -32,7 +37,17 @@ None.
   worked out modulo the prime 2^61 - 1, so it can be wrong for a study that's built to hit the
   prime.
 - A study is refused, with no report, if the arithmetic can't be trusted for its margins or for
-  what's mixed with what.
+  what's mixed with what. So are results, and also if it can't be trusted for their fit.
 - Two names that differ only in how an accent is typed count as one name listed twice. A `forbid` or
-  `interact` line has to spell a name exactly as its `choice` line does.
+  `interact` line, or a sheet, has to spell a name exactly as its `choice` line does.
 - Shares are in hundredths of a percent, so an even split may differ by 0.01% between variants.
+- A sheet's first two columns are ignored in its heading too. The next two have to be `visitors` and
+  `orders`, in that order.
+- An empty count isn't plain digits, so a variant that wasn't run needs 0s, or its line removed. A
+  line with no visitors is checked like any other.
+- A double quote inside an unquoted cell is part of the cell. A quoted cell may span lines, and a
+  refusal then names the line that its row starts on. One that's never closed is refused.
+- A sheet that isn't UTF-8 is refused with exit code 1, as a study is.
+- With `--results`, the planning options are unused, but a wrong one still exits 2.
+- The overall rate has two decimals, or more if it takes that to show two digits.
+- Results list what can't be separated in the order of the effects.
