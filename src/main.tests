@@ -489,3 +489,49 @@ fn check_problems(output: Str, sample: Sample, chosen: [List<Int>]) {
   expect explained.sorted()
     == table.filter(cells => cells[1] == "-").map(cells => copy cells[0]).sorted()
 }
+
+test "a sheet has the plan, with room for the results and its quotes doubled" with scenarios {
+  study = """
+    choice login: required, guest
+    choice label: Pay, Say "Buy now"
+    choice cards: saved, typed
+    forbid login = guest, cards = saved
+    """
+
+  expected = [
+    `variant,share,visitors,orders,login,label,cards`,
+    `1,14.65,,,required,Pay,saved`,
+    `2,14.65,,,required,"Say ""Buy now""",saved`,
+    `3,20.70,,,required,Pay,typed`,
+    `4,14.65,,,guest,Pay,typed`,
+    `5,20.70,,,required,"Say ""Buy now""",typed`,
+    `6,14.65,,,guest,"Say ""Buy now""",typed`,
+  ]
+
+  with_tool(() => {
+    expect run_command("- --sheet", input: study)
+      == CommandResult { stdout: expected.join("\n") + "\n" }
+  })
+}
+
+test "a sheet has the report's variants and shares, and its warning goes to standard error" (
+  seed: Int,
+  wanted: Wanted,
+) with scenarios {
+  study = samples.random_sample(seed).source()
+  with_tool(() => {
+    printed = run_command("- --starts 1 --variants {wanted}", input: study).stdout
+    result = run_command("- --starts 1 --variants {wanted} --sheet", input: study)
+    expect result.exit_code == 0
+    expect result.stdout.lines()[1..].map(line => "{line}")
+      == table_below(printed, "variant ").map(cells => {
+        "{cells[0]},{cells[1].trim_suffix("%")},,,{cells[3..].join(",")}"
+      })
+
+    heading = "WHAT CAN'T BE SEPARATED\n"
+    expect result.stderr == match printed.cut_text(heading).1 {
+      some(problems) => "{printed.lines()[1]}\n\n{heading}{problems}"
+      none => ""
+    }
+  })
+}

@@ -23,6 +23,12 @@ pub fn write(study: Study, effects: [Effect], plan: Plan, conversion: Percent) -
   sections.join("\n")
 }
 
+// The parts of the report that warn, or none if it has no warning.
+pub fn warning(study: Study, effects: [Effect], plan: Plan) -> Text? {
+  if plan.findings.all(finding => finding.is_separate()) { return none }
+  "{verdict(plan)}\n{problems(effects.map(effect => effect.name(study)), plan)}"
+}
+
 fn summary(plan: Plan) -> Text {
   claim result.ends_with(verdict(plan))
 
@@ -83,8 +89,10 @@ fn variant_rows(study: Study, plan: Plan) -> List<List<Text>> {
   })
 }
 
+fn percent(share: Size) -> Text { "{percentage(share)}%" }
+
 // A share is in hundredths of a percent.
-fn percent(share: Size) -> Text { "{share / 100}.{(share % 100).zero_pad(2)}%" }
+pub fn percentage(share: Size) -> Text { "{share / 100}.{(share % 100).zero_pad(2)}" }
 
 fn precision_table(names: [Text], plan: Plan, conversion: Percent) -> Text {
   // The figures take every variant to convert at about today's rate, and an effect this large is
