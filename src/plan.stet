@@ -1,9 +1,8 @@
 // Plans an experiment: its variants, their traffic, and what it will be able to measure.
 part proofs/plan
 
-import ./effects { Effect, are_for, marks, row }
-import ./information { Information }
-import ./mixture { Fit }
+import ./effects { Effect, are_for, marks }
+import ./model { Finding, Model, is_hidden }
 import ./pool { Pool }
 import ./selection { Effort, VariantCount, select }
 import ./span { Shift, Span, prime }
@@ -22,19 +21,12 @@ pub type Cause =
   | too_few_and_mixed
   | too_few_variants
 
-pub type Finding =
-  // `variance` is for a visitor's outcome with a variance of 1. The effects at the positions in
-  // `includes` can't be separated from this one, so they're part of what is measured.
-  | measured(variance: F64, includes: List<Size>)
-  // In the chosen variants, it's a combination of these effects. If there are none, no variant has
-  // it.
-  | unmeasured(cause: Cause, mixed_with: List<Size>)
-
 pub data Plan {
   variants: List<Variant>,
   shares: List<Size>,       // For each variant, in hundredths of a percent.
   visitors: List<Size>,     // For each variant.
   findings: List<Finding>,  // For each effect, including the baseline.
+  causes: List<Cause?>,     // For each effect, why it isn't measured.
   allowed_count: Size,
   variants_needed: Size,  // To measure all that the forbidden combinations leave measurable.
 }
@@ -47,10 +39,6 @@ pub fn Refusal.describe(self) -> Text {
       "there are too few visitors: it takes at least {needed}, which is two for each variant"
     :unstable => "the effects are too nearly inseparable for their precision to be worked out"
   }
-}
-
-spec fn is_hidden(shift: Shift, study: Study, effects: [Effect], variants: [Variant]) -> Bool {
-  every variant in variants { shift.is_hidden_from(marks(study, effects, variant)) }
 }
 
 spec fn go_together(study: Study, a: Effect, b: Effect, variants: [Variant]) -> Bool {
@@ -150,41 +138,15 @@ pub fn make(study: Study, effects: [Effect], request: Request) -> Plan {
   }
 
   // What can be measured is worked out afresh from the chosen variants, whatever the search meant.
-  var span = Span.new(effects.size)
-  for at, variant in chosen.variants {
-    invariant every shift: Shift {
-      if is_hidden(shift, study, effects, chosen.variants[..at]) { span.misses(shift) }
-    }
-
-    _ = span.add(row(study, effects, variant))
-  }
-
-  pivots = span.pivots()
-  measured = pivots.map(column => effects[column])
-  rows = List.filled_by(chosen.variants.size, at => row(study, measured, chosen.variants[at]))
-
-  shares = traffic.shares(rows) else fail Refusal.unstable
+  model = Model.of(study, effects, chosen.variants)
+  shares = traffic.shares(model.rows) else fail Refusal.unstable
   visitors = traffic.apportion(request.visitors, shares)
-  weights = visitors.map(count => F64(count))
-  information = Information.of(rows, weights) else fail Refusal.unstable
-  confirm_mixtures(study, effects, chosen.variants, span, Fit.new(rows, weights, information))
-
-  findings = List<Finding>.filled_by(effects.size, column => {
-    if pivots.find(column) is some(at) {
-      return :measured(information.variance(at), span.free_columns_using(column))
-    }
-
-    mixed_with = span.pivots_behind(column)
-    :unmeasured(cause_of(column, mixed_with, chosen.reach), mixed_with)
+  information = model.information(visitors.map(count => F64(count))) else fail Refusal.unstable
+  findings = model.findings(information)
+  causes = List<Cause?>.filled_by(findings.size, column => {
+    :unmeasured(mixed_with) = findings[column] else return none
+    cause_of(column, mixed_with, chosen.reach)
   })
-
-  prove every shift: Shift {
-    if span.misses(shift) {
-      every column, finding in findings {
-        if finding.is_separate() { shift.at(column) % prime == 0 }
-      }
-    }
-  }
 
   prove every a in 0..effects.size {
     every b in 0..effects.size {
@@ -201,19 +163,9 @@ pub fn make(study: Study, effects: [Effect], request: Request) -> Plan {
     shares,
     visitors,
     findings,
+    causes,
     allowed_count: chosen.allowed_count,
     variants_needed: chosen.reach.pivots().size,
-  }
-}
-
-// Fails unless floats agree with the span about what each effect that isn't measured is mixed with.
-fn confirm_mixtures(study: Study, effects: [Effect], variants: [Variant], span: Span, fit: Fit) {
-  pivots = span.pivots()
-  for column in span.free {
-    has_effect = variants.map(variant => study.has_all(variant, effects[column].picks))
-    partners: List<Size> =
-      span.pivots_behind(column).map(pivot => pivots.find(pivot) else panic("not a pivot"))
-    if not fit.is_mixture(has_effect, partners) { fail Refusal.unstable }
   }
 }
 
@@ -227,6 +179,3 @@ fn cause_of(column: Size, mixed_with: [Size], reach: Span) -> Cause {
   inseparable = reach.pivots_behind(column)
   if mixed_with.all(other => inseparable.has(other)) { :forbidden_combinations } else { :both }
 }
-
-// Whether the effect can be measured by itself.
-pub fn Finding.is_separate(self) -> Bool { self is :measured(_, includes) and includes.is_empty() }

@@ -1,5 +1,6 @@
 import random
-import ./effects { requested }
+import ./effects { requested, row }
+import ./information { Information }
 import ./plain
 import /test/samples
 import ./study_file
@@ -15,25 +16,26 @@ test "two changes that only come together can't be separated" {
   plan = plan_for(two_choices + "forbid a=on, b=off\nforbid a=off, b=on", 30)
   expect plan.variants.size == 2
   expect plan.findings[1] is :measured(_, includes) and includes == [2]
-  expect plan.findings[2] == :unmeasured(:forbidden_combinations, [1])
+  expect plan.findings[2] == :unmeasured([1]) and plan.causes[2] == :forbidden_combinations
 }
 
 test "a forbidden pair has no interaction to measure, and that costs the others nothing" {
   plan = plan_for(two_choices + "forbid a=on, b=on\ninteract a, b", 30)
   expect plan.findings[1].is_separate() and plan.findings[2].is_separate()
-  expect plan.findings[3] == :unmeasured(:forbidden_combinations, [])
+  expect plan.findings[3] == :unmeasured([]) and plan.causes[3] == :forbidden_combinations
 }
 
 test "with too few variants, the last effects are left out so that the others stay separate" {
   plan = plan_for(samples.example.utf8_lossy(), 18)
   expect plan.variants_needed == 21
   expect plan.findings[..18].all(finding => finding.is_separate())
-  expect plan.findings[18..].all(finding => finding == :unmeasured(:too_few_variants, []))
+  expect plan.findings[18..].all(finding => finding == :unmeasured([]))
+  expect plan.causes[18..].all(cause => cause == :too_few_variants)
 }
 
 test "an effect that an earlier one needs can't be left out, so the two are reported as mixed" {
   plan = plan_for(two_choices + "forbid a=on, b=off", 2)
-  expect plan.findings[2] == :unmeasured(:too_few_variants, [1])
+  expect plan.findings[2] == :unmeasured([1]) and plan.causes[2] == :too_few_variants
 }
 
 test "an effect that no number of variants could measure is left out too, where it can be" {
@@ -48,7 +50,9 @@ test "an effect that no number of variants could measure is left out too, where 
     """
 
   // The last effect is login=social x button=sticky.
-  expect plan_for(text, 11).findings.last() == :unmeasured(:forbidden_combinations, [])
+  plan = plan_for(text, 11)
+  expect plan.findings.last() == :unmeasured([])
+  expect plan.causes[plan.findings.size - 1] == :forbidden_combinations
 }
 
 test "the current checkout may be all that's allowed" {
@@ -76,8 +80,7 @@ test "an effect is called separate just when the variants can measure it" (
   }
 
   // With as many variants as it says are needed, a shortage of them is never the cause.
-  is_short =
-    plan.findings.any(finding => finding is :unmeasured(:too_few_variants | :too_few_and_mixed, _))
+  is_short = plan.causes.any(cause => cause is some(:too_few_variants | :too_few_and_mixed))
   expect is_short == (wanted < plan.variants_needed)
 }
 

@@ -111,7 +111,7 @@ fn precision_table(names: [Text], plan: Plan, conversion: Percent) -> Text {
         if not includes.is_empty() { cells.push("only mixed with others: see the end") }
         rows.push(cells)
       }
-      :unmeasured(_, _) => rows.push([names[column], "-", "-", "can't be measured"])
+      :unmeasured(_) => rows.push([names[column], "-", "-", "can't be measured"])
     }
   }
 
@@ -139,7 +139,7 @@ fn problems(names: [Text], plan: Plan) -> Text {
   for cause in Cause.all {
     var lines = ""
     for column, finding in plan.findings {
-      if finding is :unmeasured(why, mixed_with) and why == cause {
+      if finding is :unmeasured(mixed_with) and plan.causes[column] == cause {
         lines.add("  {problem(names, column, mixed_with)}\n")
       }
     }

@@ -1,4 +1,4 @@
-import ./plan { Finding }
+import ./model { Finding }
 
 test "every share is printed exactly" {
   for share in 0..=10_000 {
@@ -12,6 +12,7 @@ fn precision_of(findings: [Finding], conversion: Percent) -> Text {
     shares: [],
     visitors: [],
     findings,
+    causes: [],
     allowed_count: 0,
     variants_needed: 0,
   }

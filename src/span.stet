@@ -87,7 +87,7 @@ pub spec fn Span.misses(self, shift: Shift) -> Bool {
   }
 }
 
-pub spec fn Span.width(self) -> Int { @rows.size }
+pub fn Span.width(self) -> Size { @rows.size }
 
 pub fn Span.new(column_count: Size) -> Span {
   claim result.width() == column_count and result.free.size == column_count
