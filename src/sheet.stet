@@ -1,8 +1,10 @@
 // The sheet: a plan as CSV, which is filled in with the experiment's results.
 import csv
+import unicode
 import ./plan { Plan }
 import ./report { percentage }
-import ./study { Study }
+import ./results { Ledger, Results, Tally, Unusable }
+import ./study { Study, Variant }
 
 // The choices' columns follow these.
 const first_headings: List<Text> = ["variant", "share", "visitors", "orders"]
@@ -19,4 +21,90 @@ fn blank_rows(study: Study, plan: Plan) -> List<List<Text>> {
     cells: List<Text> = ["{at + 1}", percentage(plan.shares[at]), "", ""]
     cells + study.choices.map(choice => copy choice.options[choice.option_in(plan.variants[at])])
   })
+}
+
+pub data BadLine { line: Int, message: Text }
+
+pub fn BadLine.describe(self) -> Text { "sheet line {@line}: {@message}" }
+
+type Problem { message: Text }
+
+pub fn read(study: Study, text: Str) -> Results {
+  leniency = csv.Leniency { quotes: :allow_bare, trim_around_quotes: true }
+  strict = csv.repair(text.trim_prefix("\u{feff}"), ',', leniency)
+  var reader = csv.reader(strict, ','), ledger = Ledger.new()
+  {
+    heading = next_cells(edit reader) else fail BadLine { line: 1, message: "there's no heading" }
+    columns = read_heading(study, heading)
+    while next_cells(edit reader) is some(cells) { ledger.add(read_line(study, columns, cells)) }
+  } catch Problem(problem) {
+    fail BadLine { line: reader.line, message: problem.message }
+  }
+
+  ledger.results()
+}
+
+// Skips the rows that hold nothing.
+fn next_cells(edit reader: csv.Reader) -> List<Text>? {
+  while reader.next() catch e { fail BadLine { line: e.line, message: "{e.kind.message()}" } } {
+    cells: List<Text> = reader.row.map(cell => copy unicode.trim(cell))
+    if cells.any(cell => not cell.is_empty()) { return cells }
+  }
+
+  none
+}
+
+// Returns the position of each choice's column.
+fn read_heading(study: Study, cells: [Text]) -> List<Size> {
+  if cells.get(2) != "visitors" or cells.get(3) != "orders" {
+    fail Problem { message: "expected the heading {first_headings.join(",")} and then the choices" }
+  }
+
+  names = cells[4..]
+  for at, name in names {
+    if not study.choices.any(choice => choice.name == name) {
+      fail Problem { message: "there's no choice \"{name}\"" }
+    }
+
+    if names[..at].has(name) { fail Problem { message: "\"{name}\" has two columns" } }
+  }
+
+  study.choices.map(choice => {
+    4 + (names.find(choice.name) else fail Problem { message: "\"{choice.name}\" has no column" })
+  })
+}
+
+fn read_line(study: Study, columns: [Size], cells: [Text]) -> Tally {
+  if cells.size != 4 + columns.size {
+    fail Problem { message: "expected {4 + columns.size} cells, but found {cells.size}" }
+  }
+
+  variant = read_variant(study, columns, cells)
+  visitors = read_count("visitors", cells[2]) else fail Unusable.too_many_visitors
+  if read_count("orders", cells[3]) is some(orders) and orders <= visitors {
+    return Tally { variant, visitors, orders }
+  }
+
+  fail Problem { message: "there are more orders than visitors" }
+}
+
+fn read_variant(study: Study, columns: [Size], cells: [Text]) -> Variant {
+  options = List<Size>.filled_by(study.choices.size, at => {
+    (choice, name) = (study.choices[at], cells[columns[at]])
+    choice.options.find(name)
+      else fail Problem { message: "\"{choice.name}\" has no option \"{name}\"" }
+  })
+
+  variant = study.variant_with(options)
+  if not study.allows(variant) { fail Problem { message: "the study forbids this variant" } }
+  variant
+}
+
+// Returns none if the count is too large for a Size.
+fn read_count(heading: Str, cell: Str) -> Size? {
+  if cell.is_empty() or not cell.bytes.all(byte => byte.is_digit()) {
+    fail Problem { message: "expected plain digits for {heading}, but found \"{cell}\"" }
+  }
+
+  Size.of(try cell.parse_digits(10))
 }

@@ -121,6 +121,18 @@ pub fn Study.options_in(self, variant: Variant) -> List<u32> {
   })
 }
 
+// Returns the variant that has the option at each of these positions.
+pub fn Study.variant_with(self, options: [Size]) -> Variant {
+  require options.size == @choices.size,
+    every at, choice in @choices { options[at] < choice.options.size }
+  claim u32(result) < @combination_count()
+  claim every at, choice in @choices { choice.option_in(result) == options[at] }
+
+  var number = 0
+  for at, choice in @choices { number += options[at] * Int(choice.place) }
+  Variant(u32(number))
+}
+
 // Counts the variants, including the forbidden ones.
 pub fn Study.combination_count(self) -> Size {
   claim result == ways_to_set(@choices, @choices.size)
