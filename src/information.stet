@@ -120,3 +120,14 @@ pub simd fn Information.solve(self, row: [Bool]) -> List<F64> {
 
   List.filled_by(@width, column => product[column / lanes][column % lanes])
 }
+
+// Multiplies any column of numbers by the inverse of M.
+pub fn Information.times(self, values: [F64]) -> List<F64> {
+  require values.size == @width
+
+  List.filled_by(@width, a => {
+    var total = 0.0
+    for b, value in values { total += @covariance(a, b) * value }
+    total
+  })
+}

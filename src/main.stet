@@ -1,15 +1,18 @@
 // checkouts FILE
 //
 // Reads a study of checkout designs, and prints which variants to test, how to split the traffic
-// among them, and how precisely each effect could be measured.
+// among them, and how precisely each effect could be measured. With --results, it reads what the
+// experiment found instead.
 import cli
 import io
 import system
 import ./effects { TooManyEffects, max_effects }
+import ./outcome { Outcome }
 import ./plan { Refusal, Request, Visitors }
 import ./report { Percent }
+import ./results { Unusable }
 import ./selection { Effort, StartCount, VariantCount }
-import ./sheet
+import ./sheet { BadLine }
 import ./study_file { Mistake }
 
 // Picks the checkout variants that an experiment should test.
@@ -21,19 +24,28 @@ data Options {
   starts: StartCount?,  // how many random starts to search from, which is otherwise set by size
   seed: Int = 1,  // another seed gives other starts
   sheet: Bool,  // print the plan as CSV, to fill in with the experiment's results
-}
+  results: cli.FileOrDash?,  // read a filled sheet, or - for stdin, and name the best checkout
+} where not sheet or results is none, "--sheet can't be used with --results"
 
 Options is cli.Cli {
   file as "FILE"
   conversion as "--conversion PERCENT"
+  results as "--results FILE"
 }
 
 // `warning` is for standard error.
 type Answer { output: Text, warning: Text? = none }
 
-fn answer(text: Str, options: Options) -> Answer {
+// `filled` is the sheet that --results names.
+fn answer(text: Str, filled: List<u8>?, options: Options) -> Answer {
   study = study_file.parse(text)
   requested = effects.requested(study)
+  if filled is some(bytes) {
+    found = sheet.read(study, bytes)
+    shown = Outcome.of(study, requested, found)
+    return Answer { output: report.write_outcome(study, requested, found, shown) }
+  }
+
   effort = Effort { starts: options.starts, seed: options.seed }
   request = Request { variants: options.variants, visitors: options.visitors, effort }
   planned = plan.make(study, requested, request)
@@ -48,16 +60,25 @@ fn complain(exit_code: u8, message: Str) -> u8 {
   io.report(exit_code, "checkouts: {system.unquoted_line(message)}")
 }
 
+fn read(file: cli.FileOrDash) -> List<u8> { io.reader_or_stdin(file.path()).read_all() }
+
 fn main() -> u8 {
   options = cli.read<Options>("checkouts") catch e { return cli.report(e) }
-  bytes = io.reader_or_stdin(options.file.path()).read_all() catch e { return complain(2, "{e}") }
+  if options.results is some(file) and file.path() is none and options.file.path() is none {
+    return cli.report(cli.invalid("checkouts", "the study and the sheet can't both be -"))
+  }
+
+  bytes = read(options.file) catch e { return complain(2, "{e}") }
+  filled = options.results.map(file => read(file)) catch e { return complain(2, "{e}") }
   text = bytes.utf8() else return complain(1, "the study isn't UTF-8 text")
-  Answer { output, warning } = answer(text, options) catch e {
+  Answer { output, warning } = answer(text, filled, options) catch e {
     return complain(1, match e {
       Mistake(mistake) => mistake.describe()
       TooManyEffects(excess) =>
         "the study has {excess.count} effects, and the limit is {max_effects}"
       Refusal(refusal) => refusal.describe()
+      BadLine(bad) => bad.describe()
+      Unusable(reason) => reason.describe()
     })
   }
 

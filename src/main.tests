@@ -1,6 +1,6 @@
 // These tests run the real main on a simulated machine, and look only at what it prints.
 import random
-import server/scenarios { CommandResult, run_command }
+import server/scenarios { CommandResult, run_command, write_file }
 import ./plain
 import /test/samples { Sample }
 
@@ -533,5 +533,139 @@ test "a sheet has the report's variants and shares, and its warning goes to stan
       some(problems) => "{printed.lines()[1]}\n\n{heading}{problems}"
       none => ""
     }
+  })
+}
+
+fn results_of(study: Str, filled: Str, flags: Str = "") -> CommandResult {
+  write_file("results.csv", filled)
+  run_command("- --results results.csv {flags}", input: study)
+}
+
+test "results are read from a spreadsheet's file, and the planning options change nothing"
+    with scenarios {
+  study = "choice login: required, guest\nchoice label: Pay, Say \"Buy now\"\n"
+  lines = [
+    "\u{feff}variant,share,visitors,orders,label,login",
+    `1,25.00,6000,170,Pay,required`,
+    `2,25.00, 10000 ,380,"Pay",guest`,
+    `3,25.00,10000,250,"Say ""Buy now""",required`,
+    `4,25.00,10000,310,"Say ""Buy now""",guest`,
+    "",
+    `week 2,,4000,130,Pay,required`,
+    `,,,,,`,
+  ]
+
+  expected = """
+    Results of 4 variants. Visitors in all: 40,000. Orders: 1,240.
+    Every requested effect can be measured separately.
+
+    EFFECTS
+    In percentage points, at the overall rate of 3.10%.
+    effect               change  margin  detects
+    login=guest           +0.70   ±0.34     0.49  better
+    label=Say "Buy now"   -0.60   ±0.34     0.49  worse
+
+    """
+
+  flags = each("", "--variants 2 --visitors 1 --conversion 50 --starts 9 --seed 4")
+  with_tool(() => {
+    expect results_of(study, lines.join("\r\n") + "\r\n", flags)
+      == CommandResult { stdout: expected }
+  })
+}
+
+test "results warn of effects that the tested variants can't separate" with scenarios {
+  study = """
+    choice login: required, guest
+    choice cards: saved, typed
+    choice badges: off, on
+    choice upsell: on, off
+    """
+
+  filled = """
+    variant,share,visitors,orders,login,cards,badges,upsell
+    ,,20000,600,required,saved,off,on
+    ,,20000,760,guest,typed,off,on
+    ,,0,0,required,typed,off,on
+    ,,20000,640,required,saved,on,on
+    ,,0,0,required,saved,off,off
+    """
+
+  expected = """
+    Results of 3 variants. Visitors in all: 60,000. Orders: 2,000.
+    WARNING: 3 of the 4 requested effects can't be measured separately. See the end.
+
+    EFFECTS
+    In percentage points, at the overall rate of 3.33%.
+    effect       change  margin  detects
+    login=guest   +0.80   ±0.35     0.50  only mixed with others: see the end
+    cards=typed       -       -        -  can't be measured
+    badges=on     +0.20   ±0.35     0.50
+    upsell=off        -       -        -  can't be measured
+
+    WHAT CAN'T BE SEPARATED
+      cards=typed can't be separated from login=guest.
+      upsell=off is in none of the variants.
+
+    """
+
+  with_tool(() => {
+    expect results_of(study, filled) == CommandResult { stdout: expected }
+  })
+}
+
+test "a few results from standard input are only rough" with scenarios {
+  filled = "variant,share,visitors,orders,button\n,,500,20,bottom\n,,250,10,top\n,,500,12,sticky\n"
+  expected = """
+    Results of 3 variants. Visitors in all: 1,250. Orders: 42.
+    Every requested effect can be measured separately.
+
+    EFFECTS
+    In percentage points, at the overall rate of 3.36%.
+    effect         change  margin  detects
+    button=top      +0.00   ±2.74     3.91
+    button=sticky   -1.60   ±2.23     3.19
+    With so few visitors, the figures are only rough where "detects" is 1.68 or more.
+
+    """
+
+  with_tool(() => {
+    write_file("study.txt", "choice button: bottom, top, sticky\n")
+    expect run_command("study.txt --results -", input: filled) == CommandResult { stdout: expected }
+  })
+}
+
+test "each refusal of results has its exit code" with scenarios {
+  study = "choice login: required, guest\nchoice cards: saved, typed\nforbid login = guest, cards = saved\n"
+  heading = "variant,share,visitors,orders,login,cards\n"
+  with_tool(() => {
+    lines = "1,,1000,30,required,saved\n2,,1000,35,guest,typed\n3,,1000,40,guest,saved\n"
+    expect results_of(study, heading + lines)
+      == refusal(1, "sheet line 4: the study forbids this variant")
+
+    others = "1,,0,0,required,saved\n2,,1000,35,guest,typed\n3,,1000,28,required,typed\n"
+    expect results_of(study, heading + others)
+      == refusal(1, "the results have no visitors for the current checkout")
+
+    write_file("latin.csv", concat([heading, [u8(0xe9)]]))
+    expect run_command("- --results latin.csv", input: study)
+      == refusal(1, "sheet line 2: this isn't UTF-8 text")
+
+    expect run_command("- --results x", input: study) == refusal(2, `"x": no such file or folder`)
+    for wrong in ["- --results -", "- --sheet --results results.csv"] {
+      result = run_command(wrong, input: study)
+      expect result.exit_code == 2 and result.stdout.is_empty()
+    }
+  })
+}
+
+test "one visitor in 2^56 who differs from the rest is enough for a report" with scenarios {
+  half = 1 << 55
+  (first, second) = each((0, 1), (half - 1, half))
+  with_tool(() => {
+    result =
+      results_of("choice a: x, y", ",,visitors,orders,a\n,,{half},{first},x\n,,{half},{second},y")
+    expect table_below(result.stdout, "effect ")
+      == [["a=y", "+0.0000000000000028", "±0.0000000000000054", "0.0000000000000078"]]
   })
 }

@@ -1,4 +1,5 @@
 // Slow, obvious linear algebra for tests to compare with. It shares nothing with the program.
+import math
 import random
 
 pub fn random_rows(seed: Int, count: Size, width: Size, density: F64) -> List<List<Bool>> {
@@ -72,4 +73,28 @@ pub fn volume(rows: [List<Bool>]) -> F64 {
 pub fn variance(rows: [List<Bool>], weights: [F64], column: Int) -> F64 {
   others = rows.map(row => row[..column] + row[column + 1..])
   determinant(information(others, weights)) / determinant(information(rows, weights))
+}
+
+// The weighted least squares fit of independent columns to the outcomes, by Gram-Schmidt. Returns
+// each column's coefficient.
+pub fn fit(rows: [List<Bool>], weights: [F64], outcomes: [F64]) -> List<F64> {
+  width = rows[0].size
+  var columns = List.filled_by(width + 1, column => List.filled_by(rows.size, at => {
+    weights[at].sqrt() * if column < width { F64(Int(rows[at][column])) } else { outcomes[at] }
+  }))
+
+  var shares = List.filled(width, List.filled(width + 1, 0.0))
+  for a in 0..width {
+    for b in a + 1..=width {
+      shares[a][b] = math.dot(columns[a], columns[b]) / math.dot(columns[a], columns[a])
+      for at in 0..rows.size { columns[b][at] -= shares[a][b] * columns[a][at] }
+    }
+  }
+
+  var sizes = shares.map(row => row[width])
+  for a in reverse 0..width {
+    for b in a + 1..width { sizes[a] -= shares[a][b] * sizes[b] }
+  }
+
+  sizes
 }

@@ -1,7 +1,12 @@
 // Writes a plan for people to read.
+part report_outcome
+
 import unicode { Align }
 import ./effects { Effect }
+import ./model { Finding }
+import ./outcome { Outcome }
 import ./plan { Cause, Plan }
+import ./results { Results }
 import ./study { Study, current }
 
 pub type Percent = F64 where 0.0 < it < 100.0, "must be above 0 and below 100"
@@ -26,11 +31,11 @@ pub fn write(study: Study, effects: [Effect], plan: Plan, conversion: Percent) -
 // The parts of the report that warn, or none if it has no warning.
 pub fn warning(study: Study, effects: [Effect], plan: Plan) -> Text? {
   if plan.findings.all(finding => finding.is_separate()) { return none }
-  "{verdict(plan)}\n{problems(effects.map(effect => effect.name(study)), plan)}"
+  "{verdict(plan.findings)}\n{problems(effects.map(effect => effect.name(study)), plan)}"
 }
 
 fn summary(plan: Plan) -> Text {
-  claim result.ends_with(verdict(plan))
+  claim result.ends_with(verdict(plan.findings))
 
   allowed = plan.allowed_count.with_commas()
   which = if plan.variants.size == plan.allowed_count {
@@ -39,20 +44,19 @@ fn summary(plan: Plan) -> Text {
     "{plan.variants.size.with_commas()} of the {allowed} allowed variants"
   }
 
-  "Test {which}. Visitors in all: {plan.visitors.sum().with_commas()}.\n{verdict(plan)}"
+  "Test {which}. Visitors in all: {plan.visitors.sum().with_commas()}.\n{verdict(plan.findings)}"
 }
 
-fn verdict(plan: Plan) -> Text {
-  claim result.starts_with("WARNING")
-    == any finding in plan.findings[1..] { not finding.is_separate() }
+// `findings` starts with the baseline's.
+fn verdict(findings: [Finding]) -> Text {
+  claim result.starts_with("WARNING") == any finding in findings[1..] { not finding.is_separate() }
 
-  findings = plan.findings[1..]
-  lost = findings.count(finding => not finding.is_separate())
+  lost = findings[1..].count(finding => not finding.is_separate())
   if lost == 0 {
     return "Every requested effect can be measured separately.\n"
   }
 
-  "WARNING: {lost} of the {findings.size} requested effects can't be measured separately. See the end.\n"
+  "WARNING: {lost} of the {findings.size - 1} requested effects can't be measured separately. See the end.\n"
 }
 
 fn variant_table(study: Study, plan: Plan) -> Text {
@@ -94,60 +98,78 @@ fn percent(share: Size) -> Text { "{percentage(share)}%" }
 // A share is in hundredths of a percent.
 pub fn percentage(share: Size) -> Text { "{share / 100}.{(share % 100).zero_pad(2)}" }
 
+// The percentages of visitors who buy and who don't. Near 100, one can't be had from the other.
+type Rate { buying: F64, leaving: F64 }
+
+// The standard error, in percentage points.
+fn Rate.error(self, variance: F64) -> F64 { (@buying * @leaving * variance).sqrt() }
+
+fn Rate.detects(self, variance: F64) -> F64 { (z_margin + z_power) * @error(variance) }
+
 fn precision_table(names: [Text], plan: Plan, conversion: Percent) -> Text {
-  // The figures take every variant to convert at about today's rate, and an effect this large is
-  // too far from that.
-  rough_from = min(conversion, 100.0 - conversion) / 2.0
-
-  var rows: List<List<Text>> = [["effect", "margin", "detects"]], is_rough = false
+  rate = Rate { buying: conversion, leaving: 100.0 - conversion }
+  var rows: List<List<Text>> = [["effect", "margin", "detects"]]
   for column in 1..names.size {
-    match plan.findings[column] {
-      :measured(variance, includes) => {
-        error = (conversion * (100.0 - conversion) * variance).sqrt()
-        detects = (z_margin + z_power) * error
-        if detects >= rough_from { is_rough = true }
-
-        var cells: List<Text> = [names[column], "±{points(z_margin * error)}", points(detects)]
-        if not includes.is_empty() { cells.push("only mixed with others: see the end") }
-        rows.push(cells)
-      }
-      :unmeasured(_) => rows.push([names[column], "-", "-", "can't be measured"])
-    }
-  }
-
-  caution = if is_rough {
-    "With so few visitors, the figures are only rough where \"detects\" is {points(rough_from)} or more.\n"
-  } else {
-    ""
+    rows.push([copy names[column]] + precision_cells(plan.findings[column], rate))
   }
 
   """
     PRECISION
     In percentage points, at a conversion rate of {conversion}%. "margin" is for 95% confidence, and
     "detects" is the smallest effect that would clear it 80% of the time.
-    {unicode.format_table(rows, [Align.left, :right, :right])}{caution}
+    {unicode.format_table(rows, [Align.left, :right, :right])}{caution(plan.findings, rate)}
     """
 }
 
-// Uses two decimal places, or more if it takes that to show two digits.
-fn points(size: F64) -> Text {
-  size.to_fixed((1.0 - size.log10().floor()).to_int_clamped(2, 100))
+// An effect's margin and what it detects, and then a note if it isn't separate.
+fn precision_cells(finding: Finding, rate: Rate) -> List<Text> {
+  :measured(variance, includes) = finding else return ["-", "-", "can't be measured"]
+  var cells: List<Text> = [
+    "±{points(z_margin * rate.error(variance))}",
+    points(rate.detects(variance)),
+  ]
+  if not includes.is_empty() { cells.push("only mixed with others: see the end") }
+  cells
 }
 
-fn problems(names: [Text], plan: Plan) -> Text {
-  var text = "WHAT CAN'T BE SEPARATED\n"
-  for cause in Cause.all {
-    var lines = ""
-    for column, finding in plan.findings {
-      if finding is :unmeasured(mixed_with) and plan.causes[column] == cause {
-        lines.add("  {problem(names, column, mixed_with)}\n")
-      }
-    }
+fn caution(findings: [Finding], rate: Rate) -> Text {
+  // The figures take every variant to convert at about the same rate, and an effect this large is
+  // too far from that.
+  rough_from = min(rate.buying, rate.leaving) / 2.0
+  is_rough = findings[1..].any(finding => {
+    finding is :measured(variance, _) and rate.detects(variance) >= rough_from
+  })
 
+  if not is_rough { return "" }
+  "With so few visitors, the figures are only rough where \"detects\" is {points(rough_from)} or more.\n"
+}
+
+fn points(size: F64) -> Text { size.to_fixed(places(size)) }
+
+// Two decimal places, or more if it takes that to show two digits.
+fn places(size: F64) -> Int { (1.0 - size.log10().floor()).to_int_clamped(2, 100) }
+
+const problems_heading = "WHAT CAN'T BE SEPARATED\n"
+
+fn problems(names: [Text], plan: Plan) -> Text {
+  var text: Text = problems_heading
+  for cause in Cause.all {
+    lines = problem_lines(names, plan.findings, column => plan.causes[column] == cause)
     if not lines.is_empty() { text.add("{advice(cause, plan)}\n{lines}") }
   }
 
   text
+}
+
+fn problem_lines(names: [Text], findings: [Finding], is_wanted: fn(Size) -> Bool) -> Text {
+  var lines = ""
+  for column, finding in findings {
+    if finding is :unmeasured(mixed_with) and is_wanted(column) {
+      lines.add("  {problem(names, column, mixed_with)}\n")
+    }
+  }
+
+  lines
 }
 
 fn problem(names: [Text], column: Size, mixed_with: [Size]) -> Text {

@@ -1,5 +1,3 @@
-import ./model { Finding }
-
 test "every share is printed exactly" {
   for share in 0..=10_000 {
     expect percent(share) == "{(F64(share) / 100.0).to_fixed(2)}%"
@@ -34,4 +32,17 @@ test "any effect that just reaches the limit makes the figures rough, but the ba
 test "a small limit shows two digits, as the table's figures do" {
   findings: List<Finding> = [:measured(1.0, []), :measured(1.0, [])]
   expect precision_of(findings, each(0.05, 99.95)).ends_with(" is 0.025 or more.\n")
+}
+
+test "a change has its margin's decimals, and a + if it rounds to zero" {
+  expect signed(-0.004, 0.5) == "+0.00" and signed(-0.0, 0.5) == "+0.00"
+  expect signed(-0.006, 0.5) == "-0.01" and signed(-0.004, 0.05) == "-0.004"
+  expect signed(12.0, 0.0012) == "+12.0000"
+}
+
+test "a separate effect is judged once it exceeds its margin, before rounding" {
+  separate = Finding.measured(1.0, [])
+  expect judgment(separate, each(0.5, -0.5), 0.5) is none
+  expect judgment(separate, 0.5001, 0.5) == "better" and judgment(separate, -0.5001, 0.5) == "worse"
+  expect judgment(:measured(1.0, [2]), each(9.0, -9.0), 0.5) is none
 }

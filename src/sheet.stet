@@ -29,7 +29,13 @@ pub fn BadLine.describe(self) -> Text { "sheet line {@line}: {@message}" }
 
 type Problem { message: Text }
 
-pub fn read(study: Study, text: Str) -> Results {
+pub fn read(study: Study, bytes: [u8]) -> Results {
+  text = bytes.utf8() else fail BadLine {
+    line: 1
+      + (bytes.split('\n').list().find_where(line => line.utf8() is none) else panic("it's UTF-8")),
+    message: "this isn't UTF-8 text",
+  }
+
   leniency = csv.Leniency { quotes: :allow_bare, trim_around_quotes: true }
   strict = csv.repair(text.trim_prefix("\u{feff}"), ',', leniency)
   var reader = csv.reader(strict, ','), ledger = Ledger.new()

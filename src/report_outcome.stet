@@ -1,0 +1,55 @@
+// Writes an experiment's outcome for people to read.
+part of report
+
+pub fn write_outcome(study: Study, effects: [Effect], results: Results, outcome: Outcome) -> Text {
+  names = effects.map(effect => effect.name(study))
+  rate = overall_rate(results)
+  var sections: List<Text> = [
+    "Results of {results.tested.size.with_commas()} variants. Visitors in all: {results.visitors.with_commas()}. Orders: {results.orders.with_commas()}.\n{verdict(outcome.findings)}",
+    effect_table(names, outcome, rate),
+  ]
+
+  lines = problem_lines(names, outcome.findings, _ => true)
+  if not lines.is_empty() { sections.push(problems_heading + lines) }
+  sections.join("\n")
+}
+
+fn overall_rate(results: Results) -> Rate {
+  Rate {
+    buying: 100.0 * F64(results.orders) / F64(results.visitors),
+    leaving: 100.0 * F64(results.visitors - results.orders) / F64(results.visitors),
+  }
+}
+
+fn effect_table(names: [Text], outcome: Outcome, rate: Rate) -> Text {
+  var rows: List<List<Text>> = [["effect", "change", "margin", "detects"]]
+  for column in 1..names.size {
+    (finding, change) = (outcome.findings[column], outcome.changes[column])
+    var cells = [copy names[column], "-"] + precision_cells(finding, rate)
+    if finding is :measured(variance, _) {
+      margin = z_margin * rate.error(variance)
+      cells[1] = signed(change, margin)
+      if judgment(finding, change, margin) is some(word) { cells.push(word) }
+    }
+
+    rows.push(cells)
+  }
+
+  """
+    EFFECTS
+    In percentage points, at the overall rate of {points(rate.buying)}%.
+    {unicode.format_table(rows, [Align.left, :right, :right, :right])}{caution(outcome.findings, rate)}
+    """
+}
+
+fn judgment(finding: Finding, change: F64, margin: F64) -> Text? {
+  if not finding.is_separate() or change.abs() <= margin { return none }
+  if change > 0.0 { "better" } else { "worse" }
+}
+
+// Has as many decimals as the margin, and a + if it rounds to zero.
+fn signed(change: F64, margin: F64) -> Text {
+  digits = change.abs().to_fixed(places(margin))
+  is_zero = digits.bytes.all(byte => byte is '0' | '.')
+  if change < 0.0 and not is_zero { "-{digits}" } else { "+{digits}" }
+}
