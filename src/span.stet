@@ -5,6 +5,8 @@
 // 36 rows or columns, none is large enough for that. Beyond that, mixture.stet checks its findings.
 part proofs/span
 
+import random { Rng }
+
 pub const prime = (1 << 61) - 1
 
 type Residue = Int where 0 <= it < prime
@@ -129,6 +131,22 @@ pub fn Span.free_columns_using(self, pivot: Size) -> List<Size> {
   }
 
   @free.filter(column => row[column] != 0)
+}
+
+// Draws one of the shifts that no row can detect, each as likely as any other.
+pub fn Span.missed_shift(self, edit rng: Rng) -> List<Residue> {
+  claim result.size == @width()
+
+  var amounts = List<Residue>.filled(@rows.size, 0)
+  for column in @free { amounts[column] = rng.below(prime) }
+  for pivot, slot in @rows {
+    row = slot else continue
+    for column in @free {
+      amounts[pivot] = subtract(amounts[pivot], multiply(row[column], amounts[column]))
+    }
+  }
+
+  amounts
 }
 
 // Returns false, and changes nothing, if the row is a combination of those already added.
