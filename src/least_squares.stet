@@ -1,6 +1,7 @@
 // Fits effects to the tested variants' conversion rates, weighted by their visitors.
 import math { ExactSum }
 import ./information { Information }
+import ./model { total }
 import ./results { Results }
 
 // A fit has settled once a round moves no variant's rate by more than this many percentage points,
@@ -35,9 +36,4 @@ pub fn changes(rows: [List<Bool>], results: Results, information: Information) -
   }
 
   none
-}
-
-// Adds up the values in the columns that a row has.
-pub fn total(row: [Bool], values: [F64]) -> F64 {
-  math.sum_of_pairs(row, values, (is_one, value) => if is_one { value } else { 0.0 })
 }

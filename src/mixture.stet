@@ -1,5 +1,6 @@
 // Checks row reduction's findings in floats. Counting modulo a prime takes a multiple of that prime
 // for 0, so it could miss part of a mixture, or find one that isn't there.
+import math
 import ./information { Information }
 
 // This is for a variant's mark, which is 0 or 1. It's about the rounding of the worst inverse that
@@ -40,4 +41,12 @@ pub fn Fit.is_mixture(self, marks: [Bool], columns: [Size]) -> Bool {
   }
 
   true
+}
+
+// Whether adding up this much of each of the rows gives `ones`, in these columns.
+pub fn is_blend(ones: [Bool], rows: [List<Bool>], parts: [F64], columns: [Size]) -> Bool {
+  columns.all(column => {
+    total = math.sum_of_pairs(rows, parts, (row, part) => part * F64(Int(row[column])))
+    total.is_near(F64(Int(ones[column])), tolerance)
+  })
 }

@@ -1,4 +1,5 @@
 // What a set of variants can separate, and how precisely their visitors measure it.
+import math
 import ./effects { Effect, marks, row }
 import ./information { Information }
 import ./mixture { Fit }
@@ -77,4 +78,24 @@ pub fn Model.findings(self, information: Information) -> List<Finding> {
     at = @pivots.find(column) else return :unmeasured(@span.pivots_behind(column))
     :measured(information.variance(at), @span.free_columns_using(column))
   })
+}
+
+// The variance of the sum of the effects that `ones` marks, which has to be in the span. Returns
+// none if floats disagree that it is.
+pub fn Model.variance_of_sum(
+  self,
+  ones: [Bool],
+  visitors: [F64],
+  information: Information,
+) -> F64? {
+  measured = @pivots.map(column => ones[column])
+  solved = information.solve(measured)
+  parts = List.filled_by(@rows.size, at => visitors[at] * total(@rows[at], solved))
+  if not mixture.is_blend(ones, @full_rows, parts, @span.free) { return none }
+  total(measured, solved)
+}
+
+// Adds up the values in the columns that a row has.
+pub fn total(ones: [Bool], values: [F64]) -> F64 {
+  math.sum_of_pairs(ones, values, (is_one, value) => if is_one { value } else { 0.0 })
 }

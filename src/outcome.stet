@@ -1,19 +1,30 @@
 // What an experiment's results show.
-import ./effects { Effect }
+import ./best
+import ./effects { Effect, are_for, row }
 import ./least_squares
-import ./model { Finding, Model }
+import ./model { Finding, Model, total }
 import ./plan { Refusal }
+import ./pool { Pool }
+import ./prediction
 import ./results { Results }
-import ./study { Study }
+import ./study { Study, Variant }
 
 pub data Outcome {
   findings: List<Finding>,  // For each effect, including the baseline.
   // For each, in percentage points. It's 0 for the baseline and the unmeasured.
   changes: List<F64>,
+  allowed_count: Size,
+  predicted_count: Size,  // This includes the current checkout.
+  best: Variant,
+  gain: F64,           // The best one's, over the current checkout, in percentage points.
+  gain_variance: F64,  // For a visitor's outcome with a variance of 1.
 }
 
 pub fn Outcome.of(study: Study, effects: [Effect], results: Results) -> Outcome {
-  model = Model.of(study, effects, results.tested.map(tally => tally.variant))
+  proved require are_for(study, effects)
+
+  tested = results.tested.map(tally => tally.variant)
+  model = Model.of(study, effects, tested)
   visitors = results.tested.map(tally => F64(tally.visitors))
   information = model.information(visitors) else fail Refusal.unstable
   fitted = least_squares.changes(model.rows, results, information) else fail Refusal.unstable
@@ -21,5 +32,25 @@ pub fn Outcome.of(study: Study, effects: [Effect], results: Results) -> Outcome 
   var changes = List.filled(effects.size, 0.0)
   for at in 1..fitted.size { changes[model.pivots[at]] = fitted[at] }
 
-  Outcome { findings: model.findings(information), changes }
+  pool = Pool.of(study)
+  predicted = prediction.predicted(study, effects, tested, model.span, pool)
+  steps = best.in_steps(changes) else fail Refusal.unstable
+  winner = best.among(study, effects, steps, predicted)
+
+  // That list is only almost sure to be right, so the winner's own row is reduced.
+  var ones = row(study, effects, winner)
+  if not model.span.has(ones) { fail Refusal.unstable }
+
+  ones[0] = false  // The current checkout has just the baseline, so the other effects are the gain.
+  gain_variance = model.variance_of_sum(ones, visitors, information) else fail Refusal.unstable
+
+  Outcome {
+    findings: model.findings(information),
+    changes,
+    allowed_count: pool.count,
+    predicted_count: predicted.size,
+    best: winner,
+    gain: total(ones, changes),
+    gain_variance,
+  }
 }

@@ -1,6 +1,8 @@
+import math
 import random
 import ./effects { requested }
 import ./plain
+import ./report
 import /test/samples { Sample }
 import ./sheet
 import ./study_file
@@ -8,14 +10,19 @@ import ./study_file
 // A variant's options, visitors and orders.
 type Arm { options: List<Int>, visitors: Int, orders: Int }
 
-fn outcome_for(sample: Sample, arms: [Arm]) -> Outcome {
+fn results_for(sample: Sample, arms: [Arm]) -> Results {
   study = study_file.parse(sample.source())
   var text = ",,visitors,orders,{study.choices.map(choice => copy choice.name).join(",")}\n"
   for arm in arms {
     text.add(",,{arm.visitors},{arm.orders},{arm.options.map(at => "o{at}").join(",")}\n")
   }
 
-  Outcome.of(study, requested(study), sheet.read(study, text))
+  sheet.read(study, text)
+}
+
+fn outcome_for(sample: Sample, arms: [Arm]) -> Outcome {
+  study = study_file.parse(sample.source())
+  Outcome.of(study, requested(study), results_for(sample, arms))
 }
 
 fn plain_row(sample: Sample, options: [Int]) -> List<Bool> {
@@ -73,6 +80,48 @@ test "the outcome is that of a plain fit" (seed: Int, is_dependent: Bool) {
     :measured(variance, _) = outcome.findings[columns[at]] else panic("not measured")
     expect (variance / plain.variance(measured, weights, at)).is_near(1.0, 1e-6)
   }
+
+  allowed = sample.allowed()
+  predicted =
+    allowed.filter(options => plain.rank(rows + [plain_row(sample, options)]) == columns.size)
+  expect outcome.allowed_count == allowed.size and outcome.predicted_count == predicted.size
+
+  rates = predicted.map(options => {
+    ones = plain_row(sample, options)
+    math.sum(List.filled_by(columns.size, at => sizes[at] * F64(Int(ones[columns[at]]))))
+  })
+
+  winner = plain_winner(predicted, rates)
+  expect best_options(sample, outcome) == predicted[winner]
+  expect outcome.gain.is_near(rates[winner] - rates[0], 1e-8)
+
+  // The gain is a sum of the tested rates, each times what the fit would make of that rate alone.
+  ones = plain_row(sample, predicted[winner])
+  var variance = 0.0
+  for at, weight in weights {
+    alone = plain.fit(measured, weights, List.filled_by(arms.size, other => F64(Int(other == at))))
+    var part = 0.0
+    for k in 1..columns.size { part += alone[k] * F64(Int(ones[columns[k]])) }
+    variance += part * part / weight
+  }
+
+  expect outcome.gain_variance.is_near(variance, 1e-7 * variance)
+}
+
+// `variants` is in order of the first choice's option, then the second's, and so on.
+fn plain_winner(variants: [List<Int>], rates: [F64]) -> Int {
+  for switches in 0..=variants[0].size {
+    for at, options in variants {
+      is_tied = rates.all(rate => rate - rates[at] <= 0.000001)
+      if is_tied and options.count(option => option > 0) == switches { return at }
+    }
+  }
+
+  panic("nothing ties with the highest")
+}
+
+fn best_options(sample: Sample, outcome: Outcome) -> List<Int> {
+  study_file.parse(sample.source()).options_in(outcome.best).map(option => Int(option))
 }
 
 fn free_choices(option_counts: [Int]) -> Sample {
@@ -95,4 +144,52 @@ test "variants with a few visitors are fitted exactly beside ones with billions,
   }
 
   expect outcome.changes[1].is_near(50.0 / 3.0, 1e-9) and outcome.changes[2].is_near(0.0, 1e-9)
+}
+
+// With a billion visitors, ten orders are 0.000001 points.
+test "a tie is measured from the highest rate, and includes its limit" {
+  (extra_orders, expected) =
+    each(([0, 10, 0], 0), ([0, 11, 0], 1), ([0, 8, 16], 1), ([0, 5, 16], 2))
+  arms = List.filled_by(3, at => {
+    Arm { options: [at], visitors: 1_000_000_000, orders: 30_000_000 + extra_orders[at] }
+  })
+
+  expect outcome_for(free_choices([3]), arms).best == Variant(u32(expected))
+}
+
+// With no real effects, an ordinary margin would be cleared several times as often.
+test "a gain that's pure chance is seldom clear" {
+  set_time_limit(120s)
+  sample = free_choices([2, 2, 2, 2])
+  study = study_file.parse(sample.source())
+  var rng = random.new(1), clear = 0
+  for _ in 0..400 {
+    results = results_for(sample, sample.allowed().map(options => {
+      orders = (3000.0 + (3000.0 * 0.97).sqrt() * rng.normal()).round().to_int() else panic("NaN")
+      Arm { options, visitors: 100_000, orders }
+    }))
+
+    outcome = Outcome.of(study, requested(study), results)
+    clear += report.write_outcome(study, requested(study), results, outcome).count("is clear")
+  }
+
+  expect 1 <= clear <= 20
+}
+
+// The variant that would close this chain into a ring has both of the options that raise the rate.
+// It isn't predicted, but it seems to be modulo the prime.
+test "a variant isn't named best because what it lacks is a multiple of the prime" {
+  set_time_limit(120s)
+  chain = samples.doubling_chain(61)
+  tested = chain[..chain.size - 1]
+  arms = tested.map(options => {
+    Arm {
+      options,
+      visitors: 1000,
+      orders: if options[0] == 1 or options[1] == 61 { 110 } else { 100 },
+    }
+  })
+
+  expect outcome_for(samples.allowing_only(tested), arms).gain.is_near(1.0, 1e-9)
+  expect outcome_for(samples.allowing_only(tested + [[1, 61, 61]]), arms) fails Refusal.unstable
 }

@@ -17,11 +17,17 @@ pub spec fn predicts(study: Study, effects: [Effect], tested: [Variant], variant
   }
 }
 
-// Lists the allowed variants that the tested ones predict. `span` has the tested variants' rows.
+// Lists the pool's variants that the tested ones predict. `span` has the tested variants' rows.
 //
 // Reducing millions of rows would take minutes, so this tries one random shift that the tested
 // variants don't show. A variant that isn't predicted has one chance in 2^61 of being listed.
-pub fn predicted(study: Study, effects: [Effect], tested: [Variant], span: Span) -> List<Variant> {
+pub fn predicted(
+  study: Study,
+  effects: [Effect],
+  tested: [Variant],
+  span: Span,
+  pool: Pool,
+) -> List<Variant> {
   proved require are_for(study, effects) and span.width() == effects.size
 
   var rng = random.new(1)
@@ -31,7 +37,6 @@ pub fn predicted(study: Study, effects: [Effect], tested: [Variant], span: Span)
   // The proofs don't cover how the shift was made.
   if tested.any(variant => moved[u32(variant)] % prime != 0) { panic("a tested variant moved") }
 
-  pool = Pool.of(study)
   var variants = List<Variant>()
   for number, total in moved {
     variant = Variant(u32(number))

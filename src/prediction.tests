@@ -27,6 +27,6 @@ test "a variant is predicted just when its row adds nothing to the tested ones'"
   tested = rng.sample(allowed, count)
   rows = tested.map(variant => row(study, wanted, variant))
   rank = plain.rank(rows)
-  expect predicted(study, wanted, tested, Model.of(study, wanted, tested).span)
+  expect predicted(study, wanted, tested, Model.of(study, wanted, tested).span, Pool.of(study))
     == allowed.filter(variant => plain.rank(rows + [row(study, wanted, variant)]) == rank)
 }

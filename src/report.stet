@@ -4,10 +4,11 @@ part report_outcome
 import unicode { Align }
 import ./effects { Effect }
 import ./model { Finding }
+import ./normal
 import ./outcome { Outcome }
 import ./plan { Cause, Plan }
 import ./results { Results }
-import ./study { Study, current }
+import ./study { Study, Variant, current }
 
 pub type Percent = F64 where 0.0 < it < 100.0, "must be above 0 and below 100"
 

@@ -7,6 +7,7 @@ pub fn write_outcome(study: Study, effects: [Effect], results: Results, outcome:
   var sections: List<Text> = [
     "Results of {results.tested.size.with_commas()} variants. Visitors in all: {results.visitors.with_commas()}. Orders: {results.orders.with_commas()}.\n{verdict(outcome.findings)}",
     effect_table(names, outcome, rate),
+    best_section(study, results, outcome, rate),
   ]
 
   lines = problem_lines(names, outcome.findings, _ => true)
@@ -45,6 +46,28 @@ fn effect_table(names: [Text], outcome: Outcome, rate: Rate) -> Text {
 fn judgment(finding: Finding, change: F64, margin: F64) -> Text? {
   if not finding.is_separate() or change.abs() <= margin { return none }
   if change > 0.0 { "better" } else { "worse" }
+}
+
+fn best_section(study: Study, results: Results, outcome: Outcome, rate: Rate) -> Text {
+  top = "BEST\nThese results predict {outcome.predicted_count.with_commas()} of the {outcome.allowed_count.with_commas()} allowed variants.\n"
+  if outcome.best == current { return top + "Keep the current checkout.\n" }
+
+  // The best of many flatters itself, so the margin allows for every variant that could have won.
+  rivals = outcome.predicted_count - 1
+  margin = normal.upper_quantile(0.025 / F64(rivals)) * rate.error(outcome.gain_variance)
+  strength = if outcome.gain > margin { "is clear" } else { "could be chance" }
+  was = if results.tested.any(tally => tally.variant == outcome.best) { "was" } else { "wasn't" }
+  """
+    {top}Switch to {switches(study, outcome.best).join(", ")}.
+    Gain: {signed(outcome.gain, margin)} ±{points(margin)}, which {strength}. This variant {was} tested.
+
+    """
+}
+
+fn switches(study: Study, variant: Variant) -> List<Text> {
+  study.choices
+    .filter(choice => choice.option_in(variant) != 0)
+    .map(choice => "{choice.name}={choice.options[choice.option_in(variant)]}")
 }
 
 // Has as many decimals as the margin, and a + if it rounds to zero.

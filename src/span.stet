@@ -133,6 +133,14 @@ pub fn Span.free_columns_using(self, pivot: Size) -> List<Size> {
   @free.filter(column => row[column] != 0)
 }
 
+// Whether the row is a combination of those that have been added.
+pub fn Span.has(self, ones: [Bool]) -> Bool {
+  require ones.size == @rows.size
+
+  rest = @remainder(ones)
+  @free.all(column => rest[column] == 0)
+}
+
 // Draws one of the shifts that no row can detect, each as likely as any other.
 pub fn Span.missed_shift(self, edit rng: Rng) -> List<Residue> {
   claim result.size == @width()
