@@ -24,7 +24,7 @@ data Options {
   starts: StartCount?,  // how many random starts to search from, which is otherwise set by size
   seed: Int = 1,  // another seed gives other starts
   sheet: Bool,  // print the plan as CSV, to fill in with the experiment's results
-  results: cli.FileOrDash?,  // read a filled sheet, or - for stdin, and name the best checkout
+  results: cli.FileOrDash?,  // name the best checkout from this filled sheet
 } where not sheet or results is none, "--sheet can't be used with --results"
 
 Options is cli.Cli {
