@@ -14,8 +14,15 @@ pub data TooManyEffects { count: Int }
 // The effects are made of this study's options, and the current checkout has only the first.
 pub spec fn are_for(study: Study, effects: [Effect]) -> Bool {
   every at, effect in effects {
-    is_combination(study.choices, effect.picks) and (at == 0 or is_change(effect.picks))
+    is_combination(study.choices, effect.picks)
+      and (at == 0 or is_change(effect.picks))
+      and are_switches(effect.picks)
   }
+}
+
+// None of the picks is today's option.
+pub spec fn are_switches(picks: [Pick]) -> Bool {
+  every pick in picks { pick.option != 0 }
 }
 
 spec fn lists(effects: [Effect], picks: [Pick]) -> Bool {
@@ -80,7 +87,9 @@ pub fn requested(study: Study) -> List<Effect> {
 fn own_effects(study: Study, choice: Size) -> List<Effect> {
   claim lists_options(result, study, choice)
   claim every effect in result {
-    is_combination(study.choices, effect.picks) and is_change(effect.picks)
+    is_combination(study.choices, effect.picks)
+      and is_change(effect.picks)
+      and are_switches(effect.picks)
   }
 
   effects = new_options(study, choice).map(pick => Effect { picks: [pick] })
@@ -95,7 +104,9 @@ fn interaction(study: Study, pair: (Size, Size)) -> List<Effect> {
   proved require pair.0 < pair.1
   claim lists_pairs(result, study, pair)
   claim every effect in result {
-    is_combination(study.choices, effect.picks) and is_change(effect.picks)
+    is_combination(study.choices, effect.picks)
+      and is_change(effect.picks)
+      and are_switches(effect.picks)
   }
 
   (firsts, seconds) = (new_options(study, pair.0), new_options(study, pair.1))

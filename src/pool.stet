@@ -4,7 +4,9 @@ part proofs/pool
 import masks
 import ./effects { Effect, row }
 import ./span { Span }
-import ./study { Choice, Pick, Study, Variant, is_combination, max_combinations, ways_to_set }
+import ./study {
+  Choice, Pick, Study, Variant, is_combination, max_combinations, places_divide, ways_to_set,
+}
 
 // A variant's rank is its position among those in the pool.
 pub type Pool {

@@ -129,7 +129,14 @@ pub fn Study.variant_with(self, options: [Size]) -> Variant {
   claim every at, choice in @choices { choice.option_in(result) == options[at] }
 
   var number = 0
-  for at, choice in @choices { number += options[at] * Int(choice.place) }
+  for at, choice in @choices {
+    invariant 0 <= number < ways_to_set(@choices, at)
+    invariant every done in 0..at { @digit(number, done) == options[done] }
+
+    proof switches_one_digit(self, number, at, options[at])
+    number += options[at] * Int(choice.place)
+  }
+
   Variant(u32(number))
 }
 

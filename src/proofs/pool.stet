@@ -40,13 +40,6 @@ proof fn run_of_last_pick(study: Study, picks: [Pick], done: Int, end: Int) {
   }
 }
 
-proof fn places_divide(choices: [Choice], low: Int, high: Int) {
-  require 0 <= low <= high <= choices.size
-  claim ways_to_set(choices, high) % ways_to_set(choices, low) == 0
-
-  if low < high { places_divide(choices, low, high - 1) }
-}
-
 proof fn digit_in_period(number: Int, done: Int, place: Int, base: Int, option: Int) {
   require 0 <= done <= number < done + place * base, place >= 1, 0 <= option < base
   require done % (place * base) == 0
