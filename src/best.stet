@@ -1,12 +1,12 @@
 // Picks the variant with the highest fitted rate.
 import ./effects { Effect, are_for }
 import ./study { Study, Variant }
-import ./totals
+import ./totals { total_for }
 
 // Rates are compared in whole steps, so that the order of a sum can't decide a tie.
 const steps_per_point = 1e12
 
-pub const tie = 1_000_000  // 0.000001 points.
+const tie = 1_000_000  // 0.000001 points.
 
 // Converts from percentage points. Returns none if a change is too large to count in steps.
 pub fn in_steps(changes: [F64]) -> List<Int>? {
@@ -18,6 +18,10 @@ pub fn in_steps(changes: [F64]) -> List<Int>? {
 // `steps` has each effect's change.
 pub fn among(study: Study, effects: [Effect], steps: [Int], candidates: [Variant]) -> Variant {
   proved require are_for(study, effects) and steps.size == effects.size
+  claim candidates.has(result)
+  claim every other in candidates {
+    total_for(study, effects, steps, other) <= total_for(study, effects, steps, result) + 1_000_000
+  }
 
   gains = totals.by_variant(study, effects, steps)
   top = candidates.max_by(variant => gains[u32(variant)]) else panic("no candidates")

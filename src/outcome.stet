@@ -2,12 +2,14 @@
 import ./best
 import ./effects { Effect, are_for, row }
 import ./least_squares
-import ./model { Finding, Model, total }
+import ./model { Finding, Model, is_hidden, total }
 import ./plan { Refusal }
 import ./pool { Pool }
-import ./prediction
+import ./prediction { predicts }
 import ./results { Results }
+import ./span { Shift, prime }
 import ./study { Study, Variant }
+import ./totals { total_for }
 
 pub data Outcome {
   findings: List<Finding>,  // For each effect, including the baseline.
@@ -23,7 +25,37 @@ pub data Outcome {
 pub fn Outcome.of(study: Study, effects: [Effect], results: Results) -> Outcome {
   proved require are_for(study, effects)
 
-  tested = results.tested.map(tally => tally.variant)
+  // The best is allowed, and the results predict it.
+  claim if succeeds {
+    study.offers(u32(result.best)) and predicts(study, effects, results.variants(), result.best)
+  }
+
+  // By the fitted changes, no other such variant beats it by more than 0.000001 points.
+  claim if succeeds {
+    best.in_steps(result.changes) is some(steps) and every number in 0..study.combination_count() {
+      if study.offers(number)
+          and predicts(study, effects, results.variants(), Variant(u32(number))) {
+        total_for(study, effects, steps, Variant(u32(number)))
+          <= total_for(study, effects, steps, result.best) + 1_000_000
+      }
+    }
+  }
+
+  // If the effects' sizes could be shifted without any tested variant showing it, then none of
+  // those that moved is called separate.
+  claim if succeeds {
+    result.findings.size == effects.size and every shift: Shift {
+      if is_hidden(shift, study, effects, results.variants()) {
+        every column, finding in result.findings {
+          if finding.is_separate() { shift.at(column) % prime == 0 }
+        }
+      }
+    }
+  }
+
+  claim if succeeds { result.allowed_count == study.allowed_count() }
+
+  tested = results.variants()
   model = Model.of(study, effects, tested)
   visitors = results.tested.map(tally => F64(tally.visitors))
   information = model.information(visitors) else fail Refusal.unstable

@@ -29,6 +29,14 @@ pub fn predicted(
   pool: Pool,
 ) -> List<Variant> {
   proved require are_for(study, effects) and span.width() == effects.size
+  claim every variant in result { pool.holds(u32(variant)) }
+
+  // None is left out.
+  claim every number in 0..study.combination_count() {
+    if pool.holds(number) and predicts(study, effects, tested, Variant(u32(number))) {
+      result.has(Variant(u32(number)))
+    }
+  }
 
   var rng = random.new(1)
   amounts = span.missed_shift(edit rng)
@@ -37,8 +45,15 @@ pub fn predicted(
   // The proofs don't cover how the shift was made.
   if tested.any(variant => moved[u32(variant)] % prime != 0) { panic("a tested variant moved") }
 
+  prove is_hidden(Shift { amounts }, study, effects, tested)
+
   var variants = List<Variant>()
   for number, total in moved {
+    invariant every listed in variants { pool.holds(u32(listed)) }
+    invariant every done in 0..number {
+      if pool.holds(done) and moved[done] % prime == 0 { variants.has(Variant(u32(done))) }
+    }
+
     variant = Variant(u32(number))
     if pool.has(variant) and total % prime == 0 { variants.push(variant) }
   }

@@ -24,16 +24,8 @@ fn overall_rate(results: Results) -> Rate {
 
 fn effect_table(names: [Text], outcome: Outcome, rate: Rate) -> Text {
   var rows: List<List<Text>> = [["effect", "change", "margin", "detects"]]
-  for column in 1..names.size {
-    (finding, change) = (outcome.findings[column], outcome.changes[column])
-    var cells = [copy names[column], "-"] + precision_cells(finding, rate)
-    if finding is :measured(variance, _) {
-      margin = z_margin * rate.error(variance)
-      cells[1] = signed(change, margin)
-      if judgment(finding, change, margin) is some(word) { cells.push(word) }
-    }
-
-    rows.push(cells)
+  for at in 1..names.size {
+    rows.push(effect_row(names[at], outcome.findings[at], outcome.changes[at], rate))
   }
 
   """
@@ -41,6 +33,24 @@ fn effect_table(names: [Text], outcome: Outcome, rate: Rate) -> Text {
     In percentage points, at the overall rate of {points(rate.buying)}%.
     {unicode.format_table(rows, [Align.left, :right, :right, :right])}{caution(outcome.findings, rate)}
     """
+}
+
+fn effect_row(name: Str, finding: Finding, change: F64, rate: Rate) -> List<Text> {
+  // An effect that isn't separate says so, and nothing more.
+  claim if not finding.is_separate() {
+    result.size == 5
+      and (result[4] == "can't be measured" or result[4] == "only mixed with others: see the end")
+  }
+
+  var cells: List<Text> = [name, "-"]
+  cells.append(precision_cells(finding, rate))
+  if finding is :measured(variance, _) {
+    margin = z_margin * rate.error(variance)
+    cells[1] = signed(change, margin)
+    if judgment(finding, change, margin) is some(word) { cells.push(word) }
+  }
+
+  cells
 }
 
 fn judgment(finding: Finding, change: F64, margin: F64) -> Text? {
@@ -56,7 +66,7 @@ fn best_section(study: Study, results: Results, outcome: Outcome, rate: Rate) ->
   rivals = outcome.predicted_count - 1
   margin = normal.upper_quantile(0.025 / F64(rivals)) * rate.error(outcome.gain_variance)
   strength = if outcome.gain > margin { "is clear" } else { "could be chance" }
-  was = if results.tested.any(tally => tally.variant == outcome.best) { "was" } else { "wasn't" }
+  was = if results.variants().has(outcome.best) { "was" } else { "wasn't" }
   """
     {top}Switch to {switches(study, outcome.best).join(", ")}.
     Gain: {signed(outcome.gain, margin)} ±{points(margin)}, which {strength}. This variant {was} tested.

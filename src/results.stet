@@ -10,6 +10,8 @@ pub type Results {
   pub readonly orders: Size,
 }
 
+pub fn Results.variants(self) -> List<Variant> { @tested.map(tally => tally.variant) }
+
 pub type Unusable =
   | no_current
   | too_few_variants

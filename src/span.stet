@@ -136,8 +136,17 @@ pub fn Span.free_columns_using(self, pivot: Size) -> List<Size> {
 // Whether the row is a combination of those that have been added.
 pub fn Span.has(self, ones: [Bool]) -> Bool {
   require ones.size == @rows.size
+  claim every shift: Shift {
+    if result and @misses(shift) { shift.is_hidden_from(ones) }
+  }
 
   rest = @remainder(ones)
+  prove every shift: Shift {
+    if (every column in @free { rest[column] == 0 }) {
+      free_total(@free, rest, shift, @rows.size) == 0
+    }
+  }
+
   @free.all(column => rest[column] == 0)
 }
 
@@ -203,8 +212,8 @@ fn Span.remainder(self, ones: [Bool]) -> List<Residue> {
   proved require ones.size == @rows.size
   claim result.size == ones.size
   claim every shift: Shift {
-    if @misses(shift) and shift.is_hidden_from(ones) {
-      free_total(@free, result, shift, ones.size) % prime == 0
+    if @misses(shift) {
+      shift.is_hidden_from(ones) == (free_total(@free, result, shift, ones.size) % prime == 0)
     }
   }
 
