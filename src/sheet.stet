@@ -1,10 +1,12 @@
 // The sheet: a plan as CSV, which is filled in with the experiment's results.
+part proofs/sheet
+
 import csv
 import unicode
 import ./plan { Plan }
 import ./report { percentage }
 import ./results { Ledger, Results, Tally, Unusable }
-import ./study { Study, Variant }
+import ./study { Study, Variant, different_numbers_differ_in_an_option }
 
 // The choices' columns follow these.
 const first_headings: List<Text> = ["variant", "share", "visitors", "orders"]
@@ -16,6 +18,9 @@ pub fn write(study: Study, plan: Plan) -> Text {
 }
 
 fn blank_rows(study: Study, plan: Plan) -> List<List<Text>> {
+  claim result.size == 1 + plan.variants.size and is_printed_heading(study, result[0])
+  claim every at, variant in plan.variants { is_printed_line(study, result[1 + at], variant) }
+
   heading = first_headings + study.choices.map(choice => copy choice.name)
   [heading] + List.filled_by(plan.variants.size, at => {
     cells: List<Text> = ["{at + 1}", percentage(plan.shares[at]), "", ""]
@@ -62,6 +67,15 @@ fn next_cells(edit reader: csv.Reader) -> List<Text>? {
 
 // Returns the position of each choice's column.
 fn read_heading(study: Study, cells: [Text]) -> List<Size> {
+  claim if succeeds {
+    result.size == study.choices.size
+      and every at, choice in study.choices { cells.get(result[at]) == choice.name }
+  }
+
+  claim if is_printed_heading(study, cells) {
+    succeeds and every at, column in result { column == 4 + at }
+  }
+
   if cells.get(2) != "visitors" or cells.get(3) != "orders" {
     fail Problem { message: "expected the heading {first_headings.join(",")} and then the choices" }
   }
@@ -95,13 +109,41 @@ fn read_line(study: Study, columns: [Size], cells: [Text]) -> Tally {
 }
 
 fn read_variant(study: Study, columns: [Size], cells: [Text]) -> Variant {
-  options = List<Size>.filled_by(study.choices.size, at => {
-    (choice, name) = (study.choices[at], cells[columns[at]])
-    choice.options.find(name)
+  require columns.size == study.choices.size
+
+  // A line is only read as an allowed variant that it names, and such a line is never refused.
+  claim if succeeds {
+    study.offers(u32(result)) and spells(study, columns, cells, result)
+  }
+
+  claim every named: Variant {
+    if study.offers(u32(named)) and spells(study, columns, cells, named) {
+      succeeds and result == named
+    }
+  }
+
+  var options = List<Size>()
+  for at, choice in study.choices {
+    invariant options.size == at and every done, option in options {
+      option < study.choices[done].options.size
+        and cells.get(columns[done]) == study.choices[done].options[option]
+    }
+
+    name = cells[columns[at]]
+    option = choice.options.find(name)
       else fail Problem { message: "\"{choice.name}\" has no option \"{name}\"" }
-  })
+    options.push(option)
+  }
 
   variant = study.variant_with(options)
+  prove every named: Variant {
+    if study.offers(u32(named)) and spells(study, columns, cells, named) { variant == named }
+  } by {
+    if study.offers(u32(named)) and variant != named {
+      different_numbers_differ_in_an_option(study, variant, named)
+    }
+  }
+
   if not study.allows(variant) { fail Problem { message: "the study forbids this variant" } }
   variant
 }
