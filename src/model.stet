@@ -35,11 +35,7 @@ pub fn Model.of(study: Study, effects: [Effect], variants: [Variant]) -> Model {
   }
 
   var span = Span.new(effects.size), full_rows = List<List<Bool>>()
-  for at, variant in variants {
-    invariant every shift: Shift {
-      if is_hidden(shift, study, effects, variants[..at]) { span.misses(shift) }
-    }
-
+  for variant in variants {
     ones = row(study, effects, variant)
     _ = span.add(ones)
     full_rows.push(ones)

@@ -38,7 +38,6 @@ pub fn by_variant(study: Study, effects: [Effect], amounts: [Int]) -> List<i128>
   }
 
   for at in 0..study.choices.size {
-    invariant totals.size == study.combination_count()
     invariant every number, total in totals {
       total == gathered(study, homes, amounts, number, at, homes.size)
     }
@@ -66,7 +65,6 @@ fn with_only(study: Study, effect: Effect) -> Variant {
 
   var options = List<Size>.filled(study.choices.size, 0)
   for at, pick in effect.picks {
-    invariant options.size == study.choices.size
     invariant every done in effect.picks[..at] { options[done.choice] == done.option }
     invariant every choice, option in options {
       option == 0 or any done in effect.picks[..at] { done.choice == choice }

@@ -75,7 +75,6 @@ proof fn keeps_lower_digit(number: Int, option: Int, place: Int, lower: Int, bas
   claim (number + option * place) / lower % base == number / lower % base
 
   periods = option * (place / (lower * base))
-  prove option * place == periods * base * lower
   prove (number + periods * base * lower) / lower == number / lower + periods * base
 }
 

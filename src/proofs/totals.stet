@@ -105,6 +105,8 @@ proof fn gathers_its_effects(
 
   if count > 0 {
     gathers_its_effects(study, effects, homes, amounts, variant, count - 1)
+
+    // After the last choice, an amount has reached just the variants that have its effect.
     prove reaches(study, u32(homes[count - 1]), u32(variant), study.choices.size)
       == study.matches(u32(variant), effects[count - 1].picks)
   }
