@@ -2,7 +2,8 @@
 
 Picks a few dozen checkout variants from thousands, so that an experiment can still separate the
 effect of each design choice. It prints the variants, a traffic split and how precisely each effect
-could be measured, and says so if some effects can't be separated.
+could be measured, and says so if some effects can't be separated. Afterward, it reads the
+experiment's results and names the best checkout.
 
     stet build -o tmp/checkouts
     tmp/checkouts examples/checkout.txt
@@ -86,10 +87,87 @@ to hit that prime can get wrong advice. The one that's known has nearly 15,000 `
 | `--conversion PERCENT` | 3 | Today's conversion rate |
 | `--starts N` | 4 to 500, by size | More random starts may find a better design |
 | `--seed N` | 1 | The same study, options and seed give the same report |
+| `--sheet` | | Print the plan as CSV, in place of the report |
+| `--results FILE` | | Read a filled sheet, and make no plan, so the options above it change nothing |
 
-Pass `-` as the file to read standard input. The exit code is 0 for a report, even one with a
-warning, 1 for a study that's refused, 2 for a wrong option or an unreadable file, and 3 if the
-report couldn't be written.
+Pass `-` as either file, but not both, to read standard input. The exit code is 0 for a report, even
+one with a warning, 1 for a study or results that are refused, 2 for a wrong option, an unreadable
+file or `--sheet` with `--results`, and 3 if the report couldn't be written.
+
+## From a study to a decision
+First, print the plan for small.txt as a sheet. If the report would warn, the warning and what can't
+be separated go to standard error.
+
+    tmp/checkouts small.txt --variants 8 --sheet > sheet.csv
+
+Then run the experiment with each variant's share of the traffic, and fill in the two empty columns:
+
+    variant,share,visitors,orders,login,button,cards
+    1,21.67,21640,954,required,bottom,saved
+    2,13.36,13271,595,required,top,saved
+    3,13.36,13366,663,required,sticky,saved
+    4,16.78,16821,829,guest,bottom,typed
+    5,7.73,7796,312,required,top,typed
+    6,9.68,9714,490,guest,top,typed
+    7,7.73,7800,394,required,sticky,typed
+    8,9.69,9610,540,guest,sticky,typed
+
+Now read the results with `tmp/checkouts small.txt --results sheet.csv`:
+
+    Results of 8 variants. Visitors in all: 100,018. Orders: 4,777.
+    Every requested effect can be measured separately.
+
+    EFFECTS
+    In percentage points, at the overall rate of 4.78%.
+    effect                       change  margin  detects
+    login=guest                   +0.71   ±0.60     0.86  better
+    button=top                    -0.03   ±0.43     0.62
+    button=sticky                 +0.66   ±0.43     0.62  better
+    cards=typed                   -0.19   ±0.42     0.60
+    login=guest x button=top      +0.15   ±0.69     0.98
+    login=guest x button=sticky   +0.03   ±0.69     0.98
+
+    BEST
+    These results predict 9 of the 9 allowed variants.
+    Switch to login=guest, button=sticky, cards=typed.
+    Gain: +1.21 ±0.71, which is clear. This variant was tested.
+
+The gain is clear, so switch to guest login and the sticky button. Typed cards come with
+them, since guests can't have saved ones.
+
+**The gain tends to be overstated,** even when it's clear, because the variant that comes out on top
+has usually had some luck. Its margin is widened for the number of variants that could have won, but
+the gain itself isn't lowered. **Predictions assume no unlisted interactions.** If choices interact
+and the study doesn't say so, the best may be wrong, above all if it wasn't tested. To be sure of
+it, test it against the current checkout.
+
+### The sheet
+- The first two columns are ignored, and the choices may come in any order, each once.
+- Quoted cells, spaces around cells, CR LF, a byte order mark, and lines that are blank or only
+  commas are all accepted.
+- Any allowed variant may appear, planned or not. Lines for the same variant add up, and one with no
+  visitors in all wasn't tested.
+- A line is refused, by its number, for a wrong heading or number of cells, an unknown option, a
+  forbidden variant, a count that isn't plain digits, or more orders than visitors.
+- Results are refused if they have no visitors for the current checkout, under two or over 1,000
+  tested variants, over 2^56 visitors, no orders, or an order from every visitor.
+- Names are printed as they are. A spreadsheet may turn one such as `007` or `=x` into a number or a
+  formula, so import the choices' columns as text.
+
+### The results
+The effects are fitted to the tested variants' conversion rates by least squares, weighted by
+visitors. Margins and warnings are as in a plan, for the visitors really had and the overall rate.
+A separate effect is `better` or `worse` if it exceeds its margin, before rounding.
+
+The results predict an allowed variant if every equally good fit gives it the same rate, and the
+best is the one of those with the highest. Rates within 0.000001 points of the highest tie. A tie
+goes to the fewest switches, and then to the earlier option at the first choice that differs. The
+gain's margin is its standard error times the normal quantile at 1 − 0.025/M, where M counts the
+predicted variants other than the current one.
+
+M is only worked out modulo a prime, so results that are built to hit that prime can have too high a
+count. And floats can't weigh one variant against another that has about 10^11 times its visitors,
+so such results may be refused as too nearly inseparable.
 
 ## How it works
 1. Row reduction finds the effects that the allowed variants can separate (src/span.stet).
@@ -105,7 +183,10 @@ report couldn't be written.
 3. The traffic is split to lower the effects' average variance, and each variant keeps at least half
    of an even share (src/traffic.stet).
 4. The precision and the warnings are worked out from the chosen variants and their visitors
-   (src/plan.stet).
+   (src/model.stet).
+5. Results get their precision and warnings in the same way, and then a fit (src/outcome.stet). Every
+   allowed variant is considered for the best (src/prediction.stet, src/totals.stet), which takes
+   under 2 s and about 100 MB at the limits below.
 
 On four cores:
 
@@ -156,6 +237,23 @@ The report (src/report.stet):
 The proofs stop at that table's cells and the summary. Writing a share as a percentage, lining up
 the columns, the rest of the report, and passing the command line's options on are only tested.
 
+The sheet (src/sheet.stet):
+- The cells of a printed sheet read back as the planned variants, whatever counts are filled in.
+- The choices' cells on a line are only ever read as an allowed variant that has just those options.
+
+Turning cells into CSV and back, reading the counts and adding up the lines are only tested.
+
+The results (src/outcome.stet), with the same exception for multiples of the prime:
+- The checkout named best is allowed, and the count of allowed variants is exact.
+- By the fitted changes, each rounded to 10^-12 points, no allowed variant that the results predict
+  beats it by more than 0.000001 points.
+- If the effects' sizes could be changed without any tested variant showing it, none of those that
+  changed is called separate. The row of an effect that isn't separate says so, and never says
+  `better` or `worse`.
+
+That the fitted changes are those of least squares is only tested, and so are the order within a
+tie, the gain, the count of predicted variants and the rest of what's printed.
+
 ### Checked on every run
 - Row reduction checks that each reciprocal it works out is right, and would panic if one weren't.
   The proof about separate effects relies on that.
@@ -163,6 +261,12 @@ the columns, the rest of the report, and passing the command line's options on a
   to within 0.0001 in floats, or the study is refused. This covers the chosen variants, and not the
   advice about what more of them would do.
 - A study whose effects are too nearly inseparable for floats is refused.
+- Both of those go for results too, and results are refused unless their fit settles to within 10^-8
+  points.
+- The results predict the checkout named best, both modulo the prime and to within 0.0001 in floats,
+  or they're refused. It's proved that the first of those checks means just that.
+- The random change that finds the predicted variants moves no tested one, or the program would
+  panic. The proof that none beats the best relies on that.
 
 ### Only tested
 - Swap scores match a plain ratio of determinants, to within 0.0001 times the candidate's highest
@@ -185,3 +289,8 @@ the columns, the rest of the report, and passing the command line's options on a
 - With too few variants, an effect without a margin is only in them if the measured ones need it,
   given the others that were kept out.
 - The choices and the effects come in the order that they were listed.
+- A printed sheet whose names have quotes, spaces and byte order marks in them reads back as the
+  planned variants, with their counts.
+- The changes, the predicted variants, the best, its gain and their variances match a plain fit, on
+  drawn results of up to 25 variants, half of them with many ties.
+- In simulated experiments with no real effects, the gain is clear at most 5% of the time.
