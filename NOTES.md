@@ -1,7 +1,9 @@
 # Notes
 
 ## Open questions
-None.
+- Should results be accepted however lopsided their visitors are? When one variant has about 10^11
+  times another's, floats can't give the margins that rule 6 asks for, so they may be refused as too
+  nearly inseparable. The ticket's list of refusals doesn't have that one.
 
 ## Rules that must always hold
 1. A forbidden combination never appears in a chosen variant.

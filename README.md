@@ -88,7 +88,7 @@ to hit that prime can get wrong advice. The one that's known has nearly 15,000 `
 | `--starts N` | 4 to 500, by size | More random starts may find a better design |
 | `--seed N` | 1 | The same study, options and seed give the same report |
 | `--sheet` | | Print the plan as CSV, in place of the report |
-| `--results FILE` | | Read a filled sheet, and make no plan, so the options above it change nothing |
+| `--results FILE` | | Read a filled sheet, and make no plan, so the planning options change nothing |
 
 Pass `-` as either file, but not both, to read standard input. The exit code is 0 for a report, even
 one with a warning, 1 for a study or results that are refused, 2 for a wrong option, an unreadable
@@ -184,8 +184,8 @@ so such results may be refused as too nearly inseparable.
    of an even share (src/traffic.stet).
 4. The precision and the warnings are worked out from the chosen variants and their visitors
    (src/model.stet).
-5. Results get their precision and warnings in the same way, and then a fit (src/outcome.stet). Every
-   allowed variant is considered for the best (src/prediction.stet, src/totals.stet), which takes
+5. Results get their precision and warnings in the same way, and then a fit (src/outcome.stet).
+   Every allowed variant is considered for the best (src/prediction.stet, src/totals.stet), which takes
    under 2 s and about 100 MB at the limits below.
 
 On four cores:
@@ -293,4 +293,5 @@ tie, the gain, the count of predicted variants and the rest of what's printed.
   planned variants, with their counts.
 - The changes, the predicted variants, the best, its gain and their variances match a plain fit, on
   drawn results of up to 25 variants, half of them with many ties.
-- In simulated experiments with no real effects, the gain is clear at most 5% of the time.
+- In 400 simulated experiments of 16 variants with no real effects,
+  the gain is clear at most 5% of the time.
