@@ -1,9 +1,9 @@
 # Notes
 
 ## Open questions
-- Should results be accepted however lopsided their visitors are? When one variant has about 10^11
-  times another's, floats can't give the margins that rule 6 asks for, so they may be refused as too
-  nearly inseparable. The ticket's list of refusals doesn't have that one.
+- Is this how `--whole-percents` should keep the total at 100%? The ticket rounds each share by
+  itself, and that often misses: three even shares make 99%, and eight make 104%. Rule 3 outranks
+  it, so in just those plans, some shares aren't the nearest whole percent. "Other rules" says which.
 
 ## Rules that must always hold
 1. A forbidden combination never appears in a chosen variant.
@@ -22,6 +22,9 @@
 10. The results never call an effect separate, better or worse if the tested variants can't separate
     it.
 11. A sheet that's printed, and then filled in, reads back as exactly the planned variants.
+12. With `--whole-percents`, every share is a whole percent, and none is 0.
+13. That option never changes which variants are tested, and the report and the sheet give the same
+    shares.
 
 ## Other rules
 - The chosen variants are all different. If fewer are allowed than were asked for, all are tested.
@@ -42,7 +45,15 @@
   what's mixed with what. So are results, and also if it can't be trusted for their fit.
 - Two names that differ only in how an accent is typed count as one name listed twice. A `forbid` or
   `interact` line, or a sheet, has to spell a name exactly as its `choice` line does.
-- Shares are in hundredths of a percent, so an even split may differ by 0.01% between variants.
+- Shares are in hundredths of a percent, so an even split may differ by 0.01% between variants. With
+  `--whole-percents`, it may differ by 1%.
+- `--whole-percents` rounds each share to the nearest whole percent. A half goes up, and so does a
+  share that would land below half of an even share. If the total isn't then 100%, it's mended a
+  point at a time. A missing point goes to the variant that's furthest below its unrounded share. An
+  extra one comes from the variant that's furthest above, of those that would still have half of an
+  even share. In a tie, the earlier variant ends up with more.
+- With `--whole-percents`, a plan that would really test over 100 variants is refused with exit code
+  1. Too few visitors are refused first, and both come before the search.
 - A sheet's first two columns are ignored in its heading too. The next two have to be `visitors` and
   `orders`, in that order.
 - An empty count isn't plain digits, so a variant that wasn't run needs 0s, or its line removed. A
