@@ -4,9 +4,13 @@ import ./information { Information }
 
 // Shares are counted in hundredths of a percent.
 pub const all_traffic = 10_000
+pub const one_percent = 100
 
 // Up to this many variants, each one's least share is at least 0.05%.
 pub const max_variants = 1000
+
+// With whole percents, each variant takes at least 1%.
+pub const max_whole_variants = 100
 
 // The search for the best split stops at a round that lowers the variance by less than this part.
 const least_gain = 1e-7
@@ -61,6 +65,32 @@ fn total_variance(information: Information) -> F64 {
 fn benefit(information: Information, row: [Bool]) -> F64 {
   solved = information.solve(row)
   math.dot(solved[1..], solved[1..])
+}
+
+// Rounds each share to the nearest whole percent that's at least half of an even share. If those
+// don't add up to 100%, it moves as few points as it takes, each where it strays the least.
+pub fn in_whole_percents(exact: [Size]) -> List<Size> {
+  require 1 <= exact.size <= max_whole_variants, exact.sum() == all_traffic
+
+  least = all_traffic.ceil_div(2 * exact.size).round_up(one_percent)
+  var parts: List<Size> =
+    exact.map(share => max((share + one_percent / 2) / one_percent * one_percent, least))
+
+  // A tie goes to the earlier variant, so it's the first to gain and the last to lose.
+  places = List.filled_by(exact.size, at => at)
+  while parts.sum() < all_traffic {
+    lowest = places.min_by(at => (parts[at] - exact[at], at)) else panic("there are no shares")
+    parts[lowest] += one_percent
+  }
+
+  while parts.sum() > all_traffic {
+    givers = places.filter(at => parts[at] > least)
+    highest = givers.max_by(at => (parts[at] - exact[at], at))
+      else panic("the least shares add up to over 100%")
+    parts[highest] -= one_percent
+  }
+
+  parts
 }
 
 // Divides a whole number in proportion to the weights. What one part loses or gains by rounding is
