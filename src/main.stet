@@ -23,6 +23,7 @@ data Options {
   conversion: Percent = 3.0,  // the percentage of those visitors who buy today
   starts: StartCount?,  // how many random starts to search from, which is otherwise set by size
   seed: Int = 1,  // another seed gives other starts
+  whole_percents: Bool,  // round the shares to whole percents, for up to 100 variants
   sheet: Bool,  // print the plan as CSV, to fill in with the experiment's results
   results: cli.FileOrDash?,  // name the best checkout from this filled sheet
 } where not sheet or results is none, "--sheet can't be used with --results"
@@ -47,7 +48,13 @@ fn answer(text: Str, filled: List<u8>?, options: Options) -> Answer {
   }
 
   effort = Effort { starts: options.starts, seed: options.seed }
-  request = Request { variants: options.variants, visitors: options.visitors, effort }
+  request = Request {
+    variants: options.variants,
+    visitors: options.visitors,
+    effort,
+    whole_percents: options.whole_percents,
+  }
+
   planned = plan.make(study, requested, request)
   if not options.sheet {
     return Answer { output: report.write(study, requested, planned, options.conversion) }

@@ -7,11 +7,16 @@ import ./pool { Pool }
 import ./selection { Effort, VariantCount, select }
 import ./span { Shift, Span, prime }
 import ./study { Study, Variant, current, different_numbers_differ_in_an_option }
-import ./traffic { all_traffic }
+import ./traffic { all_traffic, max_variants, max_whole_variants }
 
 pub type Visitors = Int where 1 <= it <= 1 << 56  // This is the largest Size.
 
-pub data Request { variants: VariantCount, visitors: Visitors, effort: Effort = Effort {} }
+pub data Request {
+  variants: VariantCount,
+  visitors: Visitors,
+  effort: Effort = Effort {},
+  whole_percents: Bool = false,
+}
 
 pub type Cause =
   | forbidden_combinations
@@ -29,14 +34,16 @@ pub data Plan {
   causes: List<Cause?>,     // For each effect, why it isn't measured.
   allowed_count: Size,
   variants_needed: Size,  // To measure all that the forbidden combinations leave measurable.
+  whole_percents: Bool,   // Whether the shares were rounded to them.
 }
 
-pub type Refusal = too_few_visitors(needed: Int) | unstable
+pub type Refusal = too_few_visitors(needed: Int) | too_many_variants(tested: Int) | unstable
 
 pub fn Refusal.describe(self) -> Text {
   match self {
     :too_few_visitors(needed) =>
       "there are too few visitors: it takes at least {needed}, which is two for each variant"
+    :too_many_variants(tested) => "the plan would test {tested} variants, and with whole percents the limit is {max_whole_variants}"
     :unstable => "the effects are too nearly inseparable for their precision to be worked out"
   }
 }
@@ -121,10 +128,12 @@ pub fn make(study: Study, effects: [Effect], request: Request) -> Plan {
     }
   }
 
-  // The allowed variants take time to count, and only matter here if the visitors might fall short.
-  if request.visitors < 2 * request.variants {
-    needed = 2 * min(request.variants, Pool.of(study).count)
-    if request.visitors < needed { fail Refusal.too_few_visitors(needed) }
+  // The allowed variants take time to count, and only matter here if the request might be refused.
+  most = if request.whole_percents { max_whole_variants } else { max_variants }
+  if request.visitors < 2 * request.variants or request.variants > most {
+    tested = min(request.variants, Pool.of(study).count)
+    if request.visitors < 2 * tested { fail Refusal.too_few_visitors(2 * tested) }
+    if tested > most { fail Refusal.too_many_variants(tested) }
   }
 
   chosen = select(study, effects, request.variants, request.effort) else fail Refusal.unstable
@@ -139,7 +148,8 @@ pub fn make(study: Study, effects: [Effect], request: Request) -> Plan {
 
   // What can be measured is worked out afresh from the chosen variants, whatever the search meant.
   model = Model.of(study, effects, chosen.variants)
-  shares = traffic.shares(model.rows) else fail Refusal.unstable
+  exact = traffic.shares(model.rows) else fail Refusal.unstable
+  shares = if request.whole_percents { traffic.in_whole_percents(exact) } else { exact }
   visitors = traffic.apportion(request.visitors, shares)
   information = model.information(visitors.map(count => F64(count))) else fail Refusal.unstable
   findings = model.findings(information)
@@ -166,6 +176,7 @@ pub fn make(study: Study, effects: [Effect], request: Request) -> Plan {
     causes,
     allowed_count: chosen.allowed_count,
     variants_needed: chosen.reach.pivots().size,
+    whole_percents: request.whole_percents,
   }
 }
 

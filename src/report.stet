@@ -76,7 +76,7 @@ fn variant_rows(study: Study, plan: Plan) -> List<List<Text>> {
   }
 
   claim every at in 0..plan.variants.size {
-    result[1 + at][1] == percent(plan.shares[at])
+    result[1 + at][1] == percent(plan.shares[at], plan.whole_percents)
       and result[1 + at][2] == decimal_with_commas(plan.visitors[at])
   }
 
@@ -86,7 +86,7 @@ fn variant_rows(study: Study, plan: Plan) -> List<List<Text>> {
     variant = plan.variants[at]
     cells: List<Text> = [
       if variant == current { "{at + 1} (current)" } else { "{at + 1}" },
-      percent(plan.shares[at]),
+      percent(plan.shares[at], plan.whole_percents),
       plan.visitors[at].with_commas(),
     ]
 
@@ -94,10 +94,12 @@ fn variant_rows(study: Study, plan: Plan) -> List<List<Text>> {
   })
 }
 
-fn percent(share: Size) -> Text { "{percentage(share)}%" }
+fn percent(share: Size, is_whole: Bool) -> Text { "{percentage(share, is_whole)}%" }
 
 // A share is in hundredths of a percent.
-pub fn percentage(share: Size) -> Text { "{share / 100}.{(share % 100).zero_pad(2)}" }
+pub fn percentage(share: Size, is_whole: Bool) -> Text {
+  if is_whole { "{share / 100}" } else { "{share / 100}.{(share % 100).zero_pad(2)}" }
+}
 
 // The percentages of visitors who buy and who don't. Near 100, one can't be had from the other.
 type Rate { buying: F64, leaving: F64 }

@@ -1,7 +1,9 @@
 test "every share is printed exactly" {
   for share in 0..=10_000 {
-    expect percent(share) == "{(F64(share) / 100.0).to_fixed(2)}%"
+    expect percent(share, is_whole: false) == "{(F64(share) / 100.0).to_fixed(2)}%"
   }
+
+  for whole in 0..=100 { expect percent(100 * whole, is_whole: true) == "{whole}%" }
 }
 
 fn precision_of(findings: [Finding], conversion: Percent) -> Text {
@@ -13,6 +15,7 @@ fn precision_of(findings: [Finding], conversion: Percent) -> Text {
     causes: [],
     allowed_count: 0,
     variants_needed: 0,
+    whole_percents: false,
   }
 
   precision_table(findings.map(_ => "name"), plan, conversion)

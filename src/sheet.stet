@@ -23,7 +23,7 @@ fn blank_rows(study: Study, plan: Plan) -> List<List<Text>> {
 
   heading = first_headings + study.choices.map(choice => copy choice.name)
   [heading] + List.filled_by(plan.variants.size, at => {
-    cells: List<Text> = ["{at + 1}", percentage(plan.shares[at]), "", ""]
+    cells: List<Text> = ["{at + 1}", percentage(plan.shares[at], plan.whole_percents), "", ""]
     cells + study.choices.map(choice => copy choice.options[choice.option_in(plan.variants[at])])
   })
 }
