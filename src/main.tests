@@ -1016,3 +1016,34 @@ test "the help lists --whole-percents" with scenarios {
     expect run_command("--help").stdout.contains("\n  --whole-percents ")
   })
 }
+
+test "with whole percents, the variants stay, the sheet agrees, and the margins follow the split" (
+  seed: Int,
+  wanted: Wanted,
+) with scenarios {
+  sample = samples.random_sample(seed)
+  var rng = random.new(seed)
+  crowd = max(rng.between(2, 80) << rng.below(12), 2 * wanted)
+  command = "- --starts 1 --variants {wanted} --visitors {crowd}"
+  with_tool(() => {
+    before = table_below(run_command(command, input: sample.source()).stdout, "variant ")
+    output = run_command("{command} --whole-percents", input: sample.source()).stdout
+    variants = table_below(output, "variant ")
+    expect variants.map(cells => copy cells[3..]) == before.map(cells => copy cells[3..])
+
+    shares = variants.map(cells => cells[1].trim_suffix("%").to_int() else panic("not whole"))
+    expect shares.sum() == 100 and shares.all(share => 2 * share * shares.size >= 100)
+
+    visitors = variants.map(cells => digits_in(cells[2]))
+    expect visitors.sum() == crowd
+    for at, count in visitors { expect (100 * count - crowd * shares[at]).abs() < 100 }
+
+    chosen = variants.map(cells => cells[3..].map(cell => digits_in(cell)))
+    check_precision(output, sample, chosen, visitors.map(count => F64(count)), 3.0)
+
+    printed = run_command("{command} --whole-percents --sheet", input: sample.source()).stdout
+    expect printed.lines()[1..].map(line => "{line}") == List.filled_by(shares.size, at => {
+      "{at + 1},{shares[at]},,,{variants[at][3..].join(",")}"
+    })
+  })
+}

@@ -8,12 +8,12 @@ choices() {
 }
 
 # Checks that a report has this many variants, with the current one first, and that the shares and
-# the visitors add up.
+# the visitors add up. The shares are in hundredths of a percent, unless their total is given.
 check_split() {
   grep -Eq '^1 \(current\) +[0-9.]+% +[0-9,]+( +a)+$' "$1"
   totals=$(sed 's/ (current)//' "$1" | tr -d '.,%' |
     awk '/^[0-9]+ / { n++; shares += $2; visitors += $3 } END { print n, shares, visitors }')
-  [ "$totals" = "$2 10000 100000" ] || { echo "$1 has variants, shares and visitors of $totals"; exit 1; }
+  [ "$totals" = "$2 ${3:-10000} 100000" ] || { echo "$1 has variants, shares and visitors of $totals"; exit 1; }
 }
 
 # The spec's size: twelve choices and thirty variants. A second run gives the same answer.
@@ -33,6 +33,14 @@ choices 11 'a, b' | "$PROGRAM" - --variants 12 | sed 's/ (current)//' |
 choices 22 'a, b' | "$PROGRAM" - --starts 1 > combinations.out
 check_split combinations.out 30
 grep -q 'of the 4,194,304 allowed variants' combinations.out
+
+# The most variants that whole percents allow. One more is refused before a search that would take
+# hours.
+choices 22 'a, b' | "$PROGRAM" - --variants 100 --starts 1 --whole-percents > whole.out
+check_split whole.out 100 100
+status=0
+choices 22 'a, b' | timeout 20 "$PROGRAM" - --variants 101 --starts 1000000 --whole-percents 2> whole.err || status=$?
+[ "$status" = 1 ] && grep -q 'the limit is 100' whole.err || { echo '101 variants were not refused'; exit 1; }
 
 # The most effects and variants.
 { choices 1 "a, $(seq -s ', ' 124)"; echo 'choice d: a, 1, 2, 3, 4, 5, 6, 7'; echo 'interact c1, d'; } |
