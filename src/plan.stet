@@ -90,6 +90,20 @@ pub fn make(study: Study, effects: [Effect], request: Request) -> Plan {
     every share in result.shares { 2 * share * result.variants.size >= all_traffic }
   }
 
+  // Whole percents are given just when they're asked for, and none of them is 0.
+  claim if succeeds {
+    result.whole_percents == request.whole_percents
+      and if request.whole_percents {
+        every share in result.shares { share % 100 == 0 and share >= 100 }
+      }
+  }
+
+  // The variants are the search's, and it isn't told about whole percents.
+  claim if succeeds {
+    select(study, effects, request.variants, request.effort) is some(found)
+      and result.variants == found.variants
+  }
+
   // Each variant gets its share of the visitors, to within one.
   claim if succeeds {
     every at, count in result.visitors {
@@ -104,6 +118,12 @@ pub fn make(study: Study, effects: [Effect], request: Request) -> Plan {
   spec enough = 2 * min(request.variants, study.allowed_count())
   claim (fails Refusal.too_few_visitors(_)) == (request.visitors < enough)
   claim if fails Refusal.too_few_visitors(asked_for) { asked_for == enough }
+
+  // With enough visitors, whole percents are refused just when over 100 variants would be tested.
+  claim (fails Refusal.too_many_variants(_))
+    == (request.whole_percents
+      and min(request.variants, study.allowed_count()) > 100
+      and request.visitors >= enough)
 
   // If the effects' sizes could be shifted without any chosen variant showing it, then none of
   // those that moved is called separate.

@@ -76,7 +76,7 @@ fn variant_rows(study: Study, plan: Plan) -> List<List<Text>> {
   }
 
   claim every at in 0..plan.variants.size {
-    result[1 + at][1] == percent(plan.shares[at], plan.whole_percents)
+    result[1 + at][1] == percentage(plan.shares[at], plan.whole_percents) + "%"
       and result[1 + at][2] == decimal_with_commas(plan.visitors[at])
   }
 

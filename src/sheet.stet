@@ -21,6 +21,11 @@ fn blank_rows(study: Study, plan: Plan) -> List<List<Text>> {
   claim result.size == 1 + plan.variants.size and is_printed_heading(study, result[0])
   claim every at, variant in plan.variants { is_printed_line(study, result[1 + at], variant) }
 
+  // The report's table has the same shares, each with a % after it.
+  claim every at in 0..plan.variants.size {
+    result[1 + at][1] == percentage(plan.shares[at], plan.whole_percents)
+  }
+
   heading = first_headings + study.choices.map(choice => copy choice.name)
   [heading] + List.filled_by(plan.variants.size, at => {
     cells: List<Text> = ["{at + 1}", percentage(plan.shares[at], plan.whole_percents), "", ""]

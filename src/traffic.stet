@@ -67,23 +67,50 @@ fn benefit(information: Information, row: [Bool]) -> F64 {
   math.dot(solved[1..], solved[1..])
 }
 
+// The nearest whole percent, or the next one up if that's below half of an even share.
+pub spec fn rounded(share: Int, count: Int) -> Int {
+  nearest = share - share % 100 + if share % 100 >= 50 { 100 } else { 0 }
+  if 2 * nearest * count < 10_000 { nearest + 100 } else { nearest }
+}
+
 // Rounds each share to the nearest whole percent that's at least half of an even share. If those
 // don't add up to 100%, it moves as few points as it takes, each where it strays the least.
 pub fn in_whole_percents(exact: [Size]) -> List<Size> {
   require 1 <= exact.size <= max_whole_variants, exact.sum() == all_traffic
+  require exact.all(share => 2 * share * exact.size >= all_traffic)
+  claim result.size == exact.size and result.sum() == all_traffic
+  claim every part in result { part % 100 == 0 and 2 * part * exact.size >= all_traffic }
+
+  // A share is only ever moved if rounding alone doesn't add up.
+  spec alone = exact.map(share => rounded(share, exact.size))
+  claim if alone.sum() == all_traffic {
+    every at, part in result { part == alone[at] }
+  }
 
   least = all_traffic.ceil_div(2 * exact.size).round_up(one_percent)
   var parts: List<Size> =
     exact.map(share => max((share + one_percent / 2) / one_percent * one_percent, least))
 
+  prove every at, part in parts { part == alone[at] }
+  proof sum_is_whole(parts)
+
   // A tie goes to the earlier variant, so it's the first to gain and the last to lose.
   places = List.filled_by(exact.size, at => at)
   while parts.sum() < all_traffic {
+    invariant parts.size == exact.size and parts.sum() % 100 == 0
+    invariant every part in parts { part % 100 == 0 and part >= least }
+    invariant if alone.sum() == all_traffic { parts == alone }
+
     lowest = places.min_by(at => (parts[at] - exact[at], at)) else panic("there are no shares")
     parts[lowest] += one_percent
   }
 
   while parts.sum() > all_traffic {
+    invariant parts.sum() >= all_traffic
+    invariant parts.size == exact.size and parts.sum() % 100 == 0
+    invariant every part in parts { part % 100 == 0 and part >= least }
+    invariant if alone.sum() == all_traffic { parts == alone }
+
     givers = places.filter(at => parts[at] > least)
     highest = givers.max_by(at => (parts[at] - exact[at], at))
       else panic("the least shares add up to over 100%")
@@ -91,6 +118,13 @@ pub fn in_whole_percents(exact: [Size]) -> List<Size> {
   }
 
   parts
+}
+
+proof fn sum_is_whole(parts: [Size]) {
+  require every part in parts { part % 100 == 0 }
+  claim parts.sum() % 100 == 0
+
+  if parts.size > 0 { sum_is_whole(parts[..parts.size - 1]) }
 }
 
 // Divides a whole number in proportion to the weights. What one part loses or gains by rounding is
