@@ -171,6 +171,12 @@ pub fn make(study: Study, effects: [Effect], request: Request) -> Plan {
   exact = traffic.shares(model.rows) else fail Refusal.unstable
   shares = if request.whole_percents { traffic.in_whole_percents(exact) } else { exact }
   visitors = traffic.apportion(request.visitors, shares)
+
+  // Half of an even share, of two visitors for each variant, is at least one visitor.
+  prove request.visitors >= 2 * shares.size
+  prove every share in shares { request.visitors * share >= all_traffic }
+  prove every count in visitors { count > 0 }
+
   information = model.information(visitors.map(count => F64(count))) else fail Refusal.unstable
   findings = model.findings(information)
   causes = List<Cause?>.filled_by(findings.size, column => {

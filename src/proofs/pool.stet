@@ -36,6 +36,7 @@ proof fn run_of_last_pick(study: Study, picks: [Pick], done: Int, end: Int) {
   prove every number in done..done + place * base {
     (number / place % base == pick.option) == (at <= number < at + place)
   } by {
+    // Within one period, the digit has each of its values for a run of `place` numbers.
     digit_in_period(number, done, place, base, pick.option)
   }
 }
