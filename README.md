@@ -87,12 +87,28 @@ to hit that prime can get wrong advice. The one that's known has nearly 15,000 `
 | `--conversion PERCENT` | 3 | Today's conversion rate |
 | `--starts N` | 4 to 500, by size | More random starts may find a better design |
 | `--seed N` | 1 | The same study, options and seed give the same report |
+| `--whole-percents` | | Round the shares to whole percents, for up to 100 tested variants |
 | `--sheet` | | Print the plan as CSV, in place of the report |
 | `--results FILE` | | Read a filled sheet, and make no plan, so the planning options change nothing |
 
 Pass `-` as either file, but not both, to read standard input. The exit code is 0 for a report, even
 one with a warning, 1 for a study or results that are refused, 2 for a wrong option, an unreadable
 file or `--sheet` with `--results`, and 3 if the report couldn't be written.
+
+### Whole percents
+Many experiment tools take only whole percents. `--whole-percents` chooses the same variants, in the
+same order, and rounds each share to the nearest one. A half goes up, and so does a share that would
+land below half of an even share. The report writes `13%` and the sheet `13`, and the visitors and
+the precision are worked out from the new shares.
+
+The shares still add up to exactly 100%. Rounding alone often misses that, and then as few points as
+it takes are moved, one at a time. A missing point goes to the variant that's furthest below its
+unrounded share. An extra one comes from the variant that's furthest above, of those that would
+still have half of an even share. In a tie, the earlier variant ends up with more. The shares above
+would round to 101%, so they become 21, 13, 13, 17, 8, 10, 8 and 10.
+
+A plan that would test over 100 variants is refused, so `--variants 500` is fine where only ten are
+allowed. If there are also too few visitors, that refusal comes first.
 
 ## From a study to a decision
 First, print the plan for small.txt as a sheet. If the report would warn, the warning and what can't
@@ -223,6 +239,13 @@ The plan (src/plan.stet):
   that variant's share of them.
 - A study is refused for too few visitors just when it has under two for each variant that would be
   tested, and the refusal holds the number that it takes. In a plan, every variant gets a visitor.
+- All of that holds with whole percents too, and then every share is one, and none is 0. The variants
+  and their order are those of a search that isn't told about the option.
+- With enough visitors, whole percents are refused for too many variants just when over 100 would be
+  tested.
+- Rounding gives each share its nearest whole percent, or the next one up where that's below half of
+  an even share, whenever those add up to 100% (src/traffic.stet). Which points are moved otherwise
+  is only tested, and so is that the plan rounds the shares that it would have had.
 - If the chosen variants only ever have two effects together, neither is called separate. More
   generally, if the effects' sizes could be changed without any chosen variant showing it, none of
   those that changed is called separate. The program counts modulo the prime 2^61 - 1, so the proof
@@ -239,6 +262,7 @@ the columns, the rest of the report, and passing the command line's options on a
 
 The sheet (src/sheet.stet):
 - The cells of a printed sheet read back as the planned variants, whatever counts are filled in.
+- Each share's cell is the same as in the report's table, without the `%`.
 - The choices' cells on a line are only ever read as an allowed variant that has just those options.
 
 Turning cells into CSV and back, reading the counts and adding up the lines are only tested.
@@ -288,6 +312,8 @@ tie, the gain, the count of predicted variants and the rest of what's printed.
   by an exact count of orders.
 - With too few variants, an effect without a margin is only in them if the measured ones need it,
   given the others that were kept out.
+- Whole percents move as few points as it takes to make 100%, each where it strays the least, and no
+  variant overtakes one that had more. The margins are those of the rounded split.
 - The choices and the effects come in the order that they were listed.
 - A printed sheet whose names have quotes, spaces and byte order marks in them reads back as the
   planned variants, with their counts.
