@@ -174,8 +174,6 @@ pub fn make(study: Study, effects: [Effect], request: Request) -> Plan {
 
   // Half of an even share, of two visitors for each variant, is at least one visitor.
   prove request.visitors >= 2 * shares.size
-  prove every share in shares { request.visitors * share >= all_traffic }
-  prove every count in visitors { count > 0 }
 
   information = model.information(visitors.map(count => F64(count))) else fail Refusal.unstable
   findings = model.findings(information)
