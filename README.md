@@ -219,8 +219,14 @@ So one that's near all three limits at once won't finish in useful time.
 
 ## What's proved, and what's tested
 ### Proved
-The proofs cover every study that's accepted and every plan that's made. They don't show that a
-valid study is accepted, or that the search ends without a panic. That's only tested.
+The proofs cover every study that's accepted, and every plan and result that's worked out. It's only
+tested that valid input gets an answer, and not a refusal or a panic, and that the command line's
+options are passed on. What's printed is only tested too, except where a rule below names a cell, a
+row or the warning.
+
+The rules marked † have one exception. The program counts modulo the prime 2^61 - 1, so it can
+overlook a difference that's an exact multiple of that prime. That takes over 36 variants and over
+36 effects, and "Checked on every run" says what guards against it.
 
 Reading the study (src/study_file.stet, src/effects.stet):
 - Every `choice`, `forbid` and `interact` line is in the study, under the names that were written,
@@ -238,45 +244,44 @@ The plan (src/plan.stet):
 - Each variant keeps at least half of an even share, and its visitors are less than one away from
   that variant's share of them.
 - A study is refused for too few visitors just when it has under two for each variant that would be
-  tested, and the refusal holds the number that it takes. In a plan, every variant gets a visitor.
-- All of that holds with whole percents too, and then every share is one, and none is 0. The variants
-  and their order are those of a search that isn't told about the option.
-- With enough visitors, whole percents are refused for too many variants just when over 100 would be
-  tested.
-- Rounding gives each share its nearest whole percent, or the next one up where that's below half of
-  an even share, whenever those add up to 100% (src/traffic.stet). Which points are moved otherwise
-  is only tested, and so is that the plan rounds the shares that it would have had.
-- If the chosen variants only ever have two effects together, neither is called separate. More
-  generally, if the effects' sizes could be changed without any chosen variant showing it, none of
-  those that changed is called separate. The program counts modulo the prime 2^61 - 1, so the proof
-  leaves out an effect that changes by a multiple of it. That can happen once there are over 36
-  variants and effects, so there's a check for it below.
+  tested, and the refusal gives the number needed. In a plan, every variant gets a visitor.
+- If the chosen variants only ever have two effects together, neither is called separate.
+- Nor is any other effect that the chosen variants can't separate, which is one whose size could
+  change, along with others', without changing any of their rates. †
+
+Whole percents (src/plan.stet, src/traffic.stet):
+- All of the plan's rules still hold. Every share is a whole percent, and none is 0.
+- The option doesn't change the variants or their order.
+- With enough visitors, a plan is refused for too many variants just when over 100 would be tested.
+- Each share goes to the nearest whole percent, or the next if that's below half of an even share,
+  whenever those add up to 100%. Which points are moved otherwise is only tested, and so is that
+  rounding starts from the shares that the plan has without the option.
 
 The report (src/report.stet):
 - The table of variants has a row for each one, with its visitors, and its option below each
   choice's name.
-- The summary at the top says WARNING just when some requested effect isn't called separate.
-
-The proofs stop at that table's cells and the summary. Writing a share as a percentage, lining up
-the columns, the rest of the report, and passing the command line's options on are only tested.
+- The summary at the top says WARNING just when some requested effect isn't called separate. The
+  same warning with `--sheet` or `--results` is only tested.
 
 The sheet (src/sheet.stet):
-- The cells of a printed sheet read back as the planned variants, whatever counts are filled in.
-- Each share's cell is the same as in the report's table, without the `%`.
-- The choices' cells on a line are only ever read as an allowed variant that has just those options.
+- The choices' cells in a printed sheet read back as the planned variants.
+- The choices' cells on any line are only ever read as an allowed variant that has those options.
+- Each share's cell is the same as in the report's table, without the `%`. That both show the plan's
+  share correctly is only tested.
 
-Turning cells into CSV and back, reading the counts and adding up the lines are only tested.
+Turning cells into CSV and back, reading the counts, adding up the lines and finding which variants
+were tested are only tested.
 
-The results (src/outcome.stet), with the same exception for multiples of the prime:
-- The checkout named best is allowed, and the count of allowed variants is exact.
-- By the fitted changes, each rounded to 10^-12 points, no allowed variant that the results predict
-  beats it by more than 0.000001 points.
-- If the effects' sizes could be changed without any tested variant showing it, none of those that
-  changed is called separate. The row of an effect that isn't separate says so, and never says
-  `better` or `worse`.
+The results (src/outcome.stet):
+- The checkout that's picked as best is allowed, and the count of allowed variants is exact.
+- Of the allowed variants that the results predict, none beats the best by more than a tie, going by
+  the fitted changes. † The proof compares those changes in whole steps. Fitting them, turning them
+  into steps so that a tie is 0.000001 points, and settling a tie are only tested.
+- An effect that the tested variants can't separate is never called separate. †
+- The row of an effect that isn't called separate says so, and never says `better` or `worse`.
 
-That the fitted changes are those of least squares is only tested, and so are the order within a
-tie, the gain, the count of predicted variants and the rest of what's printed.
+The gain, the count of predicted variants and the "Switch to" line that names the best are only
+tested.
 
 ### Checked on every run
 - Row reduction checks that each reciprocal it works out is right, and would panic if one weren't.
@@ -288,7 +293,7 @@ tie, the gain, the count of predicted variants and the rest of what's printed.
 - Both of those go for results too, and results are refused unless their fit settles to within 10^-8
   points.
 - The results predict the checkout named best, both modulo the prime and to within 0.0001 in floats,
-  or they're refused. It's proved that the first of those checks means just that.
+  or they're refused.
 - The random change that finds the predicted variants moves no tested one, or the program would
   panic. The proof that none beats the best relies on that.
 
