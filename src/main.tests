@@ -1047,3 +1047,103 @@ test "with whole percents, the variants stay, the sheet agrees, and the margins 
     })
   })
 }
+
+test "a gain is in doubt if the tested rates don't fit" with scenarios {
+  study = "choice a: x, y\nchoice b: p, q\n"
+  filled = """
+    variant,share,visitors,orders,a,b
+    1,,25000,750,x,p
+    2,,25000,1250,y,p
+    3,,25000,1250,x,q
+    4,,5000,100,y,q
+    """
+
+  expected = """
+    Results of 4 variants. Visitors in all: 80,000. Orders: 3,350.
+    Every requested effect can be measured separately.
+
+    EFFECTS
+    In percentage points, at the overall rate of 4.19%.
+    effect  change  margin  detects
+    a=y      +0.75   ±0.30     0.43  better
+    b=q      +0.75   ±0.30     0.43  better
+
+    BEST
+    These results predict 4 of the 4 allowed variants.
+    Switch to a=y, b=q.
+    Gain: +1.50 ±0.61, which is in doubt. This variant was tested.
+    WARNING: The tested rates don't fit. Check the counts, and look for an unlisted interaction.
+
+    """
+
+  with_tool(() => {
+    expect results_of(study, filled) == CommandResult { stdout: expected }
+  })
+}
+
+test "a gain is still clear if the rates only just fit" with scenarios {
+  study = "choice a: x, y\nchoice b: p, q\n"
+  filled = """
+    variant,share,visitors,orders,a,b
+    1,,25000,750,x,p
+    2,,25000,850,y,p
+    3,,25000,850,x,q
+    4,,25000,1125,y,q
+    """
+
+  expected = """
+    Results of 4 variants. Visitors in all: 100,000. Orders: 3,575.
+    Every requested effect can be measured separately.
+
+    EFFECTS
+    In percentage points, at the overall rate of 3.58%.
+    effect  change  margin  detects
+    a=y      +0.75   ±0.23     0.33  better
+    b=q      +0.75   ±0.23     0.33  better
+
+    BEST
+    These results predict 4 of the 4 allowed variants.
+    Switch to a=y, b=q.
+    Gain: +1.50 ±0.40, which is clear. This variant was tested.
+
+    """
+
+  with_tool(() => {
+    expect results_of(study, filled) == CommandResult { stdout: expected }
+  })
+}
+
+const poor_fit_line =
+  "WARNING: The tested rates don't fit. Check the counts, and look for an unlisted interaction.\n"
+
+test "README.md's results are clear, and in doubt if a digit is dropped from a count"
+    with scenarios {
+  (count, ending) = each(
+    (7796, "+1.21 ±0.71, which is clear. This variant was tested.\n"),
+    (779, "+6.49 ±1.00, which is in doubt. This variant was tested.\n{poor_fit_line}"),
+  )
+
+  study = """
+    choice login: required, guest
+    choice button: bottom, top, sticky
+    choice cards: saved, typed
+    forbid login = guest, cards = saved
+    interact login, button
+    """
+
+  filled = """
+    variant,share,visitors,orders,login,button,cards
+    1,21.67,21640,954,required,bottom,saved
+    2,13.36,13271,595,required,top,saved
+    3,13.36,13366,663,required,sticky,saved
+    4,16.78,16821,829,guest,bottom,typed
+    5,7.73,{count},312,required,top,typed
+    6,9.68,9714,490,guest,top,typed
+    7,7.73,7800,394,required,sticky,typed
+    8,9.69,9610,540,guest,sticky,typed
+    """
+
+  with_tool(() => {
+    expect results_of(study, filled).stdout.ends_with("\nGain: {ending}")
+  })
+}
