@@ -1,6 +1,7 @@
 import math
 import random
 import ./effects { requested }
+import ./normal
 import ./plain
 import ./report
 import /test/samples { Sample }
@@ -23,6 +24,16 @@ fn results_for(sample: Sample, arms: [Arm]) -> Results {
 fn outcome_for(sample: Sample, arms: [Arm]) -> Outcome {
   study = study_file.parse(sample.source())
   Outcome.of(study, requested(study), results_for(sample, arms))
+}
+
+fn report_for(sample: Sample, arms: [Arm]) -> Text {
+  study = study_file.parse(sample.source())
+  report.write_outcome(
+    study,
+    requested(study),
+    results_for(sample, arms),
+    outcome_for(sample, arms),
+  )
 }
 
 fn plain_row(sample: Sample, options: [Int]) -> List<Bool> {
@@ -192,4 +203,70 @@ test "a variant isn't named best because what it lacks is a multiple of the prim
 
   expect outcome_for(samples.allowing_only(tested), arms).gain.is_near(1.0, 1e-9)
   expect outcome_for(samples.allowing_only(tested + [[1, 61, 61]]), arms) fails Refusal.unstable
+}
+
+// The rates follow from the effects, but for noise of up to four times what chance would add.
+fn noisy_arms(sample: Sample, edit rng: random.Rng) -> List<Arm> {
+  allowed = sample.allowed()
+  base = [0.005, 0.03, 0.4, 0.6, 0.97][rng.below(5)]
+  sizes = List.filled_by(sample.effect_count() + 1, _ => base * (1.0 - base) * rng.normal() / 20.0)
+  (noise, scale) = (4.0 * rng.float(), rng.below(20))
+  ([copy allowed[0]] + rng.sample(allowed[1..], rng.between(1, 24))).map(options => {
+    visitors = rng.between(2, 40) << scale
+    mean = F64(visitors) * (base + plain_total(plain_row(sample, options), sizes))
+    orders = mean + noise * rng.normal() * (F64(visitors) * base * (1.0 - base)).sqrt()
+    Arm { options, visitors, orders: orders.round().to_int_clamped(1, visitors - 1) }
+  })
+}
+
+fn plain_total(ones: [Bool], sizes: [F64]) -> F64 {
+  math.sum(List.filled_by(ones.size, at => sizes[at] * F64(Int(ones[at]))))
+}
+
+fn plain_overall_rate(arms: [Arm]) -> F64 {
+  100.0 * F64(arms.sum(arm => arm.orders)) / F64(arms.sum(arm => arm.visitors))
+}
+
+fn plain_fits_poorly(sample: Sample, arms: [Arm]) -> Bool {
+  rows = arms.map(arm => plain_row(sample, arm.options))
+  columns = plain.independent_columns(rows)
+  measured = rows.map(row => columns.map(column => row[column]))
+  rates = arms.map(arm => 100.0 * F64(arm.orders) / F64(arm.visitors))
+  sizes = plain.fit(measured, arms.map(arm => F64(arm.visitors)), rates)
+
+  var sum = 0.0
+  for at, arm in arms {
+    sum += F64(arm.visitors) * (rates[at] - plain_total(measured[at], sizes)).powi(2)
+  }
+
+  overall = plain_overall_rate(arms)
+  spare = arms.size - 1 - columns.count(column => column > 0)
+  spare > 0 and sum / (overall * (100.0 - overall)) > (F64(spare).sqrt() + 2.0).powi(2)
+}
+
+test "the report warns just when it should, and then no gain is clear" (seed: Int) {
+  sample = samples.random_sample(seed, 4)
+  if sample.allowed().size < 2 { return }
+
+  var rng = random.new(seed)
+  for _ in 0..5 {
+    arms = noisy_arms(sample, edit rng)
+    printed = report_for(sample, arms)
+    fits_poorly = plain_fits_poorly(sample, arms)
+    expect printed.count("\nWARNING: The tested rates don't fit.") == Int(fits_poorly)
+
+    outcome = outcome_for(sample, arms)
+    if not printed.contains("\nGain: ") { continue }
+
+    overall = plain_overall_rate(arms)
+    margin = normal.upper_quantile(0.025 / F64(outcome.predicted_count - 1))
+      * (overall * (100.0 - overall) * outcome.gain_variance).sqrt()
+    if outcome.gain <= margin {
+      expect printed.contains(", which could be chance. ")
+    } else if fits_poorly {
+      expect printed.contains(", which is in doubt. ")
+    } else {
+      expect printed.contains(", which is clear. ")
+    }
+  }
 }
