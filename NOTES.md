@@ -25,6 +25,7 @@
 12. With `--whole-percents`, every share is a whole percent, and none is 0.
 13. That option never changes which variants are tested, and the report and the sheet give the same
     shares.
+14. A gain is never called clear if the tested rates don't fit.
 
 ## Other rules
 - The chosen variants are all different. If fewer are allowed than were asked for, all are tested.
@@ -64,3 +65,5 @@
 - With `--results`, the planning options are unused, but a wrong one still exits 2.
 - The overall rate has two decimals, or more if it takes that to show two digits.
 - Results list what can't be separated in the order of the effects.
+- The figure for a poor fit has to exceed its limit by more than a billionth of that limit, so that
+  rounding in floats doesn't warn of results that are exactly on it.

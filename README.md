@@ -185,6 +185,27 @@ M is only worked out modulo a prime, so results that are built to hit that prime
 count. And floats can't weigh one variant against another that has about 10^11 times its visitors,
 so such results may be refused as too nearly inseparable.
 
+### When to doubt the best
+The BEST section may end with the lines below, in this order. They change no figure, no mark on an
+effect, no choice of best and no exit code. With a WARNING among them, "which is clear" becomes
+"which is in doubt", and "could be chance" stays. R is the overall rate, rates are in percent, and
+figures are compared before rounding.
+
+    WARNING: The tested rates don't fit. Check the counts, and look for an unlisted interaction.
+
+The effects don't explain what the variants did, so the best may really be worse than today's. The
+sheet above gets this line if 7796 is typed as 779, and it can follow "Keep the current checkout."
+too. Each tested variant's visitors are multiplied by the square of its rate minus its fitted rate,
+and the sum is divided by R × (100 − R). D is the number of tested variants, minus 1, minus the
+number of effects that get a margin. The line is printed if D is above 0 and the figure exceeds
+(√D + 2)².
+
+- **A poor fit can't be seen when D is 0,** since any rates then fit exactly. Nor can a wrong count
+  for a variant that's the only one to measure some effect. So test more variants than the effects
+  need.
+- **Chance alone occasionally gives this warning:** about one experiment in 400, and more if some
+  variants have very few orders, or rates far from R.
+
 ## How it works
 1. Row reduction finds the effects that the allowed variants can separate (src/span.stet).
 2. Fedorov exchange starts from a random design, and keeps making the swap that most raises the

@@ -15,6 +15,9 @@ pub data Outcome {
   findings: List<Finding>,  // For each effect, including the baseline.
   // For each, in percentage points. It's 0 for the baseline and the unmeasured.
   changes: List<F64>,
+  // The sum of each tested variant's visitors times the square of its rate minus its fitted rate.
+  squared_misses: F64,
+  spare_count: Size,  // The tested variants beyond those that it takes to fit the measured effects.
   allowed_count: Size,
   predicted_count: Size,  // This includes the current checkout.
   best: Variant,
@@ -79,6 +82,8 @@ pub fn Outcome.of(study: Study, effects: [Effect], results: Results) -> Outcome 
   Outcome {
     findings: model.findings(information),
     changes,
+    squared_misses: least_squares.squared_misses(model.rows, results, fitted),
+    spare_count: tested.size - model.pivots.size,
     allowed_count: pool.count,
     predicted_count: predicted.size,
     best: winner,

@@ -169,11 +169,11 @@ test "a tie is measured from the highest rate, and includes its limit" {
 }
 
 // With no real effects, an ordinary margin would be cleared several times as often.
-test "a gain that's pure chance is seldom clear" {
+test "pure chance seldom gives a gain that clears its margin, or a poor fit" {
   set_time_limit(120s)
   sample = free_choices([2, 2, 2, 2])
   study = study_file.parse(sample.source())
-  var rng = random.new(1), clear = 0
+  var rng = random.new(1), cleared = 0, poor = 0
   for _ in 0..400 {
     results = results_for(sample, sample.allowed().map(options => {
       orders = (3000.0 + (3000.0 * 0.97).sqrt() * rng.normal()).round().to_int() else panic("NaN")
@@ -181,10 +181,12 @@ test "a gain that's pure chance is seldom clear" {
     }))
 
     outcome = Outcome.of(study, requested(study), results)
-    clear += report.write_outcome(study, requested(study), results, outcome).count("is clear")
+    printed = report.write_outcome(study, requested(study), results, outcome)
+    cleared += printed.count("is clear") + printed.count("is in doubt")
+    poor += printed.count("don't fit")
   }
 
-  expect 1 <= clear <= 20
+  expect 1 <= cleared <= 20 and poor <= 4
 }
 
 // The variant that would close this chain into a ring has both of the options that raise the rate.
@@ -269,4 +271,24 @@ test "the report warns just when it should, and then no gain is clear" (seed: In
       expect printed.contains(", which is clear. ")
     }
   }
+}
+
+// With 1,132 orders the figure is exactly 9, which is the limit for one spare variant.
+test "a fit that's exactly on the limit isn't poor, whether few visitors buy or most" {
+  (last, is_high) = (each(1131, 1132, 1133), each(false, true))
+  arms = [([0, 0], 958), ([1, 0], 800), ([0, 1], 1110), ([1, 1], last)].map(((options, count)) => {
+    Arm { options, visitors: 10_000, orders: if is_high { 10_000 - count } else { count } }
+  })
+
+  expect report_for(free_choices([2, 2]), arms).contains("don't fit") == (last > 1132)
+}
+
+test "rounding doesn't spoil a perfect fit, even with 2^56 visitors" {
+  visitors = 1 << 54
+  (base, step) = each((1, 1), (visitors / 3, visitors / 7), (visitors - 5, 1))
+  arms = free_choices([2, 2]).allowed().map(options => {
+    Arm { options, visitors, orders: base + step * (options[0] + 3 * options[1]) }
+  })
+
+  expect not report_for(free_choices([2, 2]), arms).contains("WARNING")
 }

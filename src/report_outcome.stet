@@ -58,20 +58,45 @@ fn judgment(finding: Finding, change: F64, margin: F64) -> Text? {
   if change > 0.0 { "better" } else { "worse" }
 }
 
+const poor_fit_warning =
+  "WARNING: The tested rates don't fit. Check the counts, and look for an unlisted interaction.\n"
+
 fn best_section(study: Study, results: Results, outcome: Outcome, rate: Rate) -> Text {
-  top = "BEST\nThese results predict {outcome.predicted_count.with_commas()} of the {outcome.allowed_count.with_commas()} allowed variants.\n"
-  if outcome.best == current { return top + "Keep the current checkout.\n" }
+  var text = "BEST\nThese results predict {outcome.predicted_count.with_commas()} of the {outcome.allowed_count.with_commas()} allowed variants.\n"
+  if outcome.best == current {
+    text.add("Keep the current checkout.\n")
+  } else {
+    text.add("Switch to {switches(study, outcome.best).join(", ")}.\n")
+    text.add(gain_line(results, outcome, rate))
+  }
 
-  // The best of many flatters itself, so the margin allows for every variant that could have won.
-  rivals = outcome.predicted_count - 1
-  margin = normal.upper_quantile(0.025 / F64(rivals)) * rate.error(outcome.gain_variance)
-  strength = if outcome.gain > margin { "is clear" } else { "could be chance" }
+  if fits_poorly(outcome, rate) { text.add(poor_fit_warning) }
+  text
+}
+
+fn gain_line(results: Results, outcome: Outcome, rate: Rate) -> Text {
+  margin = gain_margin(outcome, rate)
   was = if results.variants().has(outcome.best) { "was" } else { "wasn't" }
-  """
-    {top}Switch to {switches(study, outcome.best).join(", ")}.
-    Gain: {signed(outcome.gain, margin)} ±{points(margin)}, which {strength}. This variant {was} tested.
+  "Gain: {signed(outcome.gain, margin)} ±{points(margin)}, which {strength(outcome, rate)}. This variant {was} tested.\n"
+}
 
-    """
+// The best of many flatters itself, so the margin allows for every variant that could have won.
+fn gain_margin(outcome: Outcome, rate: Rate) -> F64 {
+  rivals = outcome.predicted_count - 1
+  normal.upper_quantile(0.025 / F64(rivals)) * rate.error(outcome.gain_variance)
+}
+
+fn strength(outcome: Outcome, rate: Rate) -> Str {
+  if outcome.gain <= gain_margin(outcome, rate) { return "could be chance" }
+  if fits_poorly(outcome, rate) { "is in doubt" } else { "is clear" }
+}
+
+// Whether the tested rates are further from their fit than chance would usually put them. With no
+// variant to spare, any rates fit.
+fn fits_poorly(outcome: Outcome, rate: Rate) -> Bool {
+  // Round counts can land exactly on the limit, and the floats' last digits mustn't tip them over.
+  limit = (F64(outcome.spare_count).sqrt() + 2.0).powi(2) * (1.0 + 1e-9)
+  outcome.spare_count > 0 and outcome.squared_misses / (rate.buying * rate.leaving) > limit
 }
 
 fn switches(study: Study, variant: Variant) -> List<Text> {
