@@ -1147,3 +1147,68 @@ test "README.md's results are clear, and in doubt if a digit is dropped from a c
     expect results_of(study, filled).stdout.ends_with("\nGain: {ending}")
   })
 }
+
+test "one stray order doesn't give a clear gain" with scenarios {
+  study = "choice a: x, y, z\n"
+  filled = """
+    variant,share,visitors,orders,a
+    1,,50000,1500,x
+    2,,50000,1800,y
+    3,,1,1,z
+    """
+
+  expected = """
+    Results of 3 variants. Visitors in all: 100,001. Orders: 3,301.
+    Every requested effect can be measured separately.
+
+    EFFECTS
+    In percentage points, at the overall rate of 3.30%.
+    effect  change  margin  detects
+    a=y      +0.60   ±0.22     0.32  better
+    a=z     +97.00  ±35.02    50.05  better
+    With so few visitors, the figures are only rough where "detects" is 1.65 or more.
+
+    BEST
+    These results predict 3 of the 3 allowed variants.
+    Switch to a=z.
+    Gain: +97.00 ±40.05, which is in doubt. This variant was tested.
+    WARNING: The gain rests on too few visitors.
+
+    """
+
+  with_tool(() => {
+    expect results_of(study, filled) == CommandResult { stdout: expected }
+  })
+}
+
+test "at a high rate, the few visitors who don't buy set the limit, and chance stays chance"
+    with scenarios {
+  study = "choice a: x, y\n"
+  filled = """
+    variant,share,visitors,orders,a
+    1,,100,94,x
+    2,,100,97,y
+    """
+
+  expected = """
+    Results of 2 variants. Visitors in all: 200. Orders: 191.
+    Every requested effect can be measured separately.
+
+    EFFECTS
+    In percentage points, at the overall rate of 95.50%.
+    effect  change  margin  detects
+    a=y      +3.00   ±5.75     8.21
+    With so few visitors, the figures are only rough where "detects" is 2.25 or more.
+
+    BEST
+    These results predict 2 of the 2 allowed variants.
+    Switch to a=y.
+    Gain: +3.00 ±5.75, which could be chance. This variant was tested.
+    WARNING: The gain rests on too few visitors.
+
+    """
+
+  with_tool(() => {
+    expect results_of(study, filled) == CommandResult { stdout: expected }
+  })
+}
