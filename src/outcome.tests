@@ -207,13 +207,18 @@ test "a variant isn't named best because what it lacks is a multiple of the prim
   expect outcome_for(samples.allowing_only(tested + [[1, 61, 61]]), arms) fails Refusal.unstable
 }
 
-// The rates follow from the effects, but for noise of up to four times what chance would add.
+// The rates follow from the effects, but for noise of up to four times what chance would add. Some
+// variants only have a stray visitor or two.
 fn noisy_arms(sample: Sample, edit rng: random.Rng) -> List<Arm> {
   allowed = sample.allowed()
   base = [0.005, 0.03, 0.4, 0.6, 0.97][rng.below(5)]
   sizes = List.filled_by(sample.effect_count() + 1, _ => base * (1.0 - base) * rng.normal() / 20.0)
   (noise, scale) = (4.0 * rng.float(), rng.below(20))
   ([copy allowed[0]] + rng.sample(allowed[1..], rng.between(1, 24))).map(options => {
+    if options != allowed[0] and rng.chance(0.1) {
+      return Arm { options, visitors: rng.between(1, 2), orders: rng.below(2) }
+    }
+
     visitors = rng.between(2, 40) << scale
     mean = F64(visitors) * (base + plain_total(plain_row(sample, options), sizes))
     orders = mean + noise * rng.normal() * (F64(visitors) * base * (1.0 - base)).sqrt()
@@ -258,14 +263,20 @@ test "the report warns just when it should, and then no gain is clear" (seed: In
     expect printed.count("\nWARNING: The tested rates don't fit.") == Int(fits_poorly)
 
     outcome = outcome_for(sample, arms)
-    if not printed.contains("\nGain: ") { continue }
+    if not printed.contains("\nGain: ") {
+      expect not printed.contains("too few visitors")
+      continue
+    }
 
     overall = plain_overall_rate(arms)
     margin = normal.upper_quantile(0.025 / F64(outcome.predicted_count - 1))
       * (overall * (100.0 - overall) * outcome.gain_variance).sqrt()
+    is_thin = margin >= overall or margin >= 100.0 - overall
+    expect printed.count("\nWARNING: The gain rests on too few visitors.\n") == Int(is_thin)
+
     if outcome.gain <= margin {
       expect printed.contains(", which could be chance. ")
-    } else if fits_poorly {
+    } else if fits_poorly or is_thin {
       expect printed.contains(", which is in doubt. ")
     } else {
       expect printed.contains(", which is clear. ")
