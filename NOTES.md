@@ -25,7 +25,7 @@
 12. With `--whole-percents`, every share is a whole percent, and none is 0.
 13. That option never changes which variants are tested, and the report and the sheet give the same
     shares.
-14. A gain is never called clear if the tested rates don't fit.
+14. A gain is never called clear if the tested rates don't fit, or if it rests on too few visitors.
 
 ## Other rules
 - The chosen variants are all different. If fewer are allowed than were asked for, all are tested.

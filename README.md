@@ -206,6 +206,12 @@ number of effects that get a margin. The line is printed if D is above 0 and the
 - **Chance alone occasionally gives this warning:** about one experiment in 400, and more if some
   variants have very few orders, or rates far from R.
 
+The second line is printed whenever there's a gain whose margin reaches R, or 100 − R if that's
+smaller. One stray order, such as a tester's, can make a gain like that, so get more visitors for
+the variant, or remove its line.
+
+    WARNING: The gain rests on too few visitors.
+
 ## How it works
 1. Row reduction finds the effects that the allowed variants can separate (src/span.stet).
 2. Fedorov exchange starts from a random design, and keeps making the swap that most raises the

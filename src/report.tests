@@ -49,3 +49,23 @@ test "a separate effect is judged once it exceeds its margin, before rounding" {
   expect judgment(separate, 0.5001, 0.5) == "better" and judgment(separate, -0.5001, 0.5) == "worse"
   expect judgment(:measured(1.0, [2]), each(9.0, -9.0), 0.5) is none
 }
+
+test "a gain rests on too few visitors from where its margin reaches the rate, or what's left" {
+  outcome = Outcome {
+    findings: [],
+    changes: [],
+    squared_misses: 0.0,
+    spare_count: 0,
+    allowed_count: 2,
+    predicted_count: 2,
+    best: Variant(1),
+    gain: 50.0,
+    gain_variance: 0.008051065101866156,
+  }
+
+  rate = each(Rate { buying: 3.0, leaving: 97.0 }, Rate { buying: 97.0, leaving: 3.0 })
+  expect gain_margin(outcome, rate) == 3.0
+  expect strength(outcome, rate) == "is in doubt"
+  expect strength(Outcome { ..outcome, gain_variance: outcome.gain_variance * 0.999999 }, rate)
+    == "is clear"
+}

@@ -61,6 +61,8 @@ fn judgment(finding: Finding, change: F64, margin: F64) -> Text? {
 const poor_fit_warning =
   "WARNING: The tested rates don't fit. Check the counts, and look for an unlisted interaction.\n"
 
+const few_visitors_warning = "WARNING: The gain rests on too few visitors.\n"
+
 fn best_section(study: Study, results: Results, outcome: Outcome, rate: Rate) -> Text {
   var text = "BEST\nThese results predict {outcome.predicted_count.with_commas()} of the {outcome.allowed_count.with_commas()} allowed variants.\n"
   if outcome.best == current {
@@ -71,6 +73,7 @@ fn best_section(study: Study, results: Results, outcome: Outcome, rate: Rate) ->
   }
 
   if fits_poorly(outcome, rate) { text.add(poor_fit_warning) }
+  if outcome.best != current and rests_on_too_few(outcome, rate) { text.add(few_visitors_warning) }
   text
 }
 
@@ -88,7 +91,11 @@ fn gain_margin(outcome: Outcome, rate: Rate) -> F64 {
 
 fn strength(outcome: Outcome, rate: Rate) -> Str {
   if outcome.gain <= gain_margin(outcome, rate) { return "could be chance" }
-  if fits_poorly(outcome, rate) { "is in doubt" } else { "is clear" }
+  if fits_poorly(outcome, rate) or rests_on_too_few(outcome, rate) {
+    "is in doubt"
+  } else {
+    "is clear"
+  }
 }
 
 // Whether the tested rates are further from their fit than chance would usually put them. With no
@@ -97,6 +104,11 @@ fn fits_poorly(outcome: Outcome, rate: Rate) -> Bool {
   // Round counts can land exactly on the limit, and the floats' last digits mustn't tip them over.
   limit = (F64(outcome.spare_count).sqrt() + 2.0).powi(2) * (1.0 + 1e-9)
   outcome.spare_count > 0 and outcome.squared_misses / (rate.buying * rate.leaving) > limit
+}
+
+// Whether the gain's margin is too wide for the normal approximation that it comes from.
+fn rests_on_too_few(outcome: Outcome, rate: Rate) -> Bool {
+  gain_margin(outcome, rate) >= min(rate.buying, rate.leaving)
 }
 
 fn switches(study: Study, variant: Variant) -> List<Text> {
