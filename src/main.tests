@@ -569,6 +569,7 @@ test "results are read from a spreadsheet's file, and the planning options chang
     These results predict 4 of the 4 allowed variants.
     Switch to login=guest.
     Gain: +0.70 ±0.41, which is clear. This variant was tested.
+    Lines were added up for 1 of the variants. Check that none is a repeat, and that the split never changed.
 
     """
 
@@ -1205,6 +1206,78 @@ test "at a high rate, the few visitors who don't buy set the limit, and chance s
     Switch to a=y.
     Gain: +3.00 ±5.75, which could be chance. This variant was tested.
     WARNING: The gain rests on too few visitors.
+
+    """
+
+  with_tool(() => {
+    expect results_of(study, filled) == CommandResult { stdout: expected }
+  })
+}
+
+test "the report says when periods were added up, and the gain stays clear" with scenarios {
+  study = "choice a: x, y\n"
+  filled = """
+    variant,share,visitors,orders,a
+    1,90,45000,1350,x
+    2,10,5000,140,y
+    1,50,25000,1250,x
+    2,50,25000,1200,y
+    """
+
+  expected = """
+    Results of 2 variants. Visitors in all: 100,000. Orders: 3,940.
+    Every requested effect can be measured separately.
+
+    EFFECTS
+    In percentage points, at the overall rate of 3.94%.
+    effect  change  margin  detects
+    a=y      +0.75   ±0.26     0.38  better
+
+    BEST
+    These results predict 2 of the 2 allowed variants.
+    Switch to a=y.
+    Gain: +0.75 ±0.26, which is clear. This variant was tested.
+    Lines were added up for 2 of the variants. Check that none is a repeat, and that the split never changed.
+
+    """
+
+  with_tool(() => {
+    expect results_of(study, filled) == CommandResult { stdout: expected }
+  })
+}
+
+test "a poor fit and added lines can follow keeping the checkout, and empty lines don't count"
+    with scenarios {
+  study = "choice a: x, y\nchoice b: p, q\nchoice c: m, n\n"
+  filled = """
+    variant,share,visitors,orders,a,b,c
+    1,,15000,600,x,p,m
+    2,,25000,500,y,p,m
+    3,,25000,500,x,q,m
+    4,,25000,500,y,q,m
+    1,,10000,400,x,p,m
+    2,,0,0,y,p,m
+    """
+
+  expected = """
+    Results of 4 variants. Visitors in all: 100,000. Orders: 2,500.
+    WARNING: 1 of the 3 requested effects can't be measured separately. See the end.
+
+    EFFECTS
+    In percentage points, at the overall rate of 2.50%.
+    effect  change  margin  detects
+    a=y      -1.00   ±0.19     0.28  worse
+    b=q      -1.00   ±0.19     0.28  worse
+    c=n          -       -        -  can't be measured
+
+    BEST
+    These results predict 4 of the 8 allowed variants.
+    Keep the current checkout.
+    WARNING: The tested rates don't fit. Check the counts, and look for an unlisted interaction.
+    Lines were added up for 1 of the variants. Check that none is a repeat, and that the split never changed.
+
+    WHAT CAN'T BE SEPARATED
+      c=n is in none of the variants.
 
     """
 
