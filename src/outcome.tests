@@ -303,3 +303,49 @@ test "rounding doesn't spoil a perfect fit, even with 2^56 visitors" {
 
   expect not report_for(free_choices([2, 2]), arms).contains("WARNING")
 }
+
+fn added_up_line(count: Str) -> Text {
+  "Lines were added up for {count} of the variants. Check that none is a repeat, and that the split never changed.\n"
+}
+
+test "however the counts are spread over lines, the report only differs by saying so" (seed: Int) {
+  sample = samples.random_sample(seed, 4)
+  if sample.allowed().size < 2 { return }
+
+  var rng = random.new(seed)
+  var arms = noisy_arms(sample, edit rng)
+  var lines = copy arms, spread = Set<Int>()
+  for _ in 0..rng.below(6) {
+    at = rng.below(arms.size)
+    visitors = rng.between(1, 1000)
+    line = if rng.chance(0.5) {
+      copy lines[at]
+    } else {
+      Arm { ..lines[at], visitors, orders: rng.between(0, visitors) }
+    }
+
+    arms[at].visitors += line.visitors
+    arms[at].orders += line.orders
+    lines.push(line)
+    spread.add(at)
+  }
+
+  for _ in 0..rng.below(6) {
+    options = rng.choice(sample.allowed()) else panic("nothing is allowed")
+    lines.push(Arm { options, visitors: 0, orders: 0 })
+  }
+
+  rng.shuffle(edit lines)
+  var sections: List<Text> =
+    report_for(sample, arms).split_text("\n\n").map(section => { "{section.trim_end()}\n" })
+
+  expect sections[2].starts_with("BEST\n") and not sections[2].contains("added up")
+  if not spread.is_empty() { sections[2].add(added_up_line("{spread.size}")) }
+  expect report_for(sample, lines) == sections.join("\n")
+}
+
+test "the count of variants whose lines were added up has a thousands comma" {
+  sample = free_choices([10, 10, 10])
+  arms = sample.allowed().map(options => Arm { options, visitors: 100, orders: 3 })
+  expect report_for(sample, arms + arms).ends_with(added_up_line("1,000"))
+}
