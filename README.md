@@ -212,6 +212,16 @@ the variant, or remove its line.
 
     WARNING: The gain rests on too few visitors.
 
+The last line counts the variants that have more than one line with visitors. It doesn't change
+"clear", and it can follow "Keep the current checkout."
+
+    Lines were added up for 2 of the variants. Check that none is a repeat, and that the split never changed.
+
+A sheet can't show which lines belong together, so they're always added. A line that's pasted twice
+makes the margins too narrow. And **adding up periods needs the same split throughout.** Otherwise a
+variant that had more of the traffic in a good week can win, though it lost in every week. If the
+split changed, read each period's results by themselves.
+
 ## How it works
 1. Row reduction finds the effects that the allowed variants can separate (src/span.stet).
 2. Fedorov exchange starts from a random design, and keeps making the swap that most raises the

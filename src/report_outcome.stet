@@ -74,7 +74,12 @@ fn best_section(study: Study, results: Results, outcome: Outcome, rate: Rate) ->
 
   if fits_poorly(outcome, rate) { text.add(poor_fit_warning) }
   if outcome.best != current and rests_on_too_few(outcome, rate) { text.add(few_visitors_warning) }
+  if results.added_up_count > 0 { text.add(added_up_line(results)) }
   text
+}
+
+fn added_up_line(results: Results) -> Text {
+  "Lines were added up for {results.added_up_count.with_commas()} of the variants. Check that none is a repeat, and that the split never changed.\n"
 }
 
 fn gain_line(results: Results, outcome: Outcome, rate: Rate) -> Text {

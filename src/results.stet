@@ -8,6 +8,7 @@ pub type Results {
   pub readonly tested: List<Tally>,  // The current checkout is first.
   pub readonly visitors: Size,
   pub readonly orders: Size,
+  pub readonly added_up_count: Size,  // The variants that had more than one line with visitors.
 }
 
 pub fn Results.variants(self) -> List<Variant> { @tested.map(tally => tally.variant) }
@@ -34,15 +35,16 @@ pub fn Unusable.describe(self) -> Text {
 const most_visitors = 1 << 56  // This is the largest Size, and the most that a plan takes.
 
 // Adds up the lines of a sheet.
-pub type Ledger { by_variant: Map<Variant, Tally>, visitors: Size = 0 }
+pub type Ledger { by_variant: Map<Variant, Tally>, added_up: Set<Variant>, visitors: Size = 0 }
 
-pub fn Ledger.new() -> Ledger { Ledger { by_variant: Map() } }
+pub fn Ledger.new() -> Ledger { Ledger { by_variant: Map(), added_up: Set() } }
 
 pub fn Ledger.add(edit self, line: Tally) {
   if line.visitors == 0 { return }
 
   @visitors = Size.of(@visitors + line.visitors) else fail Unusable.too_many_visitors
   edit total = @by_variant.get_or_insert(line.variant, Tally { ..line, visitors: 0, orders: 0 })
+  if total.visitors > 0 { @added_up.add(line.variant) }
   total.visitors += line.visitors
   total.orders += line.orders
 }
@@ -58,5 +60,5 @@ pub fn Ledger.results(self) -> Results {
   if orders == 0 { fail Unusable.no_orders }
   if orders == @visitors { fail Unusable.only_orders }
 
-  Results { tested, visitors: @visitors, orders }
+  Results { tested, visitors: @visitors, orders, added_up_count: @added_up.size }
 }
