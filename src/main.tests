@@ -1285,3 +1285,11 @@ test "a poor fit and added lines can follow keeping the checkout, and empty line
     expect results_of(study, filled) == CommandResult { stdout: expected }
   })
 }
+
+test "ditto marks don't lose a line" with scenarios {
+  filled = "variant,share,visitors,orders,a\n1,33,1000,30,x\n2,\",1000,40,y\n3,\",1000,50,z\n"
+  with_tool(() => {
+    expect results_of("choice a: x, y, z\n", filled)
+      == refusal(1, "sheet line 3: a quote isn't closed on this line")
+  })
+}
