@@ -172,3 +172,44 @@ test "no text makes it panic" (pieces: List<u8>) {
   text = heading + pieces.map(at => parts[Int(at) % parts.size]).join("")
   _ = tallies(text) catch _ { return }
 }
+
+const closed_cells: List<Text> = ["", "week 1", `5" phones`, `""`, ` "late, and" `, `"a ""b"""`]
+const open_cells: List<Text> = [`"`, ` "`, `"late`, `"""`, `"a""`]
+
+test "every line is counted once, or the sheet is refused where the first quote is left open" (
+  seed: Int,
+) {
+  var rng = random.new(seed)
+  for _ in 0..20 {
+    var rows: List<List<Text>> = [["", "", "visitors", "orders", "c"]]
+    var totals = [(0, 0, 0), (1, 0, 0), (2, 0, 0)]
+    for at in 0..rng.between(3, 8) {
+      (visitors, orders) = (rng.between(50, 99), rng.between(1, 49))
+      rows.push(["", "", "{visitors}", "{orders}", "o{at % 3}"])
+      totals[at % 3].1 += visitors
+      totals[at % 3].2 += orders
+    }
+
+    // Ditto marks come one below another, so the open quotes share a column.
+    var lines = List<Text>(), first_open: Int? = none
+    (column, chance) = (rng.below(5), [0.0, 0.2, 0.6][rng.below(3)])
+    for edit cells in rows {
+      if rng.chance(0.2) { lines.push("") }
+      for ignored in 0..2 { cells[ignored] = closed_cells[rng.below(closed_cells.size)] }
+      if rng.chance(chance) {
+        cells[column] = open_cells[rng.below(open_cells.size)]
+        first_open = first_open else lines.size + 1
+      }
+
+      lines.push(cells.join(","))
+    }
+
+    text = lines.join(if rng.chance(0.5) { "\n" } else { "\r\n" })
+    found = tallies(text, "choice c: o0, o1, o2") catch BadLine(bad) {
+      expect first_open == bad.line
+      continue
+    }
+
+    expect first_open is none and found == totals
+  }
+}
