@@ -26,6 +26,8 @@
 13. That option never changes which variants are tested, and the report and the sheet give the same
     shares.
 14. A gain is never called clear if the tested rates don't fit, or if it rests on too few visitors.
+15. Every line with visitors in an accepted sheet is counted exactly once, and the report says so if
+    any were added up.
 
 ## Other rules
 - The chosen variants are all different. If fewer are allowed than were asked for, all are tested.
@@ -59,8 +61,8 @@
   `orders`, in that order.
 - An empty count isn't plain digits, so a variant that wasn't run needs 0s, or its line removed. A
   line with no visitors is checked like any other.
-- A double quote inside an unquoted cell is part of the cell. A quoted cell may span lines, and a
-  refusal then names the line that its row starts on. One that's never closed is refused.
+- A double quote inside an unquoted cell is part of the cell. A CR with no LF after it is refused
+  even inside quotes, since it could hide a line there.
 - A sheet that isn't UTF-8 is refused with exit code 1, as a study is.
 - With `--results`, the planning options are unused, but a wrong one still exits 2.
 - The overall rate has two decimals, or more if it takes that to show two digits.

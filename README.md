@@ -161,8 +161,10 @@ it, test it against the current checkout.
 - The first two columns are ignored, and the choices may come in any order, each once.
 - Quoted cells, spaces around cells, CR LF, a byte order mark, and lines that are blank or only
   commas are all accepted.
-- Any allowed variant may appear, planned or not. Lines for the same variant add up, and one with no
-  visitors in all wasn't tested.
+- A quoted cell has to end on its own line, in any column, and in the heading too. So a ditto mark
+  (`"`) is refused, at the line where it opens a quote.
+- Any allowed variant may appear, planned or not. Lines for the same variant add up, and the report
+  says so. A variant with no visitors in all wasn't tested.
 - A line is refused, by its number, for a wrong heading or number of cells, an unknown option, a
   forbidden variant, a count that isn't plain digits, or more orders than visitors.
 - Results are refused if they have no visitors for the current checkout, under two or over 1,000

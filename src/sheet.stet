@@ -62,12 +62,29 @@ pub fn read(study: Study, bytes: [u8]) -> Results {
 
 // Skips the rows that hold nothing.
 fn next_cells(edit reader: csv.Reader) -> List<Text>? {
-  while reader.next() catch e { fail BadLine { line: e.line, message: "{e.kind.message()}" } } {
+  while next_row(edit reader) {
     cells: List<Text> = reader.row.map(cell => copy unicode.trim(cell))
     if cells.any(cell => not cell.is_empty()) { return cells }
   }
 
   none
+}
+
+const open_quote = Problem { message: "a quote isn't closed on this line" }
+
+// A CR alone is refused outside quotes, and inside them it could hide a line just as well.
+const line_ends = ascii_set("\r\n")
+
+// A row has to be just one line, or a stray quote could take the next line into its cell.
+fn next_row(edit reader: csv.Reader) -> Bool {
+  has_row = reader.next() catch e {
+    // A row only gets past its first line inside quotes.
+    if e.line > reader.line or e.kind is :unclosed_quote { fail open_quote }
+    fail Problem { message: "{e.kind.message()}" }
+  }
+
+  if reader.row.any(cell => cell.find_in(line_ends) is not none) { fail open_quote }
+  has_row
 }
 
 // Returns the position of each choice's column.

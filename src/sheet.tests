@@ -31,7 +31,7 @@ test "it reads what spreadsheets and people write, and adds up a variant's lines
     `2,"late, and" , 007 , "1" , "Say ""Buy now""" ,guest`,
     `,,,,,`,
     ` , ,`,
-    `5" phones,"two` + "\n" + `lines",60,2," Pay ",required` + "\u{a0}",
+    `5" phones,"one line",60,2," Pay ",required` + "\u{a0}",
     `,,40,40,Pay,required`,
     `,,0,0,Say "Buy now",required`,
     `  `,
@@ -68,7 +68,8 @@ test "a wrong line is refused by its number, which counts every line before it" 
     (",,5,99999999999999999999,required,Pay", "there are more orders than visitors"),
   )
 
-  expect complaint("{heading}\n\"a\nb\",,9,1,required,Pay\n{line}\n") == "sheet line 5: {message}"
+  expect complaint("{heading}\n\"a b\",,9,1,required,Pay\n,,\n{line}\n")
+    == "sheet line 5: {message}"
 }
 
 test "a count has to be plain digits" {
@@ -82,6 +83,26 @@ test "a count has to be plain digits" {
 test "a broken quote is refused at its line" {
   line = each(`"1,,5,1,required,Pay`, `,,5,1,required,"Pay"s`)
   expect complaint("{heading}{today}{line}\n{today}").starts_with("sheet line 3: ")
+}
+
+test "a quoted cell that runs past its line is refused there, even if the rest is only padding" {
+  (before, after) = each(
+    (`5" phones,"two`, `lines",60,2,Pay,required`),
+    (`,,5,1,required,"Pay`, `"`),
+    (`"`, `"`),
+    (`,",5,1,required,Pay`, `,"a",5,1,required,Pay`),
+  )
+
+  ending = each("\n", "\r\n")
+  message = "a quote isn't closed on this line"
+  expect complaint("{heading}{today}\n{before}{ending}{after}\n") == "sheet line 4: {message}"
+  expect complaint("\"variant{ending}number\",{heading.trim_prefix("variant,")}{today}")
+    == "sheet line 1: {message}"
+}
+
+test "a CR alone can't hide a line inside quotes" {
+  expect complaint("{heading}{today},\",5,1,required,Pay\r,\",5,1,required,Pay\n")
+    == "sheet line 3: a quote isn't closed on this line"
 }
 
 fn two_variants(first: Str, second: Str) -> List<(Int, Int, Int)> {
