@@ -1293,3 +1293,15 @@ test "ditto marks don't lose a line" with scenarios {
       == refusal(1, "sheet line 3: a quote isn't closed on this line")
   })
 }
+
+test "a conversion rate below 0.000001 is a wrong option" with scenarios {
+  rate = each("1e-300", "0.00000099999")
+  with_tool(() => {
+    expect run_command("- --conversion {rate}", input: "choice a: x, y\n")
+      == refusal(2, "--conversion: must be at least 0.000001 and below 100 (see --help)")
+    expect table_below(
+      run_command("- --conversion 0.000001", input: "choice a: x, y\n").stdout,
+      "effect ",
+    ) == [["a=y", "±0.00012", "0.00018"]]
+  })
+}
