@@ -1305,3 +1305,23 @@ test "a conversion rate below 0.000001 is a wrong option" with scenarios {
     ) == [["a=y", "±0.00012", "0.00018"]]
   })
 }
+
+test "at any rate that's accepted, no figure is printed as zero" (seed: Int) with scenarios {
+  var rng = random.new(seed)
+  crowd = 4 << rng.below(55)
+  with_tool(() => {
+    tiny = "{rng.between(1, 9)}e-{rng.between(1, 330)}"
+    small = "{rng.between(1, 9)}e-{rng.between(1, 9)}"
+    for rate in [tiny, small, "99.{"9".repeat(rng.between(1, 16))}"] {
+      result = run_command("- --visitors {crowd} --conversion {rate}", input: "choice a: x, y")
+      if result.exit_code != 0 {
+        value = rate.to_float() else panic("no number")
+        expect result.exit_code == 2 and not (0.000001 <= value < 100.0)
+        continue
+      }
+
+      figures = result.stdout.replace("±", "").words().filter_map(word => word.to_float())
+      expect figures.size >= 2 and figures.all(figure => figure > 0.0)
+    }
+  })
+}
