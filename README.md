@@ -84,7 +84,7 @@ to hit that prime can get wrong advice. The one that's known has nearly 15,000 `
 |-|-|-|
 | `--variants N` | 30 | How many to test, including the current checkout |
 | `--visitors N` | 100000 | Visitors in the whole experiment: at least two for each variant that's tested |
-| `--conversion PERCENT` | 3 | Today's conversion rate |
+| `--conversion PERCENT` | 3 | Today's conversion rate: at least 0.000001, and below 100 |
 | `--starts N` | 4 to 500, by size | More random starts may find a better design |
 | `--seed N` | 1 | The same study, options and seed give the same report |
 | `--whole-percents` | | Round the shares to whole percents, for up to 100 tested variants |

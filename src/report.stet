@@ -10,7 +10,7 @@ import ./plan { Cause, Plan }
 import ./results { Results }
 import ./study { Study, Variant, current }
 
-pub type Percent = F64 where 0.0 < it < 100.0, "must be above 0 and below 100"
+pub type Percent = F64 where 0.000001 <= it < 100.0, "must be at least 0.000001 and below 100"
 
 // Standard errors in a 95% margin, and how many more an effect needs to clear it 80% of the time.
 const z_margin = 1.959964
