@@ -1,9 +1,7 @@
 # Notes
 
 ## Open questions
-- Is this how `--whole-percents` should keep the total at 100%? The ticket rounds each share by
-  itself, and that often misses: three even shares make 99%, and eight make 104%. Rule 3 outranks
-  it, so in just those plans, some shares aren't the nearest whole percent. "Other rules" says which.
+None.
 
 ## Rules that must always hold
 1. A forbidden combination never appears in a chosen variant.
