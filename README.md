@@ -261,7 +261,7 @@ So one that's near all three limits at once won't finish in useful time.
 The proofs cover every study that's accepted, and every plan and result that's worked out. It's only
 tested that valid input gets an answer, and not a refusal or a panic, and that the command line's
 options are passed on. What's printed is only tested too, except where a rule below names a cell, a
-row or the warning.
+row, a line or a warning.
 
 The rules marked † have one exception. The program counts modulo the prime 2^61 - 1, so it can
 overlook a difference that's an exact multiple of that prime. That takes over 36 variants and over
@@ -308,8 +308,14 @@ The sheet (src/sheet.stet):
 - Each share's cell is the same as in the report's table, without the `%`. That both show the plan's
   share correctly is only tested.
 
-Turning cells into CSV and back, reading the counts, adding up the lines and finding which variants
-were tested are only tested.
+Adding up the lines (src/results.stet, src/report_outcome.stet):
+- Each line with visitors that's handed over is counted exactly once, in its own variant's visitors
+  and orders, and in the visitors in all.
+- If any variant had more than one such line, the BEST section ends by saying that lines were added
+  up. The number in that line is only tested.
+
+Turning cells into CSV and back, handing over each line of the file and reading its counts are only
+tested.
 
 The results (src/outcome.stet):
 - The checkout that's picked as best is allowed, and the count of allowed variants is exact.
@@ -318,9 +324,11 @@ The results (src/outcome.stet):
   into steps so that a tie is 0.000001 points, and settling a tie are only tested.
 - An effect that the tested variants can't separate is never called separate. †
 - The row of an effect that isn't called separate says so, and never says `better` or `worse`.
+- Once the rates are found not to fit, or the gain to rest on too few visitors, the BEST section has
+  that warning, and any gain is "in doubt" or "could be chance". Finding those two is only tested.
 
-The gain, the count of predicted variants and the "Switch to" line that names the best are only
-tested.
+The gain, the count of predicted variants, the "Switch to" line that names the best, and putting the
+sections together are only tested.
 
 ### Checked on every run
 - Row reduction checks that each reciprocal it works out is right, and would panic if one weren't.
@@ -363,5 +371,13 @@ tested.
   planned variants, with their counts.
 - The changes, the predicted variants, the best, its gain and their variances match a plain fit, on
   drawn results of up to 25 variants, half of them with many ties.
-- In 400 simulated experiments of 16 variants with no real effects,
-  the gain is clear at most 5% of the time.
+- On drawn results of that size, the warning of a poor fit appears just when a plain fit says so,
+  the one of too few visitors just when the gain's margin reaches its limit, and any other gain that
+  exceeds its margin is clear.
+- Spreading the counts over more lines, in any order, only adds the line that says so.
+- A drawn sheet with closed and open quotes has every line counted once, or is refused where the
+  first quote is left open.
+- No margin in an A/B plan is printed as zero, at drawn rates and numbers of visitors out to their
+  limits.
+- In 400 simulated experiments of 16 variants with no real effects, the gain exceeds its margin at
+  most 5% of the time, and the fit is called poor at most 1% of the time.

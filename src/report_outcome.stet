@@ -64,6 +64,14 @@ const poor_fit_warning =
 const few_visitors_warning = "WARNING: The gain rests on too few visitors.\n"
 
 fn best_section(study: Study, results: Results, outcome: Outcome, rate: Rate) -> Text {
+  claim if outcome.best != current { result.contains(gain_line(results, outcome, rate)) }
+  claim if fits_poorly(outcome, rate) { result.contains(poor_fit_warning) }
+  claim if outcome.best != current and rests_on_too_few(outcome, rate) {
+    result.contains(few_visitors_warning)
+  }
+
+  claim if results.added_up_count > 0 { result.ends_with(added_up_line(results)) }
+
   var text = "BEST\nThese results predict {outcome.predicted_count.with_commas()} of the {outcome.allowed_count.with_commas()} allowed variants.\n"
   if outcome.best == current {
     text.add("Keep the current checkout.\n")
@@ -83,6 +91,8 @@ fn added_up_line(results: Results) -> Text {
 }
 
 fn gain_line(results: Results, outcome: Outcome, rate: Rate) -> Text {
+  claim result.contains(strength(outcome, rate))
+
   margin = gain_margin(outcome, rate)
   was = if results.variants().has(outcome.best) { "was" } else { "wasn't" }
   "Gain: {signed(outcome.gain, margin)} ±{points(margin)}, which {strength(outcome, rate)}. This variant {was} tested.\n"
@@ -95,6 +105,11 @@ fn gain_margin(outcome: Outcome, rate: Rate) -> F64 {
 }
 
 fn strength(outcome: Outcome, rate: Rate) -> Str {
+  // A gain is never clear if the tested rates don't fit, or if it rests on too few visitors.
+  claim if fits_poorly(outcome, rate) or rests_on_too_few(outcome, rate) {
+    result == "is in doubt" or result == "could be chance"
+  }
+
   if outcome.gain <= gain_margin(outcome, rate) { return "could be chance" }
   if fits_poorly(outcome, rate) or rests_on_too_few(outcome, rate) {
     "is in doubt"
