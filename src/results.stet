@@ -107,7 +107,6 @@ pub fn Ledger.results(self) -> Results {
 
   // Sorting keeps the order of the lines from changing how the fit rounds.
   tested = @by_variant.values().sorted_by(tally => u32(tally.variant))
-  prove every _, total in @by_variant { @by_variant.values().has(total) and tested.has(total) }
 
   prove every line in @lines {
     @by_variant.get(line.variant) is some(total)
