@@ -43,3 +43,14 @@ awk 'BEGIN {
 }' | fill | timeout 60 "$PROGRAM" tangled --results - > tangled.out
 has tangled.out 'predict 1,024 of the 4,194,304 allowed'
 has tangled.out 'Switch to c1=b, c2=b, c3=b, c4=b, c5=b.'
+has tangled.out 'Lines were added up for 1,000 of the variants.'
+
+# Those rates fit exactly. One mistyped count among the 1,000 variants doesn't.
+has tangled.out 'which is clear.'
+{
+  echo 'variant,share,visitors,orders,c1,c2,c3'
+  seq -w 0 999 | tr 01 ab | sed 's/./,&/g; s/^/,,,/'
+} | fill | sed '500s/1000000/100000/' > typo.csv
+choices 3 "a, b, $(seq -s ', ' 2 9)" | timeout 60 "$PROGRAM" - --results typo.csv > typo.out
+has typo.out 'which is in doubt.'
+has typo.out "WARNING: The tested rates don't fit."
