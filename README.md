@@ -205,7 +205,7 @@ number of effects that get a margin. The line is printed if D is above 0 and the
 - **A poor fit can't be seen when D is 0,** since any rates then fit exactly. Nor can a wrong count
   for a variant that's the only one to measure some effect. So test more variants than the effects
   need.
-- **Chance alone occasionally gives this warning:** about one experiment in 400, and more if some
+- **Chance alone occasionally gives this warning:** about one experiment in 350, and more if some
   variants have very few orders, or rates far from R.
 
 The second line is printed whenever there's a gain whose margin reaches R, or 100 − R if that's

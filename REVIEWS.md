@@ -1,4 +1,6 @@
 # Reviews
+The owner has since decided on the first review's gaps 1, 2 and 5, and the second's 1, 2 and 3, and
+README.md says what happens now. The other gaps stay as they are.
 
 ## 2027-01-07, after `--whole-percents`
 **No bug found.**
