@@ -1,5 +1,6 @@
-import ./designs { Setting }
-import ./plain
+import /test/designs { Setting }
+import /test/plain
+import /test/plain_selection
 import /test/samples
 import ./shortlist { Verdict }
 
@@ -12,11 +13,7 @@ fn on_or_off(choices: Int) -> List<List<Bool>> {
 
 // Returns none if the rows don't separate all their columns.
 fn search_rows(rows: [List<Bool>], search: Search) -> List<Size>? {
-  var span = Span.new(rows[0].size), basis = List<Size>()
-  for at, row in rows {
-    if span.add(row) { basis.push(at) }
-  }
-
+  (span, basis) = plain_selection.survey(rows)
   if not span.is_full() { return none }
   best_design(:listed(Candidates.new(rows.size, rows[0].size, at => rows[at])), basis, search)
 }
@@ -96,7 +93,7 @@ fn check_grid_search(text: Str, extra: Size, seed: Int) {
 fn check_fragile(setting: Setting) -> Verdict {
   (study, effects, pool, grid) = (setting.study, setting.effects, setting.pool, setting.grid)
   first = setting.information() else panic("singular")
-  tracker = Tracker.new(grid, setting.chosen(), first)
+  tracker = setting.tracker()
   expect not tracker.can_update()
 
   var on_grid = Design { members: setting.design, rows: setting.chosen() }, listed = copy on_grid

@@ -1,5 +1,5 @@
 import random
-import ./plain
+import /test/plain
 
 test "an A/B test has the textbook variance" {
   information = Information.of([[true, false], [true, true]], [100.0, 400.0]) else panic("singular")

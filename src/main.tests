@@ -1,7 +1,7 @@
 // These tests run the real main on a simulated machine, and look only at what it prints.
 import random
 import server/scenarios { CommandResult, run_command, write_file }
-import ./plain
+import /test/plain
 import /test/samples { Sample }
 
 fn with_tool(scene: fn()) { scenarios.run(main, autostart: false, scene) }

@@ -1,4 +1,4 @@
-import ./plain
+import /test/plain
 
 type Width = Int where 1 <= it <= 6
 type Spare = Int where 0 <= it <= 2

@@ -2,7 +2,7 @@ import math
 import random
 import ./effects { requested }
 import ./normal
-import ./plain
+import /test/plain
 import ./report
 import /test/samples { Sample }
 import ./sheet

@@ -1,7 +1,7 @@
 import random
 import ./effects { requested, row }
 import ./information { Information }
-import ./plain
+import /test/plain
 import /test/samples
 import ./study_file
 

@@ -1,6 +1,7 @@
 import ./effects { requested, row }
 import ./model { Model }
-import ./plain
+import /test/plain
+import /test/plain_selection
 import /test/samples
 import ./study_file
 
@@ -19,9 +20,7 @@ test "a variant is predicted just when its row adds nothing to the tested ones'"
 
   study = study_file.parse(sample.source())
   wanted = requested(study)
-  allowed = List
-    .filled_by(study.combination_count(), number => Variant(u32(number)))
-    .filter(variant => study.allows(variant))
+  allowed = plain_selection.allowed_variants(study)
 
   var rng = random.new(seed)
   tested = rng.sample(allowed, count)

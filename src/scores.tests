@@ -1,5 +1,5 @@
 import random
-import ./plain
+import /test/plain
 
 // A score may be off by this much, times the candidate's highest score if that's above 1.
 const tolerance = 1e-4

@@ -1,5 +1,5 @@
 import ./effects { requested, row }
-import ./plain
+import /test/plain
 import /test/plain_selection
 import /test/samples
 import ./study_file

@@ -1,10 +1,10 @@
-import ./designs { Setting }
+import /test/designs { Setting }
 import /test/samples
 
 // Compares a verdict with the plain search's scores, and so the tolerance with the real rounding.
 fn check_verdict(setting: Setting, to_beat: F32) {
   (grid, pool, design) = (setting.grid, setting.pool, setting.design)
-  tracker = Tracker.new(grid, setting.chosen(), setting.information() else panic("singular"))
+  tracker = setting.tracker()
   var judge = Judge.new(grid, tracker)
   verdict = judge.verdict(grid, pool, tracker, design, to_beat)
 

@@ -1,4 +1,4 @@
-import ./plain
+import /test/plain
 
 fn span_of(rows: [List<Bool>], width: Size) -> Span {
   var span = Span.new(width)

@@ -1,12 +1,11 @@
-import ./designs { Setting }
+import /test/designs { Setting }
 import /test/samples
-import ./tracker { Tracker }
 
 // Checks that no rough score is too low, and returns by how many units the worst is too high,
 // leaving out the lines of candidates that have a forbidden one among them.
 fn check_sweep(setting: Setting) -> Int {
   grid = setting.grid
-  tracker = Tracker.new(grid, setting.chosen(), setting.information() else panic("singular"))
+  tracker = setting.tracker()
   var terms = Terms.new(grid, tracker.leverages.size)
   terms.update(grid, tracker)
   var sweep = Sweep.new(grid, terms)

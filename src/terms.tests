@@ -1,5 +1,5 @@
-import ./designs { Setting }
-import ./plain
+import /test/designs { Setting }
+import /test/plain
 import /test/samples
 
 // A score may be off by this much, times the candidate's highest score if that's above 1.
@@ -8,7 +8,7 @@ const tolerance = 1e-4
 // Returns each slot's score, from slot 1 on, for each variant in the pool.
 fn scores_from_terms(setting: Setting) -> List<List<F32>> {
   (grid, slots) = (setting.grid, setting.design.size - 1)
-  tracker = Tracker.new(grid, setting.chosen(), setting.information() else panic("singular"))
+  tracker = setting.tracker()
   var terms = Terms.new(grid, slots.ceil_div(chunk))
   terms.update(grid, tracker)
 

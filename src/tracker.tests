@@ -1,7 +1,7 @@
 import math
 import random
 import ./candidates { Candidates }
-import ./designs
+import /test/designs
 import /test/samples
 import ./scores
 
@@ -19,7 +19,7 @@ test "after any swaps, it has what a new one would" (seed: Int, spare: Spare) {
   if setting.design.size < 2 { return }
 
   var information = setting.information() else panic("singular")
-  var tracker = Tracker.new(setting.grid, setting.chosen(), information)
+  var tracker = setting.tracker()
   for _ in 0..8 {
     (slot, rank) = (rng.between(1, setting.design.size - 1), rng.below(setting.pool.count))
     left = replace(edit setting.design[slot], rank)
@@ -31,7 +31,7 @@ test "after any swaps, it has what a new one would" (seed: Int, spare: Spare) {
     gain = tracker.swap(setting.grid, slot, setting.rows[rank])
     expect gain.ln().is_near(next.log_determinant - information.log_determinant, 1e-8)
 
-    fresh = Tracker.new(setting.grid, setting.chosen(), next)
+    fresh = setting.tracker()
     check_near(tracker.products, fresh.products)
     check_near(tracker.leverages, fresh.leverages)
     expect tracker.rows == fresh.rows
@@ -44,7 +44,7 @@ test "an inverse that's nearly too large to update is still updated accurately" 
   set_time_limit(120s)
   var setting = designs.fragile_setting(largest_to_update / 4.0, each(0..3))
   information = setting.information() else panic("singular")
-  var tracker = Tracker.new(setting.grid, setting.chosen(), information)
+  var tracker = setting.tracker()
   variances = List.filled_by(tracker.width - 1, column => information.variance(column + 1))
   expect tracker.trace() >= math.sum(variances) * 0.999
   expect tracker.can_update()
@@ -55,7 +55,7 @@ test "an inverse that's nearly too large to update is still updated accurately" 
   setting.design[best.slot] = best.candidate
   _ = tracker.swap(setting.grid, best.slot, setting.rows[best.candidate])
 
-  fresh = Tracker.new(setting.grid, setting.chosen(), setting.information() else panic("singular"))
+  fresh = setting.tracker()
   check_near(tracker.products, fresh.products)
   check_near(tracker.leverages, fresh.leverages)
 }

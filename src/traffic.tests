@@ -1,5 +1,5 @@
 import random
-import ./plain
+import /test/plain
 
 expect apportion(100, [1, 1, 1]) == [33, 34, 33]
 expect apportion(200_000, [350, 9650]) == [7000, 193_000]

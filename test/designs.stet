@@ -1,14 +1,15 @@
 // Random designs on a grid, for tests of the code that scores their swaps.
 import math
 import random
-import ./effects { Effect, requested, row }
-import ./grid { Grid }
-import ./information { Information }
-import /test/plain_selection
-import ./pool { Pool }
-import ./split { Splitter }
-import ./study { Study }
-import ./study_file
+import /src/effects { Effect, requested, row }
+import /src/grid { Grid }
+import /src/information { Information }
+import ./plain_selection
+import /src/pool { Pool }
+import /src/split { Splitter }
+import /src/study { Study }
+import /src/study_file
+import /src/tracker { Tracker }
 
 pub data Setting {
   study: Study,
@@ -42,6 +43,10 @@ pub fn Setting.chosen(self) -> List<List<Bool>> { @design.map(rank => @rows[rank
 
 pub fn Setting.information(self) -> Information? {
   Information.of(@chosen(), List.filled(@design.size, 1.0))
+}
+
+pub fn Setting.tracker(self) -> Tracker {
+  Tracker.new(@grid, @chosen(), @information() else panic("singular"))
 }
 
 fn Setting.trace(self) -> F64? {
