@@ -23,7 +23,7 @@ fn volume_of(rows: [List<Bool>], design: [Size]) -> F64 { plain.volume(design.ma
 // Hadamard's bound, which only an orthogonal design reaches.
 fn greatest_volume(size: Int, choices: Int) -> F64 { F64(size) * (F64(size) / 4.0).powi(choices) }
 
-test "it finds orthogonal designs, such as Plackett and Burman's for eleven choices" {
+test "the search finds orthogonal designs, such as Plackett and Burman's for eleven choices" {
   set_time_limit(120s)
   (choices, size) = each((3, 4), (7, 8), (5, 16), (11, 12))
   rows = on_or_off(choices)
@@ -38,7 +38,12 @@ type Width = Int where 1 <= it <= 6
 type Spare = Int where 0 <= it <= 5
 type Others = Int where 0 <= it <= 20
 
-test "no single swap improves the result" (seed: Int, width: Width, spare: Spare, others: Others) {
+test "no single swap improves a finished design" (
+  seed: Int,
+  width: Width,
+  spare: Spare,
+  others: Others,
+) {
   size = width + spare
   var rows = plain.random_rows(seed, size + others, width, 0.5)
   for edit row in rows { row[0] = true }
@@ -75,7 +80,10 @@ test "a search on any grid ends where one on the list does" (seed: Int, extra: E
   check_grid_search(samples.random_sample(seed, most_choices: 7).source(), extra, seed)
 }
 
-test "it does with many options, forbid lines and variants" (seed: Int, extra: Extra) {
+test "grid and list searches end alike with many options, forbid lines and variants" (
+  seed: Int,
+  extra: Extra,
+) {
   set_time_limit(120s)
   check_grid_search(samples.wide_sample(seed).source(), extra, seed)
 }

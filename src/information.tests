@@ -9,7 +9,11 @@ test "an A/B test has the textbook variance" {
 type Width = Int where 1 <= it <= 10
 type Spare = Int where 0 <= it <= 6
 
-test "it agrees with plain determinants" (seed: Int, width: Width, spare: Spare) {
+test "the determinant and the variances agree with plain determinants" (
+  seed: Int,
+  width: Width,
+  spare: Spare,
+) {
   rows = plain.random_rows(seed, width + spare, width, 0.5)
   even = Information.of(rows, List.filled(rows.size, 1.0))
   expect (even is none) == (plain.rank(rows) < width)
@@ -47,7 +51,11 @@ fn plain_inverse(rows: [List<Bool>], weights: [F64]) -> (List<List<F64>>, F64) {
 
 type Wider = Int where 1 <= it <= 20
 
-test "it rounds exactly as plain elimination does" (seed: Int, width: Wider, spare: Spare) {
+test "the inverse rounds exactly as plain elimination does" (
+  seed: Int,
+  width: Wider,
+  spare: Spare,
+) {
   rows = plain.random_rows(seed, width + spare, width, 0.5)
   var rng = random.new(seed)
   weights = List.filled_by(rows.size, _ => 1.0 + rng.float())

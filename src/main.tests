@@ -56,7 +56,8 @@ test "the report names effects that can't be separated, and why" with scenarios 
   })
 }
 
-test "it doesn't say that more variants wouldn't separate effects when they would" with scenarios {
+test "the report doesn't say that more variants wouldn't separate effects when they would"
+    with scenarios {
   study = """
     choice pages: three, one
     choice login: required, guest
@@ -76,7 +77,7 @@ test "it doesn't say that more variants wouldn't separate effects when they woul
   })
 }
 
-test "it doesn't promise that more variants would separate what none could" with scenarios {
+test "the report doesn't promise that more variants would separate what none could" with scenarios {
   study = """
     choice badges: off, on
     choice login: required, guest
@@ -133,8 +134,7 @@ test "figures are called rough from where \"detects\" reaches half the rate, bef
   })
 }
 
-test "a mixed effect can be rough too, and a high rate's limit is half of what's left"
-    with scenarios {
+test "a mixed effect can be rough, and a high rate's limit is half of what's left" with scenarios {
   study = """
     choice login: required, guest
     choice cards: saved, typed
@@ -215,7 +215,7 @@ test "a study that allows only four variants takes eight visitors" with scenario
   })
 }
 
-test "each refusal has its exit code" with scenarios {
+test "each refusal of a study or an option has its exit code" with scenarios {
   with_tool(() => {
     expect run_command("x") == refusal(2, `"x": no such file or folder`)
     expect run_command("-", input: "choice a: x, y\nforbid b = y")
@@ -305,14 +305,14 @@ fn has_effect(options: [Int], name: Str) -> Bool {
 type Wanted = Int where 2 <= it <= 20
 type Crowd = Int where 100 <= it <= 1_000_000
 
-test "every rule holds of what's printed" (seed: Int, wanted: Wanted, crowd: Crowd) with scenarios {
+test "a printed plan keeps every rule" (seed: Int, wanted: Wanted, crowd: Crowd) with scenarios {
   check_report(samples.random_sample(seed), wanted, crowd)
 }
 
 type ManyWanted = Int where 2 <= it <= 70
 type LargeCrowd = Int where 1000 <= it <= 1_000_000
 
-test "they hold with many options, forbid lines and variants" (
+test "a printed plan keeps every rule with many options, forbid lines and variants" (
   seed: Int,
   wanted: ManyWanted,
   crowd: LargeCrowd,
@@ -321,12 +321,15 @@ test "they hold with many options, forbid lines and variants" (
   check_report(samples.wide_sample(seed), wanted, crowd)
 }
 
-test "they hold when options depend on each other" (seed: Int, wanted: Wanted) with scenarios {
+test "a printed plan keeps every rule when options depend on each other" (seed: Int, wanted: Wanted)
+    with scenarios {
   check_report(samples.dependent_sample(seed), wanted, 100_000)
 }
 
-test "they hold at any rate, for small experiments and large" (seed: Int, wanted: Wanted)
-    with scenarios {
+test "a printed plan keeps every rule at any rate, for small experiments and large" (
+  seed: Int,
+  wanted: Wanted,
+) with scenarios {
   var rng = random.new(seed)
   crowd = rng.between(40, 80) << rng.below(12)
   check_report(samples.random_sample(seed), wanted, crowd, rate: F64(rng.between(2, 98)))
@@ -799,7 +802,7 @@ test "whole percents give the visitors and the margins" with scenarios {
   })
 }
 
-test "a sheet has whole percents too" with scenarios {
+test "with whole percents, a sheet's shares have no decimals" with scenarios {
   study = """
     choice login: required, guest, social
     choice button: bottom, top, sticky
@@ -821,7 +824,7 @@ test "a sheet has whole percents too" with scenarios {
   })
 }
 
-test "a share of 14.50% becomes 15%" with scenarios {
+test "with whole percents, a share of 14.50% becomes 15%" with scenarios {
   study = """
     choice login: required, guest, social
     choice button: bottom, top, sticky
@@ -868,7 +871,7 @@ test "a share of 14.50% becomes 15%" with scenarios {
   })
 }
 
-test "of seven variants, a share of 7.15% becomes 8%" with scenarios {
+test "with whole percents and seven variants, a share of 7.15% becomes 8%" with scenarios {
   study = """
     choice login: required, guest, social
     choice button: bottom, top

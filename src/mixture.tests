@@ -3,7 +3,7 @@ import /test/plain
 type Width = Int where 1 <= it <= 6
 type Spare = Int where 0 <= it <= 2
 
-test "it finds a mixture just when plain elimination does" (
+test "floats find a mixture just when plain elimination does" (
   seed: Int,
   width: Width,
   spare: Spare,

@@ -38,7 +38,7 @@ test "an effect that an earlier one needs can't be left out, so the two are repo
   expect plan.findings[2] == :unmeasured([1]) and plan.causes[2] == :too_few_variants
 }
 
-test "an effect that no number of variants could measure is left out too, where it can be" {
+test "an effect that no number of variants could measure is left out, where it can be" {
   text = """
     choice login: required, guest, social
     choice button: bottom, top, sticky

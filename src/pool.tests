@@ -14,11 +14,11 @@ fn check_pool(study: Study, pool: Pool, expected: [Variant]) {
   expect survey.basis == basis and survey.span.pivots() == span.pivots()
 }
 
-test "it holds the allowed variants, and its survey is that of trying them all" (seed: Int) {
+test "a pool holds the allowed variants, and its survey is that of trying them all" (seed: Int) {
   check_study(study_file.parse(samples.random_sample(seed, most_choices: 7).source()))
 }
 
-test "so it does with many options and forbid lines" (seed: Int) {
+test "a pool and its survey match plain ones with many options and forbid lines" (seed: Int) {
   set_time_limit(120s)
   check_study(study_file.parse(samples.wide_sample(seed).source()))
 }
@@ -32,7 +32,7 @@ fn tangled(take sample: Sample, seed: Int) -> Study {
   study_file.parse(sample.source())
 }
 
-test "so it does when most choices interact" (seed: Int) {
+test "a pool and its survey match plain ones when most choices interact" (seed: Int) {
   set_time_limit(120s)
   check_study(tangled(samples.random_sample(seed, most_choices: 6), seed))
 }
@@ -65,7 +65,7 @@ fn check_study(study: Study) {
   check_pool(study, pool.without(study, picks), fewer)
 }
 
-test "so it does for the example, whose bits fill a whole number of words" {
+test "a pool and its survey match plain ones for the example, whose bits fill whole words" {
   study = study_file.parse(samples.example.utf8_lossy())
   check_pool(study, Pool.of(study), plain_selection.allowed_variants(study))
 }

@@ -61,7 +61,7 @@ test "scores match the ratio of determinants" (
   _ = check_scores(seed, width, width + spare, width + spare + others)
 }
 
-test "they match for thirty variants, with some to spare and with none" {
+test "scores match the ratio of determinants for thirty variants, with some to spare and none" {
   set_time_limit(120s)
   expect check_scores(1, each(20, 30), 30, 40)
 }

@@ -59,24 +59,27 @@ fn check_against_plain(text: Str, wanted: VariantCount, starts: StartCount, seed
   expect selection.variants == plain_selection.select(study, effects, wanted, starts, seed)
 }
 
-test "it chooses what the plain search does" (seed: Int, wanted: Wanted) {
+test "the search chooses the plain search's variants" (seed: Int, wanted: Wanted) {
   check_against_plain(samples.random_sample(seed).source(), wanted, 3, seed)
 }
 
 type ManyWanted = Int where 2 <= it <= 70
 
-test "it does with many options, forbid lines and variants" (seed: Int, wanted: ManyWanted) {
+test "the search matches the plain one with many options, forbid lines and variants" (
+  seed: Int,
+  wanted: ManyWanted,
+) {
   set_time_limit(120s)
   check_against_plain(samples.wide_sample(seed).source(), wanted, 1, seed)
 }
 
-test "it does when there are more starts than batches of them" {
+test "the search matches the plain one when there are more starts than batches of them" {
   set_time_limit(120s)
   text = "choice a: x, y, z\nchoice b: x, y, z\nchoice c: x, y\nchoice d: x, y\ninteract c, d"
   check_against_plain(text, 9, each(257, 600), 1)
 }
 
-test "it does for the example too, with enough variants and with too few" {
+test "the search matches the plain one for the example, with enough variants and with too few" {
   set_time_limit(120s)
   check_against_plain(samples.example.utf8_lossy(), each(30, 18), 1, 1)
 }

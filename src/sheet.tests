@@ -24,7 +24,7 @@ fn complaint(text: Str) -> Text {
   "accepted"
 }
 
-test "it reads what spreadsheets and people write, and adds up a variant's lines" {
+test "a sheet is read as spreadsheets and people write it, and a variant's lines add up" {
   lines = [
     "\u{feff}" + `"id", notes , visitors,"orders",label ,` + "\tlogin",
     "",
@@ -188,7 +188,7 @@ test "a sheet that's printed and filled in reads back as the planned variants" (
   expect read(study, filled).tested == expected.sorted_by(tally => u32(tally.variant))
 }
 
-test "no text makes it panic" (pieces: List<u8>) {
+test "no text makes the sheet's reader panic" (pieces: List<u8>) {
   parts: List<Text> = [",", "\"", "\n", "\r", " ", "1", "0", "required", "Pay", today, heading]
   text = heading + pieces.map(at => parts[Int(at) % parts.size]).join("")
   _ = tallies(text) catch _ { return }

@@ -45,18 +45,21 @@ test "a verdict agrees with the plain search's scores" (seed: Int, spare: Spare,
 
 type ManySpare = Int where 0 <= it <= 150
 
-test "it does with many options, forbid lines and variants" (seed: Int, spare: ManySpare) {
+test "a verdict agrees with plain scores for many options, forbid lines and variants" (
+  seed: Int,
+  spare: ManySpare,
+) {
   set_time_limit(120s)
   setting = designs.random_setting(samples.wide_sample(seed).source(), spare, seed)
   if setting.design.size >= 2 { check_verdict(setting, 1.00001) }
 }
 
-test "it does for a design that barely separates its effects" {
+test "a verdict agrees with plain scores for a design that barely separates its effects" {
   set_time_limit(120s)
   check_verdict(designs.fragile_setting(each(1e3, 1e4, 1e5), each(0..4)), 1.00001)
 }
 
-test "it does for the example, with variants to spare and without" {
+test "a verdict agrees with plain scores for the example, with variants to spare and without" {
   set_time_limit(120s)
   check_verdict(designs.random_setting(samples.example.utf8_lossy(), each(0, 9), 2), 1.00001)
 }

@@ -30,7 +30,12 @@ test "a residue times its reciprocal is 1" (a: Residue) {
 
 type Side = Int where 1 <= it <= 12
 
-test "it agrees with plain elimination" (seed: Int, count: Side, width: Side, is_sparse: Bool) {
+test "row reduction agrees with plain elimination" (
+  seed: Int,
+  count: Side,
+  width: Side,
+  is_sparse: Bool,
+) {
   rows = plain.random_rows(seed, count, width, if is_sparse { 0.2 } else { 0.5 })
   var span = Span.new(width)
   for at, row in rows {

@@ -45,18 +45,21 @@ test "a rough score is never too low, nor over three units too high" (seed: Int,
 
 type ManySpare = Int where 0 <= it <= 150
 
-test "nor is it with many options, forbid lines and variants" (seed: Int, spare: ManySpare) {
+test "rough scores stay in bounds with many options, forbid lines and variants" (
+  seed: Int,
+  spare: ManySpare,
+) {
   set_time_limit(120s)
   setting = designs.random_setting(samples.wide_sample(seed).source(), spare, seed)
   if setting.design.size >= 2 { expect check_sweep(setting) <= 3 }
 }
 
-test "nor is it for a design that barely separates its effects" {
+test "rough scores stay in bounds for a design that barely separates its effects" {
   set_time_limit(120s)
   expect check_sweep(designs.fragile_setting(each(1e3, 1e4, 1e5), each(0..4))) <= 3
 }
 
-test "nor is it for the example, with variants to spare and without" {
+test "rough scores stay in bounds for the example, with variants to spare and without" {
   set_time_limit(120s)
   expect check_sweep(designs.random_setting(samples.example.utf8_lossy(), each(0, 9), 1)) <= 3
 }

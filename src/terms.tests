@@ -49,7 +49,7 @@ test "the terms add up to the ratio of determinants" (seed: Int, spare: Spare) {
   }
 }
 
-test "they give the plain search's scores for the example, with variants to spare and without" {
+test "the terms give the plain search's scores for the example, with variants to spare and without" {
   set_time_limit(120s)
   setting = designs.random_setting(samples.example.utf8_lossy(), each(0, 9), 1)
   plain_scores = setting.plain_scores()

@@ -13,7 +13,7 @@ fn check_near(found: [Wide], expected: [Wide]) {
 
 type Spare = Int where 0 <= it <= 24
 
-test "after any swaps, it has what a new one would" (seed: Int, spare: Spare) {
+test "after any swaps, a tracker has what a new one would" (seed: Int, spare: Spare) {
   text = samples.random_sample(seed, most_choices: 6).source()
   var setting = designs.random_setting(text, spare, seed), rng = random.new(seed)
   if setting.design.size < 2 { return }

@@ -70,7 +70,7 @@ fn random_split(seed: Int, count: Int) -> List<Size> {
   apportion(all_traffic - least * count, weights).map(extra => least + extra)
 }
 
-// The ticket's rule for one share, in percents.
+// A share's nearest whole percent, or the next if that's below half of an even share.
 fn plain_rounding(share: Int, count: Int) -> Int {
   nearest = share / 100 + Int(share % 100 >= 50)
   if F64(nearest) < 50.0 / F64(count) { nearest + 1 } else { nearest }
