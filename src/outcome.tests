@@ -3,6 +3,7 @@ import random
 import ./effects { requested }
 import ./normal
 import /test/plain
+import /test/printed { added_up_line }
 import ./report
 import /test/samples { Sample }
 import ./sheet
@@ -302,10 +303,6 @@ test "rounding doesn't spoil a perfect fit, even with 2^56 visitors" {
   })
 
   expect not report_for(free_choices([2, 2]), arms).contains("WARNING")
-}
-
-fn added_up_line(count: Str) -> Text {
-  "Lines were added up for {count} of the variants. Check that none is a repeat, and that the split never changed.\n"
 }
 
 test "however the counts are spread over lines, the report only differs by saying so" (seed: Int) {
