@@ -4,6 +4,8 @@
 pub const poor_fit_line =
   "WARNING: The tested rates don't fit. Check the counts, and look for an unlisted interaction.\n"
 
+pub const few_visitors_line = "WARNING: The gain rests on too few visitors.\n"
+
 pub fn rough_line(limit: Str) -> Text {
   "With so few visitors, the figures are only rough where \"detects\" is {limit} or more.\n"
 }

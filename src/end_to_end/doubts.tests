@@ -1,7 +1,8 @@
 // The lines that may end BEST: a poor fit, too few visitors, and lines that were added up.
 import server/scenarios { CommandResult }
 import /src/main { results_of, with_tool }
-import /test/printed { added_up_line, poor_fit_line }
+import /test/printed { added_up_line, few_visitors_line, poor_fit_line }
+import /test/samples
 
 test "a gain is in doubt if the tested rates don't fit" with scenarios {
   study = "choice a: x, y\nchoice b: p, q\n"
@@ -74,14 +75,6 @@ test "README.md's results are clear, and in doubt if a digit is dropped from a c
     (779, "+6.49 ±1.00, which is in doubt. This variant was tested.\n{poor_fit_line}"),
   )
 
-  study = """
-    choice login: required, guest
-    choice button: bottom, top, sticky
-    choice cards: saved, typed
-    forbid login = guest, cards = saved
-    interact login, button
-    """
-
   filled = """
     variant,share,visitors,orders,login,button,cards
     1,21.67,21640,954,required,bottom,saved
@@ -95,7 +88,7 @@ test "README.md's results are clear, and in doubt if a digit is dropped from a c
     """
 
   with_tool(() => {
-    expect results_of(study, filled).stdout.ends_with("\nGain: {ending}")
+    expect results_of(samples.small, filled).stdout.ends_with("\nGain: {ending}")
   })
 }
 
@@ -123,8 +116,7 @@ test "one stray order doesn't give a clear gain" with scenarios {
     These results predict 3 of the 3 allowed variants.
     Switch to a=z.
     Gain: +97.00 ±40.05, which is in doubt. This variant was tested.
-    WARNING: The gain rests on too few visitors.
-
+    {few_visitors_line}
     """
 
   with_tool(() => {
@@ -155,8 +147,7 @@ test "at a high rate, the few visitors who don't buy set the limit, and chance s
     These results predict 2 of the 2 allowed variants.
     Switch to a=y.
     Gain: +3.00 ±5.75, which could be chance. This variant was tested.
-    WARNING: The gain rests on too few visitors.
-
+    {few_visitors_line}
     """
 
   with_tool(() => {
@@ -225,6 +216,74 @@ test "a poor fit and added lines can follow keeping the checkout, and empty line
     {poor_fit_line}{added_up_line("1")}
     WHAT CAN'T BE SEPARATED
       c=n is in none of the variants.
+
+    """
+
+  with_tool(() => {
+    expect results_of(study, filled) == CommandResult { stdout: expected }
+  })
+}
+
+test "a poor fit, too few visitors and added lines are all reported, in that order" with scenarios {
+  study = "choice a: x, y, z\nchoice b: p, q\n"
+  filled = """
+    variant,share,visitors,orders,a,b
+    ,,15000,450,x,p
+    ,,25000,1250,y,p
+    ,,25000,1250,x,q
+    ,,5000,100,y,q
+    ,,3,1,z,p
+    ,,10000,300,x,p
+    """
+
+  expected = """
+    Results of 5 variants. Visitors in all: 80,003. Orders: 3,351.
+    Every requested effect can be measured separately.
+
+    EFFECTS
+    In percentage points, at the overall rate of 4.19%.
+    effect  change  margin  detects
+    a=y      +0.75   ±0.30     0.43  better
+    a=z     +29.71  ±22.67    32.40  better
+    b=q      +0.75   ±0.30     0.43  better
+    With so few visitors, the figures are only rough where "detects" is 2.09 or more.
+
+    BEST
+    These results predict 6 of the 6 allowed variants.
+    Switch to a=z, b=q.
+    Gain: +30.46 ±29.80, which is in doubt. This variant wasn't tested.
+    {poor_fit_line}{few_visitors_line}{added_up_line("1")}
+    """
+
+  with_tool(() => {
+    expect results_of(study, filled) == CommandResult { stdout: expected }
+  })
+}
+
+test "a gain is clear if the fit is exactly on its limit" with scenarios {
+  study = "choice a: x, y\nchoice b: p, q\n"
+  filled = """
+    variant,share,visitors,orders,a,b
+    ,,10000,958,x,p
+    ,,10000,800,y,p
+    ,,10000,1110,x,q
+    ,,10000,1132,y,q
+    """
+
+  expected = """
+    Results of 4 variants. Visitors in all: 40,000. Orders: 4,000.
+    Every requested effect can be measured separately.
+
+    EFFECTS
+    In percentage points, at the overall rate of 10.00%.
+    effect  change  margin  detects
+    a=y      -0.68   ±0.59     0.84  worse
+    b=q      +2.42   ±0.59     0.84  better
+
+    BEST
+    These results predict 4 of the 4 allowed variants.
+    Switch to b=q.
+    Gain: +2.42 ±0.72, which is clear. This variant was tested.
 
     """
 

@@ -222,3 +222,86 @@ test "the report doesn't promise that more variants would separate what none cou
     expect output.contains("would still leave these mixed with others:\n  login=guest ")
   })
 }
+
+test "effects are listed by cause, and those that no number of variants could measure come first"
+    with scenarios {
+  study = """
+    choice pages: three, one
+    choice login: required, guest
+    choice wallet: off, on
+    forbid wallet = on, login = required
+    forbid pages = one, wallet = off
+    interact login, wallet
+    """
+
+  expected = """
+    Test 2 of the 4 allowed variants. Visitors in all: 100,000.
+    WARNING: 4 of the 4 requested effects can't be measured separately. See the end.
+
+    VARIANTS
+    variant       share  visitors  pages  login     wallet
+    1 (current)  50.00%    50,000  three  required  off
+    2            50.00%    50,000  one    guest     on
+
+    PRECISION
+    In percentage points, at a conversion rate of 3%. "margin" is for 95% confidence, and
+    "detects" is the smallest effect that would clear it 80% of the time.
+    effect                   margin  detects
+    pages=one                 ±0.21     0.30  only mixed with others: see the end
+    login=guest                   -        -  can't be measured
+    wallet=on                     -        -  can't be measured
+    login=guest x wallet=on       -        -  can't be measured
+
+    WHAT CAN'T BE SEPARATED
+    Because of the forbidden combinations, though 4 variants would change what these are mixed with:
+      login=guest x wallet=on can't be separated from pages=one.
+    Because there are too few variants, though with 4 or more, the forbidden combinations would still leave these mixed with others:
+      wallet=on can't be separated from pages=one.
+    Because there are too few variants. It takes at least 4:
+      login=guest can't be separated from pages=one.
+
+    """
+
+  with_tool(() => {
+    expect run_command("- --variants 2", input: study) == CommandResult { stdout: expected }
+  })
+}
+
+test "an effect that's in none of the variants is listed under its cause" with scenarios {
+  study = """
+    choice badges: off, on
+    choice login: required, guest
+    choice cards: saved, typed
+    forbid login = guest, cards = saved
+    forbid login = required, cards = typed
+    """
+
+  expected = """
+    Test 2 of the 4 allowed variants. Visitors in all: 100,000.
+    WARNING: 2 of the 3 requested effects can't be measured separately. See the end.
+
+    VARIANTS
+    variant       share  visitors  badges  login     cards
+    1 (current)  50.00%    50,000  off     required  saved
+    2            50.00%    50,000  on      required  saved
+
+    PRECISION
+    In percentage points, at a conversion rate of 3%. "margin" is for 95% confidence, and
+    "detects" is the smallest effect that would clear it 80% of the time.
+    effect       margin  detects
+    badges=on     ±0.21     0.30
+    login=guest       -        -  can't be measured
+    cards=typed       -        -  can't be measured
+
+    WHAT CAN'T BE SEPARATED
+    Because of the forbidden combinations, so more variants wouldn't help:
+      cards=typed is in none of the variants.
+    Because there are too few variants, though with 3 or more, the forbidden combinations would still leave these mixed with others:
+      login=guest is in none of the variants.
+
+    """
+
+  with_tool(() => {
+    expect run_command("- --variants 2", input: study) == CommandResult { stdout: expected }
+  })
+}

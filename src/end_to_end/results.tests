@@ -1,7 +1,8 @@
 // The report on results: its effects, and the checkout that it names best.
 import server/scenarios { CommandResult, run_command, write_file }
-import /src/main { results_of, with_tool }
+import /src/main { refusal, results_of, with_tool }
 import /test/printed { table_below }
+import /test/samples
 
 test "results warn of effects that the tested variants can't separate" with scenarios {
   study = """
@@ -158,5 +159,20 @@ test "a tie goes to the fewest switches, and then to the earlier option" with sc
 
   with_tool(() => {
     expect results_of(study, filled) == CommandResult { stdout: expected }
+  })
+}
+
+test "a plan and results that floats can't be trusted for are refused in the same words"
+    with scenarios {
+  set_time_limit(120s)
+  chain = samples.renumbered(samples.doubling_chain(27) + [[1, 0, 0]], 1)
+  many = 1 << 54
+  lopsided = ",,visitors,orders,a,b\n,,3,1,x,p\n,,3,1,x,q\n,,{many},9,y,p\n,,{many},9,y,q\n"
+  expected =
+    refusal(1, "the effects are too nearly inseparable for their precision to be worked out")
+  with_tool(() => {
+    study = samples.allowing_only(chain).source()
+    expect run_command("- --starts 2 --variants {chain.size}", input: study) == expected
+    expect results_of("choice a: x, y\nchoice b: p, q", lopsided) == expected
   })
 }

@@ -121,3 +121,23 @@ test "ditto marks don't lose a line" with scenarios {
       == refusal(1, "sheet line 3: a quote isn't closed on this line")
   })
 }
+
+test "ditto marks around a lone CR don't lose a line" with scenarios {
+  filled = "variant,share,visitors,orders,a\n1,,1000,30,x\n2,\",1000,40,y\r3,\",1000,50,z\n"
+  with_tool(() => {
+    expect results_of("choice a: x, y, z\n", filled)
+      == refusal(1, "sheet line 3: a quote isn't closed on this line")
+  })
+}
+
+test "a count that's too large is refused as too many visitors, or as too many orders"
+    with scenarios {
+  huge = each("{(1 << 56) + 1}", "9".repeat(30))
+  heading = "variant,share,visitors,orders,a\n"
+  with_tool(() => {
+    expect results_of("choice a: x, y", "{heading},,{huge},1,x")
+      == refusal(1, "the results have over 72,057,594,037,927,936 visitors")
+    expect results_of("choice a: x, y", "{heading},,5,{huge},x")
+      == refusal(1, "sheet line 2: there are more orders than visitors")
+  })
+}

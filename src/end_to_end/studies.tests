@@ -80,3 +80,18 @@ test "a conversion rate below 0.000001 is a wrong option" with scenarios {
     ) == [["a=y", "±0.00012", "0.00018"]]
   })
 }
+
+test "an interaction's effects count toward the limit on effects" with scenarios {
+  options = List.filled_by(32, at => "o{at}").join(", ")
+  with_tool(() => {
+    expect run_command("-", input: "choice a: {options}\nchoice b: {options}\ninteract a, b\n")
+      == refusal(1, "the study has 1023 effects, and the limit is 999")
+  })
+}
+
+test "a mistake in the study as a whole has no line number" with scenarios {
+  with_tool(() => {
+    expect run_command("-", input: "# nothing")
+      == refusal(1, "no choices: add a line like `choice login: required, guest`")
+  })
+}

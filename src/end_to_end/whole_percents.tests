@@ -293,3 +293,56 @@ test "the help lists --whole-percents" with scenarios {
     expect run_command("--help").stdout.contains("\n  --whole-percents ")
   })
 }
+
+test "README.md's plan would round to 101%, so its largest share loses a point" with scenarios {
+  expected = """
+    Test 8 of the 9 allowed variants. Visitors in all: 50,000.
+    Every requested effect can be measured separately.
+
+    VARIANTS
+    variant      share  visitors  login     button  cards
+    1 (current)    21%    10,500  required  bottom  saved
+    2              13%     6,500  required  top     saved
+    3              13%     6,500  required  sticky  saved
+    4              17%     8,500  guest     bottom  typed
+    5               8%     4,000  required  top     typed
+    6              10%     5,000  guest     top     typed
+    7               8%     4,000  required  sticky  typed
+    8              10%     5,000  guest     sticky  typed
+
+    PRECISION
+    In percentage points, at a conversion rate of 4.5%. "margin" is for 95% confidence, and
+    "detects" is the smallest effect that would clear it 80% of the time.
+    effect                       margin  detects
+    login=guest                   ±0.83     1.18
+    button=top                    ±0.60     0.86
+    button=sticky                 ±0.60     0.86
+    cards=typed                   ±0.58     0.83
+    login=guest x button=top      ±0.94     1.35
+    login=guest x button=sticky   ±0.94     1.35
+
+    """
+
+  with_tool(() => {
+    expect run_command(
+      "- --variants 8 --visitors 50000 --conversion 4.5 --whole-percents",
+      input: samples.small,
+    ) == CommandResult { stdout: expected }
+  })
+}
+
+test "a sheet in whole percents still sends its warning to standard error" with scenarios {
+  expected = """
+    variant,share,visitors,orders,login,button,cards
+    1,42,,,required,bottom,saved
+    2,29,,,required,top,saved
+    3,29,,,guest,bottom,typed
+
+    """
+
+  with_tool(() => {
+    result = run_command("- --variants 3 --whole-percents --sheet", input: samples.small)
+    expect result.exit_code == 0 and result.stdout == expected
+    expect result.stderr.starts_with("WARNING")
+  })
+}
