@@ -1,9 +1,6 @@
 // The effects that a study asks for, each measured against the current checkout.
+import ./limits { max_effects }
 import ./study { Pick, Study, Variant, is_change, is_combination }
-import ./traffic { max_variants }
-
-// Each effect takes a variant to measure, and so does the baseline.
-pub const max_effects = max_variants - 1
 
 // A variant has an effect if it has all of these picks. One pick is an option's own effect, and two
 // are what they add when they're together. With none, it's the baseline, which every variant has.

@@ -6,7 +6,8 @@
 import cli
 import io
 import system
-import ./effects { TooManyEffects, max_effects }
+import ./effects { TooManyEffects }
+import ./limits { max_effects }
 import ./outcome { Outcome }
 import ./plan { Refusal, Request, Visitors }
 import ./report { Percent }

@@ -2,14 +2,15 @@
 part proofs/plan
 
 import ./effects { Effect, are_for, marks }
+import ./limits { max_variants, max_visitors, max_whole_variants }
 import ./model { Finding, Model, is_hidden }
 import ./pool { Pool }
 import ./selection { Effort, VariantCount, select }
 import ./span { Shift, Span, prime }
 import ./study { Study, Variant, current, different_numbers_differ_in_an_option }
-import ./traffic { all_traffic, max_variants, max_whole_variants }
+import ./traffic { all_traffic }
 
-pub type Visitors = Int where 1 <= it <= 1 << 56  // This is the largest Size.
+pub type Visitors = Int where 1 <= it <= max_visitors
 
 pub data Request {
   variants: VariantCount,

@@ -1,6 +1,6 @@
 // What an experiment found: the visitors and the orders of each variant that it tested.
+import ./limits { max_variants, max_visitors }
 import ./study { Variant, current }
-import ./traffic { max_variants }
 
 pub data Tally { variant: Variant, visitors: Size, orders: Size } where orders <= visitors
 
@@ -26,13 +26,11 @@ pub fn Unusable.describe(self) -> Text {
     :no_current => "the results have no visitors for the current checkout"
     :too_few_variants => "the results need visitors for at least two variants"
     :too_many_variants => "the results have over {max_variants.with_commas()} tested variants"
-    :too_many_visitors => "the results have over {most_visitors.with_commas()} visitors"
+    :too_many_visitors => "the results have over {max_visitors.with_commas()} visitors"
     :no_orders => "the results have no orders"
     :only_orders => "the results have an order from every visitor"
   }
 }
-
-const most_visitors = 1 << 56  // This is the largest Size, and the most that a plan takes.
 
 // Adds up the lines of a sheet.
 pub type Ledger {
@@ -74,8 +72,9 @@ pub fn Ledger.add(edit self, line: Tally) {
   }
 
   if line.visitors == 0 { return }
+  if @visitors + line.visitors > max_visitors { fail Unusable.too_many_visitors }
 
-  @visitors = Size.of(@visitors + line.visitors) else fail Unusable.too_many_visitors
+  @visitors += line.visitors
   edit total = @by_variant.get_or_insert(line.variant, Tally { ..line, visitors: 0, orders: 0 })
   if total.visitors > 0 { @added_up.add(line.variant) }
   total.visitors += line.visitors

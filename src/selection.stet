@@ -2,11 +2,11 @@
 import ./effects { Effect, are_for }
 import ./exchange
 import ./field { Field }
+import ./limits { max_variants }
 import ./pool { Pool, Survey }
 import ./span { Span }
 import ./split { Splitter }
 import ./study { Study, Variant, current, is_change, is_combination }
-import ./traffic { max_variants }
 
 pub type VariantCount = Int where 2 <= it <= max_variants
 pub type StartCount = Int where 1 <= it <= 1_000_000

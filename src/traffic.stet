@@ -1,16 +1,11 @@
 // Splits the traffic among the chosen variants.
 import math
 import ./information { Information }
+import ./limits { max_variants, max_whole_variants }
 
 // Shares are counted in hundredths of a percent.
 pub const all_traffic = 10_000
 pub const one_percent = 100
-
-// Up to this many variants, each one's least share is at least 0.05%.
-pub const max_variants = 1000
-
-// With whole percents, each variant takes at least 1%.
-pub const max_whole_variants = 100
 
 // The search for the best split stops at a round that lowers the variance by less than this part.
 const least_gain = 1e-7
