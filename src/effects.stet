@@ -1,12 +1,11 @@
 // The effects that a study asks for, each measured against the current checkout.
 import ./limits { max_effects }
+import ./refusals { Mistake }
 import ./study { Pick, Study, Variant, is_change, is_combination }
 
 // A variant has an effect if it has all of these picks. One pick is an option's own effect, and two
 // are what they add when they're together. With none, it's the baseline, which every variant has.
 pub data Effect { picks: List<Pick> }
-
-pub data TooManyEffects { count: Int }
 
 // The effects are made of this study's options, and the current checkout has only the first.
 pub spec fn are_for(study: Study, effects: [Effect]) -> Bool {
@@ -63,7 +62,12 @@ pub fn requested(study: Study) -> List<Effect> {
 
   changes = study.choices.map(choice => choice.options.size - 1)
   count = changes.sum() + study.interactions.sum(((a, b)) => changes[a] * changes[b])
-  if count > max_effects { fail TooManyEffects { count } }
+  if count > max_effects {
+    fail Mistake {
+      place: :whole_study,
+      message: "the study has {count} effects, and the limit is {max_effects}",
+    }
+  }
 
   var effects: List<Effect> = [Effect { picks: [] }]
   for choice in 0..study.choices.size {

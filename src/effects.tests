@@ -32,7 +32,8 @@ test "the limit on effects is exact" {
   options = List.filled_by(125, i => "o{i}").join(",")
   largest = "choice a: {options}\nchoice b: s,t,u,v,w,x,y,z\ninteract a, b\n"
   expect requested(study_file.parse(largest)).size == 1 + max_effects
-  expect requested(study_file.parse(largest + "choice c: x, y")) fails TooManyEffects {
-    count: 1000,
+  expect requested(study_file.parse(largest + "choice c: x, y")) fails Mistake {
+    place: :whole_study,
+    message: "the study has 1000 effects, and the limit is 999",
   }
 }

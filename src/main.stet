@@ -6,15 +6,14 @@
 import cli
 import io
 import system
-import ./effects { TooManyEffects }
-import ./limits { max_effects }
+import ./effects
 import ./outcome { Outcome }
-import ./plan { Refusal, Request, Visitors }
+import ./plan { Request, Visitors }
+import ./refusals { Mistake, Unplannable, Unusable }
 import ./report { Percent }
-import ./results { Unusable }
 import ./selection { Effort, StartCount, VariantCount }
-import ./sheet { BadLine }
-import ./study_file { Mistake }
+import ./sheet
+import ./study_file
 
 // Picks the checkout variants that an experiment should test.
 data Options {
@@ -82,10 +81,7 @@ fn main() -> u8 {
   Answer { output, warning } = answer(text, filled, options) catch e {
     return complain(1, match e {
       Mistake(mistake) => mistake.describe()
-      TooManyEffects(excess) =>
-        "the study has {excess.count} effects, and the limit is {max_effects}"
-      Refusal(refusal) => refusal.describe()
-      BadLine(bad) => bad.describe()
+      Unplannable(reason) => reason.describe()
       Unusable(reason) => reason.describe()
     })
   }

@@ -3,9 +3,9 @@ import ./best
 import ./effects { Effect, are_for, row }
 import ./least_squares
 import ./model { Finding, Model, is_hidden, total }
-import ./plan { Refusal }
 import ./pool { Pool }
 import ./prediction { predicts }
+import ./refusals { Unusable }
 import ./results { Results }
 import ./span { Shift, prime }
 import ./study { Study, Variant }
@@ -61,23 +61,23 @@ pub fn Outcome.of(study: Study, effects: [Effect], results: Results) -> Outcome 
   tested = results.variants()
   model = Model.of(study, effects, tested)
   visitors = results.tested.map(tally => F64(tally.visitors))
-  information = model.information(visitors) else fail Refusal.unstable
-  fitted = least_squares.changes(model.rows, results, information) else fail Refusal.unstable
+  information = model.information(visitors) else fail Unusable.unstable
+  fitted = least_squares.changes(model.rows, results, information) else fail Unusable.unstable
 
   var changes = List.filled(effects.size, 0.0)
   for at in 1..fitted.size { changes[model.pivots[at]] = fitted[at] }
 
   pool = Pool.of(study)
   predicted = prediction.predicted(study, effects, tested, model.span, pool)
-  steps = best.in_steps(changes) else fail Refusal.unstable
+  steps = best.in_steps(changes) else fail Unusable.unstable
   winner = best.among(study, effects, steps, predicted)
 
   // That list is only almost sure to be right, so the winner's own row is reduced.
   var ones = row(study, effects, winner)
-  if not model.span.has(ones) { fail Refusal.unstable }
+  if not model.span.has(ones) { fail Unusable.unstable }
 
   ones[0] = false  // The current checkout has just the baseline, so the other effects are the gain.
-  gain_variance = model.variance_of_sum(ones, visitors, information) else fail Refusal.unstable
+  gain_variance = model.variance_of_sum(ones, visitors, information) else fail Unusable.unstable
 
   Outcome {
     findings: model.findings(information),

@@ -150,7 +150,7 @@ test "variants with a few visitors are fitted exactly beside ones with billions,
     Arm { options: [1, 1], visitors: large, orders: large / 2 },
   ]
 
-  outcome = outcome_for(free_choices([2, 2]), arms) catch Refusal(:unstable) {
+  outcome = outcome_for(free_choices([2, 2]), arms) catch Unusable(:unstable) {
     expect large == 1 << 54
     return
   }
@@ -205,7 +205,7 @@ test "a variant isn't named best because what it lacks is a multiple of the prim
   })
 
   expect outcome_for(samples.allowing_only(tested), arms).gain.is_near(1.0, 1e-9)
-  expect outcome_for(samples.allowing_only(tested + [[1, 61, 61]]), arms) fails Refusal.unstable
+  expect outcome_for(samples.allowing_only(tested + [[1, 61, 61]]), arms) fails Unusable.unstable
 }
 
 // The rates follow from the effects, but for noise of up to four times what chance would add. Some

@@ -5,6 +5,7 @@ import ./effects { Effect, are_for, marks }
 import ./limits { max_variants, max_visitors, max_whole_variants }
 import ./model { Finding, Model, is_hidden }
 import ./pool { Pool }
+import ./refusals { Unplannable }
 import ./selection { Effort, VariantCount, select }
 import ./span { Shift, Span, prime }
 import ./study { Study, Variant, current, different_numbers_differ_in_an_option }
@@ -36,17 +37,6 @@ pub data Plan {
   allowed_count: Size,
   variants_needed: Size,  // To measure all that the forbidden combinations leave measurable.
   whole_percents: Bool,   // Whether the shares were rounded to them.
-}
-
-pub type Refusal = too_few_visitors(needed: Int) | too_many_variants(tested: Int) | unstable
-
-pub fn Refusal.describe(self) -> Text {
-  match self {
-    :too_few_visitors(needed) =>
-      "there are too few visitors: it takes at least {needed}, which is two for each variant"
-    :too_many_variants(tested) => "the plan would test {tested} variants, and with whole percents the limit is {max_whole_variants}"
-    :unstable => "the effects are too nearly inseparable for their precision to be worked out"
-  }
 }
 
 spec fn go_together(study: Study, a: Effect, b: Effect, variants: [Variant]) -> Bool {
@@ -117,11 +107,11 @@ pub fn make(study: Study, effects: [Effect], request: Request) -> Plan {
 
   // Two visitors for each variant are always enough, and fewer never are.
   spec enough = 2 * min(request.variants, study.allowed_count())
-  claim (fails Refusal.too_few_visitors(_)) == (request.visitors < enough)
-  claim if fails Refusal.too_few_visitors(asked_for) { asked_for == enough }
+  claim (fails Unplannable.too_few_visitors(_)) == (request.visitors < enough)
+  claim if fails Unplannable.too_few_visitors(asked_for) { asked_for == enough }
 
   // With enough visitors, whole percents are refused just when over 100 variants would be tested.
-  claim (fails Refusal.too_many_variants(_))
+  claim (fails Unplannable.too_many_variants(_))
     == (request.whole_percents
       and min(request.variants, study.allowed_count()) > 100
       and request.visitors >= enough)
@@ -153,11 +143,11 @@ pub fn make(study: Study, effects: [Effect], request: Request) -> Plan {
   most = if request.whole_percents { max_whole_variants } else { max_variants }
   if request.visitors < 2 * request.variants or request.variants > most {
     tested = min(request.variants, Pool.of(study).count)
-    if request.visitors < 2 * tested { fail Refusal.too_few_visitors(2 * tested) }
-    if tested > most { fail Refusal.too_many_variants(tested) }
+    if request.visitors < 2 * tested { fail Unplannable.too_few_visitors(2 * tested) }
+    if tested > most { fail Unplannable.too_many_variants(tested) }
   }
 
-  chosen = select(study, effects, request.variants, request.effort) else fail Refusal.unstable
+  chosen = select(study, effects, request.variants, request.effort) else fail Unplannable.unstable
 
   prove every later, b in chosen.variants {
     every a in chosen.variants[..later] {
@@ -169,14 +159,14 @@ pub fn make(study: Study, effects: [Effect], request: Request) -> Plan {
 
   // What can be measured is worked out afresh from the chosen variants, whatever the search meant.
   model = Model.of(study, effects, chosen.variants)
-  exact = traffic.shares(model.rows) else fail Refusal.unstable
+  exact = traffic.shares(model.rows) else fail Unplannable.unstable
   shares = if request.whole_percents { traffic.in_whole_percents(exact) } else { exact }
   visitors = traffic.apportion(request.visitors, shares)
 
   // Half of an even share, of two visitors for each variant, is at least one visitor.
   prove request.visitors >= 2 * shares.size
 
-  information = model.information(visitors.map(count => F64(count))) else fail Refusal.unstable
+  information = model.information(visitors.map(count => F64(count))) else fail Unplannable.unstable
   findings = model.findings(information)
   causes = List<Cause?>.filled_by(findings.size, column => {
     :unmeasured(mixed_with) = findings[column] else return none

@@ -61,8 +61,8 @@ test "the current checkout may be all that's allowed" {
 }
 
 test "every variant needs two visitors, even if it's the only one" {
-  expect plan_for(two_choices, 4, 3) fails Refusal.too_few_visitors(8)
-  expect plan_for("choice a: off, on\nforbid a=on", 30, 1) fails Refusal.too_few_visitors(2)
+  expect plan_for(two_choices, 4, 3) fails Unplannable.too_few_visitors(8)
+  expect plan_for("choice a: off, on\nforbid a=on", 30, 1) fails Unplannable.too_few_visitors(2)
 }
 
 type Wanted = Int where 2 <= it <= 24
@@ -118,7 +118,7 @@ fn plan_for_only(variants: [List<Int>]) -> Plan {
 
 test "a study is refused if floats can't hold its margins" {
   chain = samples.doubling_chain(27) + [[1, 0, 0]]
-  expect plan_for_only(samples.renumbered(chain, 1)) fails Refusal.unstable
+  expect plan_for_only(samples.renumbered(chain, 1)) fails Unplannable.unstable
 }
 
 // Each variant of a chain has one option that those before it lack. So that option's effect is the
@@ -147,7 +147,7 @@ test "however nearly inseparable the effects are, a plan's variances are right" 
   var straight = samples.doubling_chain(steps)
   straight.insert(1, [1, 0, 0])
   chain = samples.renumbered(straight, order)
-  plan = plan_for_only(chain) catch Refusal(refusal) {
+  plan = plan_for_only(chain) catch Unplannable(refusal) {
     expect refusal == :unstable and steps > 14
     return
   }
@@ -171,7 +171,7 @@ test "however nearly inseparable the effects are, a plan's variances are right" 
 // The last variant mixes c1=o62 with 2^61 - 1 times the first effect, which is 0 modulo the prime.
 test "an effect isn't called separate because its mixture is a multiple of the prime" {
   set_time_limit(120s)
-  expect plan_for_only(samples.doubling_chain(61) + [[62, 62, 1]]) fails Refusal.unstable
+  expect plan_for_only(samples.doubling_chain(61) + [[62, 62, 1]]) fails Unplannable.unstable
 }
 
 // Closing a chain into a ring pins down every effect, and tying a new option to its ends pins down
@@ -186,7 +186,7 @@ test "long chains and rings get the findings that exact fractions would" {
     samples.doubling_chain(steps) + [[steps + 1, steps + 1, each(1, 2)]]
   }
 
-  plan = plan_for_only(variants) catch Refusal(:unstable) {
+  plan = plan_for_only(variants) catch Unplannable(:unstable) {
     // The numbers are too small to reach the prime before then.
     expect steps >= 61
     return

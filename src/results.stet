@@ -1,5 +1,6 @@
 // What an experiment found: the visitors and the orders of each variant that it tested.
 import ./limits { max_variants, max_visitors }
+import ./refusals { Unusable }
 import ./study { Variant, current }
 
 pub data Tally { variant: Variant, visitors: Size, orders: Size } where orders <= visitors
@@ -12,25 +13,6 @@ pub type Results {
 }
 
 pub fn Results.variants(self) -> List<Variant> { @tested.map(tally => tally.variant) }
-
-pub type Unusable =
-  | no_current
-  | too_few_variants
-  | too_many_variants
-  | too_many_visitors
-  | no_orders
-  | only_orders
-
-pub fn Unusable.describe(self) -> Text {
-  match self {
-    :no_current => "the results have no visitors for the current checkout"
-    :too_few_variants => "the results need visitors for at least two variants"
-    :too_many_variants => "the results have over {max_variants.with_commas()} tested variants"
-    :too_many_visitors => "the results have over {max_visitors.with_commas()} visitors"
-    :no_orders => "the results have no orders"
-    :only_orders => "the results have an order from every visitor"
-  }
-}
 
 // Adds up the lines of a sheet.
 pub type Ledger {

@@ -4,8 +4,9 @@ part proofs/sheet
 import csv
 import unicode
 import ./plan { Plan }
+import ./refusals { Mistake, Problem, Unusable }
 import ./report { percentage }
-import ./results { Ledger, Results, Tally, Unusable }
+import ./results { Ledger, Results, Tally }
 import ./study { Study, Variant, different_numbers_differ_in_an_option }
 
 // The choices' columns follow these.
@@ -33,28 +34,23 @@ fn blank_rows(study: Study, plan: Plan) -> List<List<Text>> {
   })
 }
 
-pub data BadLine { line: Int, message: Text }
-
-pub fn BadLine.describe(self) -> Text { "sheet line {@line}: {@message}" }
-
-type Problem { message: Text }
-
 pub fn read(study: Study, bytes: [u8]) -> Results {
-  text = bytes.utf8() else fail BadLine {
-    line: 1
-      + (bytes.split('\n').list().find_where(line => line.utf8() is none) else panic("it's UTF-8")),
-    message: "this isn't UTF-8 text",
+  text = bytes.utf8() else {
+    lines = bytes.split('\n').list()
+    index = lines.find_where(line => line.utf8() is none) else panic("it's UTF-8")
+    fail Mistake { place: :sheet_line(index + 1), message: "this isn't UTF-8 text" }
   }
 
   leniency = csv.Leniency { quotes: :allow_bare, trim_around_quotes: true }
   strict = csv.repair(text.trim_prefix("\u{feff}"), ',', leniency)
   var reader = csv.reader(strict, ','), ledger = Ledger.new()
   {
-    heading = next_cells(edit reader) else fail BadLine { line: 1, message: "there's no heading" }
+    heading = next_cells(edit reader)
+      else fail Mistake { place: :sheet_line(1), message: "there's no heading" }
     columns = read_heading(study, heading)
     while next_cells(edit reader) is some(cells) { ledger.add(read_line(study, columns, cells)) }
   } catch Problem(problem) {
-    fail BadLine { line: reader.line, message: problem.message }
+    fail problem.at(:sheet_line(reader.line))
   }
 
   ledger.results()

@@ -20,7 +20,7 @@ fn tallies(text: Str, study: Str = shop) -> List<(Int, Int, Int)> {
 }
 
 fn complaint(text: Str) -> Text {
-  _ = read(study_file.parse(shop), text) catch BadLine(bad) { return bad.describe() }
+  _ = read(study_file.parse(shop), text) catch Mistake(mistake) { return mistake.describe() }
   "accepted"
 }
 
@@ -226,8 +226,8 @@ test "every line is counted once, or the sheet is refused where the first quote 
     }
 
     text = lines.join(if rng.chance(0.5) { "\n" } else { "\r\n" })
-    found = tallies(text, "choice c: o0, o1, o2") catch BadLine(bad) {
-      expect first_open == bad.line
+    found = tallies(text, "choice c: o0, o1, o2") catch Mistake(mistake) {
+      expect first_open is some(line) and mistake.place == :sheet_line(line)
       continue
     }
 

@@ -3,16 +3,8 @@
 part study_file_meaning, proofs/study_file
 
 import unicode
+import ./refusals { Mistake, Problem }
 import ./study { Choice, Pick, Study, current, max_combinations }
-
-// `line` is none if the mistake is in the file as a whole.
-pub data Mistake { line: Int?, message: Text }
-
-pub fn Mistake.describe(self) -> Text {
-  if @line is some(line) { "line {line}: {@message}" } else { @message }
-}
-
-type Problem { message: Text }
 
 const blank = ascii_set(" \t")
 
@@ -75,7 +67,7 @@ pub fn parse(text: Str) -> Study {
   study = study_of(split_lines(text.trim_prefix("\u{feff}").lines()))
   if study.choices.is_empty() {
     fail Mistake {
-      line: none,
+      place: :whole_study,
       message: "no choices: add a line like `choice login: required, guest`",
     }
   }
@@ -107,7 +99,7 @@ fn split_lines(written: [Str]) -> List<Line> {
   var lines = List<Line>()
   for index, text in written {
     number = index + 1
-    found = split_line(number, text) catch e { fail Mistake { line: number, message: e.message } }
+    found = split_line(number, text) catch e { fail e.at(:study_line(number)) }
     if found is some(line) { lines.push(line) }
   }
 
@@ -129,7 +121,7 @@ fn study_of(lines: [Line]) -> Study {
     invariant comes_from(study, lines)
 
     spec before = study
-    add_line(edit study, line) catch e { fail Mistake { line: line.number, message: e.message } }
+    add_line(edit study, line) catch e { fail e.at(:study_line(line.number)) }
     proof still_comes_from(study, before, lines, line)
   }
 

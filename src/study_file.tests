@@ -5,7 +5,7 @@ import /test/samples { example }
 const two_choices = "choice login: required, guest\nchoice button: bottom, top, sticky\n"
 
 fn mistake_in(text: Str) -> Text {
-  _ = parse(text) catch e { return "{e.line else 0}: {e.message}" }
+  _ = parse(text) catch e { return e.describe() }
   "no mistake"
 }
 
@@ -90,14 +90,14 @@ table Wrong      | line: Str                                  | message: Str {
 
 test "a mistake is reported with its line" {
   wrong = each(Wrong.all)
-  expect mistake_in(two_choices + wrong.line) == "3: {wrong.message}"
+  expect mistake_in(two_choices + wrong.line) == "line 3: {wrong.message}"
 }
 
-expect mistake_in("# nothing") == "0: no choices: add a line like `choice login: required, guest`"
+expect mistake_in("# nothing") == "no choices: add a line like `choice login: required, guest`"
 
 test "a comment can't swallow a forbid line that follows a lone carriage return" {
   expect mistake_in(two_choices + "# Not yet.\rforbid login = guest")
-    == "3: this line has an unusual line break in it: end each line with LF or CR LF"
+    == "line 3: this line has an unusual line break in it: end each line with LF or CR LF"
 }
 
 test "whatever ends its lines, a study is read in full or refused" (seed: Int) {
@@ -119,9 +119,9 @@ test "whatever ends its lines, a study is read in full or refused" (seed: Int) {
 
 test "a name is listed twice even if its accent is typed in two ways" {
   (whole, parts) = ("caf\u{e9}", "cafe\u{301}")
-  expect mistake_in("choice shop: none, {whole}, {parts}") == "1: \"{parts}\" is listed twice"
+  expect mistake_in("choice shop: none, {whole}, {parts}") == "line 1: \"{parts}\" is listed twice"
   expect mistake_in("choice {parts}: x, y\nchoice {whole}: x, y")
-    == "2: the choice \"{whole}\" is listed twice"
+    == "line 2: the choice \"{whole}\" is listed twice"
   expect mistake_in("choice label: cafe, {whole}, CAFE") == "no mistake"
 }
 
@@ -132,7 +132,7 @@ test "options are refused just when a comma is directly between two digits" {
   (lead, tail) = each(("", "z"), ("a", ""), ("a, b", "y,z"))
   text = "{two_choices}choice c:{lead}{left}{comma}{right}{tail}"
   if comma == "," and "059".contains(left) and "059".contains(right) {
-    expect mistake_in(text).starts_with("3: a comma is between two digits")
+    expect mistake_in(text).starts_with("line 3: a comma is between two digits")
   } else {
     options = parse(text).choices[2].options
     expect options.join(",") == "{lead}{left},{right}{tail}".replace(" ", "")
@@ -141,7 +141,7 @@ test "options are refused just when a comma is directly between two digits" {
 
 test "a number's comma is reported, and not what splitting there would lead to" {
   line = each("choice c:4,9", "choice c: 1,2,3", "choice c: $1,000, $2,000")
-  expect mistake_in(line).starts_with("1: a comma is between two digits")
+  expect mistake_in(line).starts_with("line 1: a comma is between two digits")
 }
 
 test "a forbid or interact line may have a comma between digits" {
@@ -163,7 +163,7 @@ test "a line is refused for a comment just when a # in it has a space or tab on 
       and not after.is_blank()
 
     mistake = mistake_in("{two_choices}{before}#{after}{line_end}")
-    expect (mistake == "3: a comment needs a line of its own") == is_comment
+    expect (mistake == "line 3: a comment needs a line of its own") == is_comment
   }
 }
 
@@ -176,7 +176,7 @@ test "the limit on combinations is exact" {
   largest = List.filled_by(22, i => "choice c{i}: off, on\n").join("")
   expect parse(largest).combination_count() == max_combinations
   expect mistake_in(largest + "choice x: a, b")
-    == "23: the choices make over 4,194,304 combinations"
+    == "line 23: the choices make over 4,194,304 combinations"
 }
 
 test "a damaged file is refused, or else allows the current checkout" (at: u16, byte: u8?) {
