@@ -3,6 +3,7 @@ part proofs/sheet
 
 import csv
 import unicode
+import ./limits { max_visitors }
 import ./plan { Plan }
 import ./refusals { Mistake, Problem, Unusable }
 import ./report { percentage }
@@ -118,12 +119,8 @@ fn read_line(study: Study, columns: [Size], cells: [Text]) -> Tally {
   }
 
   variant = read_variant(study, columns, cells)
-  visitors = read_count("visitors", cells[2]) else fail Unusable.too_many_visitors
-  if read_count("orders", cells[3]) is some(orders) and orders <= visitors {
-    return Tally { variant, visitors, orders }
-  }
-
-  fail Problem { message: "there are more orders than visitors" }
+  visitors = read_visitors(cells[2])
+  Tally { variant, visitors, orders: read_orders(cells[3], visitors) }
 }
 
 fn read_variant(study: Study, columns: [Size], cells: [Text]) -> Variant {
@@ -166,11 +163,21 @@ fn read_variant(study: Study, columns: [Size], cells: [Text]) -> Variant {
   variant
 }
 
-// Returns none if the count is too large for a Size.
-fn read_count(heading: Str, cell: Str) -> Size? {
+fn read_visitors(cell: Str) -> Size {
+  check_digits("visitors", cell)
+  if cell.parse_digits(10) is some(visitors) and visitors <= max_visitors { return Size(visitors) }
+  fail Unusable.too_many_visitors
+}
+
+fn read_orders(cell: Str, visitors: Size) -> Size {
+  check_digits("orders", cell)
+  if cell.parse_digits(10) is some(orders) and orders <= visitors { return Size(orders) }
+  fail Problem { message: "there are more orders than visitors" }
+}
+
+// After this, a cell only fails to parse if its number is too large.
+fn check_digits(heading: Str, cell: Str) {
   if cell.is_empty() or not cell.bytes.all(byte => byte.is_digit()) {
     fail Problem { message: "expected plain digits for {heading}, but found \"{cell}\"" }
   }
-
-  Size.of(try cell.parse_digits(10))
 }
