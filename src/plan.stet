@@ -2,7 +2,7 @@
 part proofs/plan
 
 import ./effects { Effect, are_for, marks }
-import ./limits { max_variants, max_visitors, max_whole_variants }
+import ./limits { max_visitors, max_whole_variants }
 import ./model { Finding, Model, is_hidden }
 import ./pool { Pool }
 import ./refusals { Unplannable }
@@ -91,7 +91,7 @@ pub fn make(study: Study, effects: [Effect], request: Request) -> Plan {
 
   // The variants are the search's, and it isn't told about whole percents.
   claim if succeeds {
-    select(study, effects, request.variants, request.effort) is some(found)
+    select(study, effects, Pool.of(study), request.variants, request.effort) is some(found)
       and result.variants == found.variants
   }
 
@@ -139,15 +139,15 @@ pub fn make(study: Study, effects: [Effect], request: Request) -> Plan {
     }
   }
 
-  // The allowed variants take time to count, and only matter here if the request might be refused.
-  most = if request.whole_percents { max_whole_variants } else { max_variants }
-  if request.visitors < 2 * request.variants or request.variants > most {
-    tested = min(request.variants, Pool.of(study).count)
-    if request.visitors < 2 * tested { fail Unplannable.too_few_visitors(2 * tested) }
-    if tested > most { fail Unplannable.too_many_variants(tested) }
+  pool = Pool.of(study)
+  tested = min(request.variants, pool.count)
+  if request.visitors < 2 * tested { fail Unplannable.too_few_visitors(2 * tested) }
+  if request.whole_percents and tested > max_whole_variants {
+    fail Unplannable.too_many_variants(tested)
   }
 
-  chosen = select(study, effects, request.variants, request.effort) else fail Unplannable.unstable
+  chosen =
+    select(study, effects, pool, request.variants, request.effort) else fail Unplannable.unstable
 
   prove every later, b in chosen.variants {
     every a in chosen.variants[..later] {

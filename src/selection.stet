@@ -22,10 +22,18 @@ pub data Selection {
   reach: Span,
 }
 
-// Picks `wanted` different variants, or all that are allowed if there aren't that many. Returns
-// none if the arithmetic is too unstable.
-pub fn select(study: Study, effects: [Effect], wanted: VariantCount, effort: Effort) -> Selection? {
+// Picks `wanted` different variants, or all that are allowed if there aren't that many. `pool` has
+// to hold all of those. Returns none if the arithmetic is too unstable.
+pub fn select(
+  study: Study,
+  effects: [Effect],
+  take pool: Pool,
+  wanted: VariantCount,
+  effort: Effort,
+) -> Selection? {
   proved require are_for(study, effects)
+  proved require pool.count == study.allowed_count()
+    and every number: Int { pool.holds(number) == study.offers(number) }
   claim if result is some(selection) {
     selection.allowed_count == study.allowed_count()
       and selection.variants.size == min(wanted, selection.allowed_count)
@@ -37,7 +45,6 @@ pub fn select(study: Study, effects: [Effect], wanted: VariantCount, effort: Eff
       and every variant in selection.variants { study.offers(u32(variant)) }
   }
 
-  var pool = Pool.of(study)
   allowed_count = pool.count
   prove study.offers(0)
   prove allowed_count >= 1

@@ -13,7 +13,8 @@ test "the variants are different and allowed, and separate as much as that many 
   sample = samples.random_sample(seed)
   study = study_file.parse(sample.source())
   effects = requested(study)
-  selection = select(study, effects, wanted, Effort { starts: 1, seed }) else panic("unstable")
+  selection = select(study, effects, Pool.of(study), wanted, Effort { starts: 1, seed })
+    else panic("unstable")
 
   chosen = selection.variants.map(variant => {
     List<Int>.filled_by(study.choices.size, at => study.choices[at].option_in(variant))
@@ -39,7 +40,8 @@ test "an effect that isn't measured is only in the variants if the measured ones
   effects = requested(study)
   allowed = plain_selection.rows_of(study, effects, plain_selection.allowed_variants(study))
   for wanted in 2..=effects.size {
-    selection = select(study, effects, wanted, Effort { starts: 1, seed }) else panic("unstable")
+    selection = select(study, effects, Pool.of(study), wanted, Effort { starts: 1, seed })
+      else panic("unstable")
     rows = plain_selection.rows_of(study, effects, selection.variants)
     measured = plain.independent_columns(rows)
     absent = List.filled_by(effects.size, at => at).filter(at => not rows.any(marks => marks[at]))
@@ -55,7 +57,8 @@ test "an effect that isn't measured is only in the variants if the measured ones
 fn check_against_plain(text: Str, wanted: VariantCount, starts: StartCount, seed: Int) {
   study = study_file.parse(text)
   effects = requested(study)
-  selection = select(study, effects, wanted, Effort { starts, seed }) else panic("unstable")
+  selection =
+    select(study, effects, Pool.of(study), wanted, Effort { starts, seed }) else panic("unstable")
   expect selection.variants == plain_selection.select(study, effects, wanted, starts, seed)
 }
 
