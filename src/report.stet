@@ -7,14 +7,11 @@ import ./model { Finding }
 import ./normal
 import ./outcome { Outcome }
 import ./plan { Cause, Plan }
+import ./precision { Judgment, Precision, Rate, rough_from }
 import ./results { Results }
 import ./study { Study, Variant, current }
 
 pub type Percent = F64 where 0.000001 <= it < 100.0, "must be at least 0.000001 and below 100"
-
-// Standard errors in a 95% margin, and how many more an effect needs to clear it 80% of the time.
-const z_margin = 1.959964
-const z_power = 0.841621
 
 pub fn write(study: Study, effects: [Effect], plan: Plan, conversion: Percent) -> Text {
   claim result.starts_with(summary(plan))
@@ -101,19 +98,11 @@ pub fn percentage(share: Size, is_whole: Bool) -> Text {
   if is_whole { "{share / 100}" } else { "{share / 100}.{(share % 100).zero_pad(2)}" }
 }
 
-// The percentages of visitors who buy and who don't. Near 100, one can't be had from the other.
-type Rate { buying: F64, leaving: F64 }
-
-// The standard error, in percentage points.
-fn Rate.error(self, variance: F64) -> F64 { (@buying * @leaving * variance).sqrt() }
-
-fn Rate.detects(self, variance: F64) -> F64 { (z_margin + z_power) * @error(variance) }
-
 fn precision_table(names: [Text], plan: Plan, conversion: Percent) -> Text {
   rate = Rate { buying: conversion, leaving: 100.0 - conversion }
   var rows: List<List<Text>> = [["effect", "margin", "detects"]]
   for column in 1..names.size {
-    rows.push([copy names[column]] + precision_cells(plan.findings[column], rate))
+    rows.push([copy names[column]] + precision_cells(Precision.of(plan.findings[column], rate)))
   }
 
   """
@@ -125,26 +114,16 @@ fn precision_table(names: [Text], plan: Plan, conversion: Percent) -> Text {
 }
 
 // An effect's margin and what it detects, and then a note if it isn't separate.
-fn precision_cells(finding: Finding, rate: Rate) -> List<Text> {
-  :measured(variance, includes) = finding else return ["-", "-", "can't be measured"]
-  var cells: List<Text> = [
-    "±{points(z_margin * rate.error(variance))}",
-    points(rate.detects(variance)),
-  ]
-  if not includes.is_empty() { cells.push("only mixed with others: see the end") }
+fn precision_cells(found: Precision?) -> List<Text> {
+  precision = found else return ["-", "-", "can't be measured"]
+  var cells: List<Text> = ["±{points(precision.margin)}", points(precision.detects)]
+  if not precision.is_separate { cells.push("only mixed with others: see the end") }
   cells
 }
 
 fn caution(findings: [Finding], rate: Rate) -> Text {
-  // The figures take every variant to convert at about the same rate, and an effect this large is
-  // too far from that.
-  rough_from = min(rate.buying, rate.leaving) / 2.0
-  is_rough = findings[1..].any(finding => {
-    finding is :measured(variance, _) and rate.detects(variance) >= rough_from
-  })
-
-  if not is_rough { return "" }
-  "With so few visitors, the figures are only rough where \"detects\" is {points(rough_from)} or more.\n"
+  limit = rough_from(findings, rate) else return ""
+  "With so few visitors, the figures are only rough where \"detects\" is {points(limit)} or more.\n"
 }
 
 fn points(size: F64) -> Text { size.to_fixed(places(size)) }

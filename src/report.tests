@@ -24,7 +24,7 @@ fn precision_of(findings: [Finding], conversion: Percent) -> Text {
 test "any effect that just reaches the limit makes the figures rough, but the baseline doesn't" {
   // At a rate of 3%, this variance gives a "detects" of exactly 1.5.
   tie = 0.0009851036362511798
-  expect (z_margin + z_power) * (3.0 * 97.0 * tie).sqrt() == 1.5
+  expect Precision.of(:measured(tie, []), Rate { buying: 3.0, leaving: 97.0 })?.detects == 1.5
 
   var findings: List<Finding> = List.filled(4, Finding.measured(tie * 0.999999, []))
   column = each(0..4)
@@ -41,13 +41,6 @@ test "a change has its margin's decimals, and a + if it rounds to zero" {
   expect signed(-0.004, 0.5) == "+0.00" and signed(-0.0, 0.5) == "+0.00"
   expect signed(-0.006, 0.5) == "-0.01" and signed(-0.004, 0.05) == "-0.004"
   expect signed(12.0, 0.0012) == "+12.0000"
-}
-
-test "a separate effect is judged once it exceeds its margin, before rounding" {
-  separate = Finding.measured(1.0, [])
-  expect judgment(separate, each(0.5, -0.5), 0.5) is none
-  expect judgment(separate, 0.5001, 0.5) == "better" and judgment(separate, -0.5001, 0.5) == "worse"
-  expect judgment(:measured(1.0, [2]), each(9.0, -9.0), 0.5) is none
 }
 
 test "a gain rests on too few visitors from where its margin reaches the rate, or what's left" {

@@ -3,7 +3,7 @@ part of report
 
 pub fn write_outcome(study: Study, effects: [Effect], results: Results, outcome: Outcome) -> Text {
   names = effects.map(effect => effect.name(study))
-  rate = overall_rate(results)
+  rate = Rate.overall(results)
   var sections: List<Text> = [
     "Results of {results.tested.size.with_commas()} variants. Visitors in all: {results.visitors.with_commas()}. Orders: {results.orders.with_commas()}.\n{verdict(outcome.findings)}",
     effect_table(names, outcome, rate),
@@ -13,13 +13,6 @@ pub fn write_outcome(study: Study, effects: [Effect], results: Results, outcome:
   lines = problem_lines(names, outcome.findings, _ => true)
   if not lines.is_empty() { sections.push(problems_heading + lines) }
   sections.join("\n")
-}
-
-fn overall_rate(results: Results) -> Rate {
-  Rate {
-    buying: 100.0 * F64(results.orders) / F64(results.visitors),
-    leaving: 100.0 * F64(results.visitors - results.orders) / F64(results.visitors),
-  }
 }
 
 fn effect_table(names: [Text], outcome: Outcome, rate: Rate) -> Text {
@@ -42,20 +35,16 @@ fn effect_row(name: Str, finding: Finding, change: F64, rate: Rate) -> List<Text
       and (result[4] == "can't be measured" or result[4] == "only mixed with others: see the end")
   }
 
-  var cells: List<Text> = [name, "-"]
-  cells.append(precision_cells(finding, rate))
-  if finding is :measured(variance, _) {
-    margin = z_margin * rate.error(variance)
-    cells[1] = signed(change, margin)
-    if judgment(finding, change, margin) is some(word) { cells.push(word) }
-  }
-
+  precision = Precision.of(finding, rate) else return [copy name, "-"] + precision_cells(none)
+  var cells: List<Text> = [name, signed(change, precision.margin)]
+  cells.append(precision_cells(precision))
+  if precision.judge(change) is some(judgment) { cells.push(judgment_word(judgment)) }
   cells
 }
 
-fn judgment(finding: Finding, change: F64, margin: F64) -> Text? {
-  if not finding.is_separate() or change.abs() <= margin { return none }
-  if change > 0.0 { "better" } else { "worse" }
+table judgment_word(judgment: Judgment) -> Str {
+  :better => "better"
+  :worse  => "worse"
 }
 
 const poor_fit_warning =
@@ -128,7 +117,7 @@ fn fits_poorly(outcome: Outcome, rate: Rate) -> Bool {
 
 // Whether the gain's margin is too wide for the normal approximation that it comes from.
 fn rests_on_too_few(outcome: Outcome, rate: Rate) -> Bool {
-  gain_margin(outcome, rate) >= min(rate.buying, rate.leaving)
+  gain_margin(outcome, rate) >= rate.room()
 }
 
 fn switches(study: Study, variant: Variant) -> List<Text> {
