@@ -2,9 +2,9 @@
 part report_outcome
 
 import unicode { Align }
+import ./conclusion { Conclusion, Strength, Switch }
 import ./effects { Effect }
 import ./model { Finding }
-import ./normal
 import ./outcome { Outcome }
 import ./plan { Cause, Plan }
 import ./precision { Judgment, Precision, Rate, rough_from }

@@ -42,23 +42,3 @@ test "a change has its margin's decimals, and a + if it rounds to zero" {
   expect signed(-0.006, 0.5) == "-0.01" and signed(-0.004, 0.05) == "-0.004"
   expect signed(12.0, 0.0012) == "+12.0000"
 }
-
-test "a gain rests on too few visitors from where its margin reaches the rate, or what's left" {
-  outcome = Outcome {
-    findings: [],
-    changes: [],
-    squared_misses: 0.0,
-    spare_count: 0,
-    allowed_count: 2,
-    predicted_count: 2,
-    best: Variant(1),
-    gain: 50.0,
-    gain_variance: 0.008051065101866156,
-  }
-
-  rate = each(Rate { buying: 3.0, leaving: 97.0 }, Rate { buying: 97.0, leaving: 3.0 })
-  expect gain_margin(outcome, rate) == 3.0
-  expect strength(outcome, rate) == "is in doubt"
-  expect strength(Outcome { ..outcome, gain_variance: outcome.gain_variance * 0.999999 }, rate)
-    == "is clear"
-}

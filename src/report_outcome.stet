@@ -1,13 +1,15 @@
-// Writes an experiment's outcome for people to read.
+// Writes an experiment's outcome for people to read. precision.stet and conclusion.stet make the
+// decisions, and this only words them.
 part of report
 
 pub fn write_outcome(study: Study, effects: [Effect], results: Results, outcome: Outcome) -> Text {
   names = effects.map(effect => effect.name(study))
   rate = Rate.overall(results)
+  conclusion = Conclusion.of(outcome, results.variants(), rate)
   var sections: List<Text> = [
     "Results of {results.tested.size.with_commas()} variants. Visitors in all: {results.visitors.with_commas()}. Orders: {results.orders.with_commas()}.\n{verdict(outcome.findings)}",
     effect_table(names, outcome, rate),
-    best_section(study, results, outcome, rate),
+    best_section(study, results, outcome, conclusion),
   ]
 
   lines = problem_lines(names, outcome.findings, _ => true)
@@ -52,25 +54,28 @@ const poor_fit_warning =
 
 const few_visitors_warning = "WARNING: The gain rests on too few visitors.\n"
 
-fn best_section(study: Study, results: Results, outcome: Outcome, rate: Rate) -> Text {
-  claim if outcome.best != current { result.contains(gain_line(results, outcome, rate)) }
-  claim if fits_poorly(outcome, rate) { result.contains(poor_fit_warning) }
-  claim if outcome.best != current and rests_on_too_few(outcome, rate) {
+fn best_section(study: Study, results: Results, outcome: Outcome, conclusion: Conclusion) -> Text {
+  claim if conclusion.switch is some(switch) { result.contains(gain_line(switch)) }
+  claim if conclusion.fits_poorly { result.contains(poor_fit_warning) }
+  claim if conclusion.switch is some(switch) and switch.rests_on_too_few {
     result.contains(few_visitors_warning)
   }
 
   claim if results.added_up_count > 0 { result.ends_with(added_up_line(results)) }
 
   var text = "BEST\nThese results predict {outcome.predicted_count.with_commas()} of the {outcome.allowed_count.with_commas()} allowed variants.\n"
-  if outcome.best == current {
-    text.add("Keep the current checkout.\n")
+  if conclusion.switch is some(switch) {
+    text.add("Switch to {new_options(study, switch.variant).join(", ")}.\n")
+    text.add(gain_line(switch))
   } else {
-    text.add("Switch to {switches(study, outcome.best).join(", ")}.\n")
-    text.add(gain_line(results, outcome, rate))
+    text.add("Keep the current checkout.\n")
   }
 
-  if fits_poorly(outcome, rate) { text.add(poor_fit_warning) }
-  if outcome.best != current and rests_on_too_few(outcome, rate) { text.add(few_visitors_warning) }
+  if conclusion.fits_poorly { text.add(poor_fit_warning) }
+  if conclusion.switch is some(switch) and switch.rests_on_too_few {
+    text.add(few_visitors_warning)
+  }
+
   if results.added_up_count > 0 { text.add(added_up_line(results)) }
   text
 }
@@ -79,48 +84,24 @@ fn added_up_line(results: Results) -> Text {
   "Lines were added up for {results.added_up_count.with_commas()} of the variants. Check that none is a repeat, and that the split never changed.\n"
 }
 
-fn gain_line(results: Results, outcome: Outcome, rate: Rate) -> Text {
-  claim result.contains(strength(outcome, rate))
+fn gain_line(switch: Switch) -> Text {
+  claim result.contains(strength_words(switch.strength))
 
-  margin = gain_margin(outcome, rate)
-  was = if results.variants().has(outcome.best) { "was" } else { "wasn't" }
-  "Gain: {signed(outcome.gain, margin)} ±{points(margin)}, which {strength(outcome, rate)}. This variant {was} tested.\n"
+  was = if switch.was_tested { "was" } else { "wasn't" }
+  "Gain: {signed(switch.gain, switch.margin)} ±{points(switch.margin)}, which {strength_words(switch.strength)}. This variant {was} tested.\n"
 }
 
-// The best of many flatters itself, so the margin allows for every variant that could have won.
-fn gain_margin(outcome: Outcome, rate: Rate) -> F64 {
-  rivals = outcome.predicted_count - 1
-  normal.upper_quantile(0.025 / F64(rivals)) * rate.error(outcome.gain_variance)
-}
+fn strength_words(strength: Strength) -> Str {
+  claim if strength != :clear { result == "is in doubt" or result == "could be chance" }
 
-fn strength(outcome: Outcome, rate: Rate) -> Str {
-  // A gain is never clear if the tested rates don't fit, or if it rests on too few visitors.
-  claim if fits_poorly(outcome, rate) or rests_on_too_few(outcome, rate) {
-    result == "is in doubt" or result == "could be chance"
-  }
-
-  if outcome.gain <= gain_margin(outcome, rate) { return "could be chance" }
-  if fits_poorly(outcome, rate) or rests_on_too_few(outcome, rate) {
-    "is in doubt"
-  } else {
-    "is clear"
+  match strength {
+    :could_be_chance => "could be chance"
+    :in_doubt => "is in doubt"
+    :clear => "is clear"
   }
 }
 
-// Whether the tested rates are further from their fit than chance would usually put them. With no
-// variant to spare, any rates fit.
-fn fits_poorly(outcome: Outcome, rate: Rate) -> Bool {
-  // Round counts can land exactly on the limit, and the floats' last digits mustn't tip them over.
-  limit = (F64(outcome.spare_count).sqrt() + 2.0).powi(2) * (1.0 + 1e-9)
-  outcome.spare_count > 0 and outcome.squared_misses / (rate.buying * rate.leaving) > limit
-}
-
-// Whether the gain's margin is too wide for the normal approximation that it comes from.
-fn rests_on_too_few(outcome: Outcome, rate: Rate) -> Bool {
-  gain_margin(outcome, rate) >= rate.room()
-}
-
-fn switches(study: Study, variant: Variant) -> List<Text> {
+fn new_options(study: Study, variant: Variant) -> List<Text> {
   study.choices
     .filter(choice => choice.option_in(variant) != 0)
     .map(choice => "{choice.name}={choice.options[choice.option_in(variant)]}")
