@@ -230,7 +230,7 @@ split changed, read each period's results by themselves.
    determinant of the information matrix (src/exchange.stet). SIMD matrix products score every
    possible swap. The best of many starts wins, which may not be the best there is.
    - The choices are split into three groups, so a score is a sum of terms for pairs of groups
-     (src/split.stet, src/grid.stet, src/terms.stet).
+     (src/grouping.stet, src/grid.stet, src/terms.stet).
    - A min-plus product adds those up for every swap, in bytes (src/sweep.stet). The few near the
      top are scored again in floats (src/shortlist.stet).
    - A close call goes to one full matrix product (src/scores.stet). So does every swap of a study

@@ -2,7 +2,7 @@
 import parallel
 import random
 import ./candidates { Candidates }
-import ./field { Field, Space }
+import ./search_space { SearchSpace, GridSpace }
 import ./information { Information }
 import ./scores { Swap }
 import ./shortlist { Judge }
@@ -29,18 +29,18 @@ type Finish { log_determinant: F64, members: List<Size> }
 
 // Exchange only finds a design that no single swap improves, so this tries several random starts,
 // on all cores, and keeps the best. The answer doesn't depend on the number of cores, or on the
-// field's form.
+// search space's form.
 //
 // `basis` lists candidates that separate all the columns between them. The result is none if every
 // start was too close to singular for floats.
-pub fn best_design(field: Field, basis: [Size], search: Search) -> List<Size>? {
-  require field.width() <= search.size <= field.count()
+pub fn best_design(space: SearchSpace, basis: [Size], search: Search) -> List<Size>? {
+  require space.width() <= search.size <= space.count()
   claim if result is some(design) { is_design(design) and design.size == search.size }
 
   batches = min(search.starts, most_batches)
   winners = parallel.filled_by(batches, batch => {
     (first, end) = (batch * search.starts / batches, (batch + 1) * search.starts / batches)
-    best_of(field, basis, search, first, end)
+    best_of(space, basis, search, first, end)
   })
 
   var best = Finish.none_yet()
@@ -49,12 +49,12 @@ pub fn best_design(field: Field, basis: [Size], search: Search) -> List<Size>? {
 }
 
 // Tries the starts from `first` up to `end`.
-fn best_of(field: Field, basis: [Size], search: Search, first: Size, end: Size) -> Finish {
+fn best_of(space: SearchSpace, basis: [Size], search: Search, first: Size, end: Size) -> Finish {
   claim result.members.is_empty() or result.members.size == search.size
 
   var best = Finish.none_yet()
   for start in first..end {
-    if finish(field, basis, search, start) is some(found) { best.keep_better(found) }
+    if finish(space, basis, search, start) is some(found) { best.keep_better(found) }
   }
 
   best
@@ -67,15 +67,15 @@ fn Finish.keep_better(edit self, take later: Finish) {
   if later.log_determinant > @log_determinant { self = later }
 }
 
-fn finish(field: Field, basis: [Size], search: Search, start: Size) -> Finish? {
+fn finish(space: SearchSpace, basis: [Size], search: Search, start: Size) -> Finish? {
   claim if result is some(found) { found.members.size == search.size }
 
   var rng = random.stream(search.seed, start)
-  var design = random_start(field, basis, search.size, edit rng)
+  var design = random_start(space, basis, search.size, edit rng)
   first = try design.information()
-  last = match field {
+  last = match space {
     :listed(candidates) => design.improve(candidates, first)
-    :on_grid(space) => try design.improve_on_grid(space, first)
+    :on_grid(on_grid) => try design.improve_on_grid(on_grid, first)
   }
 
   Finish { log_determinant: last.log_determinant, members: design.members }
@@ -90,29 +90,29 @@ pub fn default_starts(count: Size, width: Size, size: Size) -> Size {
 }
 
 // Picks a random design that separates all the columns.
-fn random_start(field: Field, basis: [Size], size: Size, edit rng: random.Rng) -> Design {
+fn random_start(space: SearchSpace, basis: [Size], size: Size, edit rng: random.Rng) -> Design {
   proved require size >= 1
   claim result.members.size == size
 
-  var span = Span.new(field.width()), members: List<Size> = [0]
-  var rows: List<List<Bool>> = [field.row(0)]
+  var span = Span.new(space.width()), members: List<Size> = [0]
+  var rows: List<List<Bool>> = [space.row(0)]
   _ = span.add(rows[0])
 
   // Random draws can miss an effect that few candidates have, and then the basis supplies it.
-  draws = List<Size>.filled_by(4 * size, _ => rng.below(field.count()))
+  draws = List<Size>.filled_by(4 * size, _ => rng.below(space.count()))
   for candidate in draws + basis {
     if span.is_full() or members.size == size { break }
     if members.has(candidate) { continue }
 
-    row = field.row(candidate)
+    row = space.row(candidate)
     if span.add(row) {
       members.push(candidate)
       rows.push(row)
     }
   }
 
-  while members.size < size { members.push_unique(rng.below(field.count())) }
-  for candidate in members[rows.size..] { rows.push(field.row(candidate)) }
+  while members.size < size { members.push_unique(rng.below(space.count())) }
+  for candidate in members[rows.size..] { rows.push(space.row(candidate)) }
   Design { members, rows }
 }
 
@@ -152,7 +152,7 @@ fn Design.improve(edit self, candidates: Candidates, take information: Informati
 
 // Makes the same swaps as `improve`. One that's clearly the best needs no new inverse, and a close
 // call is settled by `improve`'s own steps, on just the candidates that are in the running.
-fn Design.improve_on_grid(edit self, space: Space, first: Information) -> Information? {
+fn Design.improve_on_grid(edit self, space: GridSpace, first: Information) -> Information? {
   claim @members.size == old @members.size
 
   if @members.size < 2 { return first }

@@ -93,8 +93,11 @@ fn check_grid_search(text: Str, extra: Size, seed: Int) {
   (study, effects, pool) = (setting.study, setting.effects, setting.pool)
   basis = pool.survey(study, effects).basis
   search = Search { size: setting.design.size, starts: 2, seed }
-  expect best_design(:on_grid(Space { study, effects, pool, grid: setting.grid }), basis, search)
-    == best_design(Field.new(study, effects, pool, none), basis, search)
+  expect best_design(
+    :on_grid(GridSpace { study, effects, pool, grid: setting.grid }),
+    basis,
+    search,
+  ) == best_design(SearchSpace.new(study, effects, pool, none), basis, search)
 }
 
 // Searches on from this design in both ways. Returns the verdict on its first swap.
@@ -105,7 +108,8 @@ fn check_fragile(setting: Setting) -> Verdict {
   expect not tracker.can_update()
 
   var on_grid = Design { members: setting.design, rows: setting.chosen() }, listed = copy on_grid
-  last = on_grid.improve_on_grid(Space { study, effects, pool, grid }, first) else panic("singular")
+  last =
+    on_grid.improve_on_grid(GridSpace { study, effects, pool, grid }, first) else panic("singular")
   expected = listed.improve(Candidates.new(pool.count, effects.size, at => setting.rows[at]), first)
   expect on_grid.members == listed.members and on_grid.rows == listed.rows
   expect last.log_determinant == expected.log_determinant

@@ -5,7 +5,7 @@
 import math
 import ./effects { Effect }
 import ./pool { Pool }
-import ./split { Choices, Split, choices_of }
+import ./grouping { Choices, Grouping, choices_of }
 import ./study { Pick, Study, Variant }
 
 // A quad is four members of a side, and a panel is sixteen.
@@ -52,9 +52,9 @@ pub data Grid {
 const face_sides = [(0, 1), (0, 2), (1, 2)]
 
 // `effects` has to start with the baseline.
-pub fn Grid.new(study: Study, effects: [Effect], pool: Pool, split: Split) -> Grid {
+pub fn Grid.new(study: Study, effects: [Effect], pool: Pool, grouping: Grouping) -> Grid {
   var sides = List<Side>(), columns = List<Size>(), means = List<F64>()
-  for at, choices in split {
+  for at, choices in grouping {
     members = members_of(study, choices, pool.excluded)
     first_column = columns.size
     var values = List<List<F32>>()

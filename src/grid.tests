@@ -1,7 +1,7 @@
 import random
 import ./effects { requested, row }
 import /test/samples
-import ./split { Splitter }
+import ./grouping { Grouper }
 import ./study_file
 
 fn Side.row(self, member: Size) -> List<F64> {
@@ -24,9 +24,10 @@ test "each variant of the pool is one unbanned point, whose row is its members'"
   effects = requested(study)
   pool = Pool.of(study)
   var rng = random.new(seed)
-  split = Splitter.new(study, effects, pool.excluded, 30).random_split(edit rng)
-  grid = Grid.new(study, effects, pool, split)
-  spanning = study.forbidden.filter(picks => split.all(group => (group & choices_of(picks)) != 0))
+  grouping = Grouper.new(study, effects, pool.excluded, 30).random_grouping(edit rng)
+  grid = Grid.new(study, effects, pool, grouping)
+  spanning =
+    study.forbidden.filter(picks => grouping.all(group => (group & choices_of(picks)) != 0))
 
   var found = List<Int>(), centered = List.filled(effects.size, 0.0)
   for a in 0..grid.sides[0].members.size {

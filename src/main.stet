@@ -10,7 +10,7 @@ import ./effects
 import ./outcome { Outcome }
 import ./plan { Request, Visitors }
 import ./refusals { Mistake, Unplannable, Unusable }
-import ./report { Percent }
+import ./report { ConversionRate }
 import ./selection { Effort, StartCount, VariantCount }
 import ./sheet
 import ./study_file
@@ -20,7 +20,7 @@ data Options {
   file: cli.FileOrDash,  // the choices, forbidden combinations and interactions, or - for stdin
   variants: VariantCount = 30,  // how many variants to test, including the current checkout
   visitors: Visitors = 100_000,  // how many visitors the whole experiment will get
-  conversion: Percent = 3.0,  // the percentage of those visitors who buy today
+  conversion: ConversionRate = 3.0,  // the percentage of those visitors who buy today
   starts: StartCount?,  // how many random starts to search from, which is otherwise set by size
   seed: Int = 1,  // another seed gives other starts
   whole_percents: Bool,  // round the shares to whole percents, for up to 100 variants

@@ -7,7 +7,7 @@ import ./information { Information }
 // information.stet accepts.
 const tolerance = 1e-4
 
-pub type Fit {
+pub type MixtureCheck {
   rows: [List<Bool>],
 
   // For each variant, how much of its result goes into each measured effect.
@@ -15,16 +15,20 @@ pub type Fit {
 }
 
 // `information` has to be that of these rows and weights.
-pub fn Fit.new(rows: [List<Bool>], weights: [F64], information: Information) -> Fit {
+pub fn MixtureCheck.new(
+  rows: [List<Bool>],
+  weights: [F64],
+  information: Information,
+) -> MixtureCheck {
   influences = List.filled_by(rows.size, at => {
     information.solve(rows[at]).map(value => value * weights[at])
   })
 
-  Fit { rows, influences }
+  MixtureCheck { rows, influences }
 }
 
 // Whether an effect is a combination of just these columns. `marks` says which variants have it.
-pub fn Fit.is_mixture(self, marks: [Bool], columns: [Size]) -> Bool {
+pub fn MixtureCheck.is_mixture(self, marks: [Bool], columns: [Size]) -> Bool {
   require marks.size == @rows.size
 
   var amounts = List.filled(columns.size, 0.0)

@@ -2,7 +2,7 @@
 import math
 import ./effects { Effect, marks, row }
 import ./information { Information }
-import ./mixture { Fit }
+import ./mixture { MixtureCheck }
 import ./span { Shift, Span, prime }
 import ./study { Study, Variant }
 
@@ -50,11 +50,11 @@ pub fn Model.of(study: Study, effects: [Effect], variants: [Variant]) -> Model {
 // effect that isn't measured is mixed with.
 pub fn Model.information(self, visitors: [F64]) -> Information? {
   information = try Information.of(@rows, visitors)
-  fit = Fit.new(@rows, visitors, information)
+  in_floats = MixtureCheck.new(@rows, visitors, information)
   for column in @span.free {
     partners: List<Size> =
       @span.pivots_behind(column).map(pivot => @pivots.find(pivot) else panic("not a pivot"))
-    if not fit.is_mixture(@full_rows.map(ones => ones[column]), partners) { return none }
+    if not in_floats.is_mixture(@full_rows.map(ones => ones[column]), partners) { return none }
   }
 
   information

@@ -21,11 +21,13 @@ pub data Request {
 }
 
 pub type Cause =
+  // No number of variants could measure the effect, or separate it from those it's mixed with.
   | forbidden_combinations
   // No number of variants could measure the effect, but more would free one that it's mixed with.
-  | both
+  | forbidden_and_too_few
   // More variants would give the effect a margin, but no number of them could separate it.
   | too_few_and_mixed
+  // More variants would measure the effect separately.
   | too_few_variants
 
 pub data Plan {
@@ -203,5 +205,9 @@ fn cause_of(column: Size, mixed_with: [Size], reach: Span) -> Cause {
   }
 
   inseparable = reach.pivots_behind(column)
-  if mixed_with.all(other => inseparable.has(other)) { :forbidden_combinations } else { :both }
+  if mixed_with.all(other => inseparable.has(other)) {
+    :forbidden_combinations
+  } else {
+    :forbidden_and_too_few
+  }
 }

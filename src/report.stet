@@ -11,9 +11,10 @@ import ./precision { Judgment, Precision, Rate, rough_from }
 import ./results { Results }
 import ./study { Study, Variant, current }
 
-pub type Percent = F64 where 0.000001 <= it < 100.0, "must be at least 0.000001 and below 100"
+pub type ConversionRate = F64
+  where 0.000001 <= it < 100.0, "must be at least 0.000001 and below 100"
 
-pub fn write(study: Study, effects: [Effect], plan: Plan, conversion: Percent) -> Text {
+pub fn write(study: Study, effects: [Effect], plan: Plan, conversion: ConversionRate) -> Text {
   claim result.starts_with(summary(plan))
 
   names = effects.map(effect => effect.name(study))
@@ -29,11 +30,11 @@ pub fn write(study: Study, effects: [Effect], plan: Plan, conversion: Percent) -
 // The parts of the report that warn, or none if it has no warning.
 pub fn warning(study: Study, effects: [Effect], plan: Plan) -> Text? {
   if plan.findings.all(finding => finding.is_separate()) { return none }
-  "{verdict(plan.findings)}\n{problems(effects.map(effect => effect.name(study)), plan)}"
+  "{separation_line(plan.findings)}\n{problems(effects.map(effect => effect.name(study)), plan)}"
 }
 
 fn summary(plan: Plan) -> Text {
-  claim result.ends_with(verdict(plan.findings))
+  claim result.ends_with(separation_line(plan.findings))
 
   allowed = plan.allowed_count.with_commas()
   which = if plan.variants.size == plan.allowed_count {
@@ -42,11 +43,11 @@ fn summary(plan: Plan) -> Text {
     "{plan.variants.size.with_commas()} of the {allowed} allowed variants"
   }
 
-  "Test {which}. Visitors in all: {plan.visitors.sum().with_commas()}.\n{verdict(plan.findings)}"
+  "Test {which}. Visitors in all: {plan.visitors.sum().with_commas()}.\n{separation_line(plan.findings)}"
 }
 
 // `findings` starts with the baseline's.
-fn verdict(findings: [Finding]) -> Text {
+fn separation_line(findings: [Finding]) -> Text {
   claim result.starts_with("WARNING") == any finding in findings[1..] { not finding.is_separate() }
 
   lost = findings[1..].count(finding => not finding.is_separate())
@@ -73,7 +74,7 @@ fn variant_rows(study: Study, plan: Plan) -> List<List<Text>> {
   }
 
   claim every at in 0..plan.variants.size {
-    result[1 + at][1] == percentage(plan.shares[at], plan.whole_percents) + "%"
+    result[1 + at][1] == share_digits(plan.shares[at], plan.whole_percents) + "%"
       and result[1 + at][2] == decimal_with_commas(plan.visitors[at])
   }
 
@@ -83,7 +84,7 @@ fn variant_rows(study: Study, plan: Plan) -> List<List<Text>> {
     variant = plan.variants[at]
     cells: List<Text> = [
       if variant == current { "{at + 1} (current)" } else { "{at + 1}" },
-      percent(plan.shares[at], plan.whole_percents),
+      share_with_percent_sign(plan.shares[at], plan.whole_percents),
       plan.visitors[at].with_commas(),
     ]
 
@@ -91,14 +92,16 @@ fn variant_rows(study: Study, plan: Plan) -> List<List<Text>> {
   })
 }
 
-fn percent(share: Size, is_whole: Bool) -> Text { "{percentage(share, is_whole)}%" }
+fn share_with_percent_sign(share: Size, is_whole: Bool) -> Text {
+  "{share_digits(share, is_whole)}%"
+}
 
 // A share is in hundredths of a percent.
-pub fn percentage(share: Size, is_whole: Bool) -> Text {
+pub fn share_digits(share: Size, is_whole: Bool) -> Text {
   if is_whole { "{share / 100}" } else { "{share / 100}.{(share % 100).zero_pad(2)}" }
 }
 
-fn precision_table(names: [Text], plan: Plan, conversion: Percent) -> Text {
+fn precision_table(names: [Text], plan: Plan, conversion: ConversionRate) -> Text {
   rate = Rate { buying: conversion, leaving: 100.0 - conversion }
   var rows: List<List<Text>> = [["effect", "margin", "detects"]]
   for column in 1..names.size {
@@ -163,7 +166,7 @@ fn advice(cause: Cause, plan: Plan) -> Text {
   match cause {
     :forbidden_combinations =>
       "Because of the forbidden combinations, so more variants wouldn't help:"
-    :both => "Because of the forbidden combinations, though {plan.variants_needed} variants would change what these are mixed with:"
+    :forbidden_and_too_few => "Because of the forbidden combinations, though {plan.variants_needed} variants would change what these are mixed with:"
     :too_few_and_mixed => "Because there are too few variants, though with {plan.variants_needed} or more, the forbidden combinations would still leave these mixed with others:"
     :too_few_variants =>
       "Because there are too few variants. It takes at least {plan.variants_needed}:"

@@ -1,12 +1,14 @@
 test "every share is printed exactly" {
   for share in 0..=10_000 {
-    expect percent(share, is_whole: false) == "{(F64(share) / 100.0).to_fixed(2)}%"
+    expect share_with_percent_sign(share, is_whole: false) == "{(F64(share) / 100.0).to_fixed(2)}%"
   }
 
-  for whole in 0..=100 { expect percent(100 * whole, is_whole: true) == "{whole}%" }
+  for whole in 0..=100 {
+    expect share_with_percent_sign(100 * whole, is_whole: true) == "{whole}%"
+  }
 }
 
-fn precision_of(findings: [Finding], conversion: Percent) -> Text {
+fn precision_of(findings: [Finding], conversion: ConversionRate) -> Text {
   plan = Plan {
     variants: [],
     shares: [],

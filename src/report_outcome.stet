@@ -7,7 +7,7 @@ pub fn write_outcome(study: Study, effects: [Effect], results: Results, outcome:
   rate = Rate.overall(results)
   conclusion = Conclusion.of(outcome, results.variants(), rate)
   var sections: List<Text> = [
-    "Results of {results.tested.size.with_commas()} variants. Visitors in all: {results.visitors.with_commas()}. Orders: {results.orders.with_commas()}.\n{verdict(outcome.findings)}",
+    "Results of {results.tested.size.with_commas()} variants. Visitors in all: {results.visitors.with_commas()}. Orders: {results.orders.with_commas()}.\n{separation_line(outcome.findings)}",
     effect_table(names, outcome, rate),
     best_section(study, results, outcome, conclusion),
   ]

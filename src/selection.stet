@@ -1,11 +1,11 @@
 // Chooses the variants to test.
 import ./effects { Effect, are_for }
 import ./exchange
-import ./field { Field }
+import ./search_space { SearchSpace }
 import ./limits { max_variants }
 import ./pool { Pool, Survey }
 import ./span { Span }
-import ./split { Splitter }
+import ./grouping { Grouper }
 import ./study { Study, Variant, current, is_change, is_combination }
 
 pub type VariantCount = Int where 2 <= it <= max_variants
@@ -72,11 +72,11 @@ pub fn select(
     }
   }
 
-  split = Splitter.new(study, targets, pool.excluded, size).best(pool.count)
-  field = Field.new(study, targets, pool, split)
+  grouping = Grouper.new(study, targets, pool.excluded, size).best(pool.count)
+  space = SearchSpace.new(study, targets, pool, grouping)
   starts = effort.starts else exchange.default_starts(pool.count, targets.size, size)
   search = exchange.Search { size, starts, seed: effort.seed }
-  design = try exchange.best_design(field, survey.basis, search)
+  design = try exchange.best_design(space, survey.basis, search)
 
   // A design starts with candidate 0, and the current checkout is first in the pool.
   variants = design.map(rank => pool.variant_at(rank))

@@ -6,7 +6,7 @@ import unicode
 import ./limits { max_visitors }
 import ./plan { Plan }
 import ./refusals { Mistake, Problem, Unusable }
-import ./report { percentage }
+import ./report { share_digits }
 import ./results { Ledger, Results, Tally }
 import ./study { Study, Variant, different_numbers_differ_in_an_option }
 
@@ -25,12 +25,12 @@ fn blank_rows(study: Study, plan: Plan) -> List<List<Text>> {
 
   // The report's table has the same shares, each with a % after it.
   claim every at in 0..plan.variants.size {
-    result[1 + at][1] == percentage(plan.shares[at], plan.whole_percents)
+    result[1 + at][1] == share_digits(plan.shares[at], plan.whole_percents)
   }
 
   heading = first_headings + study.choices.map(choice => copy choice.name)
   [heading] + List.filled_by(plan.variants.size, at => {
-    cells: List<Text> = ["{at + 1}", percentage(plan.shares[at], plan.whole_percents), "", ""]
+    cells: List<Text> = ["{at + 1}", share_digits(plan.shares[at], plan.whole_percents), "", ""]
     cells + study.choices.map(choice => copy choice.options[choice.option_in(plan.variants[at])])
   })
 }

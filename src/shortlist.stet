@@ -4,7 +4,7 @@ import masks
 import ./grid { Grid, Lanes }
 import ./pool { Pool }
 import ./scores { Swap }
-import ./split { chunk }
+import ./grouping { chunk }
 import ./study { Variant }
 import ./sweep { Sweep }
 import ./terms { Terms }

@@ -5,7 +5,7 @@
 // candidates with members a and b is their face's, plus a min-plus matrix product of the other two.
 // Deficits are rounded down, so a rough score is never too low.
 import ./grid { Grid, Lanes }
-import ./split { chunk }
+import ./grouping { chunk }
 import ./terms { Terms, highest_lane, larger }
 
 // Deficits for four members and one chunk of slots. Each member has 16 bytes.

@@ -7,7 +7,7 @@
 //
 // where d(j, j) is d(a, a) + d(b, b) + d(c, c) + 2 * (d(a, b) + d(a, c) + d(b, c)).
 import ./grid { Grid, Lanes, Side }
-import ./split { chunk }
+import ./grouping { chunk }
 import ./tracker { Tracker }
 
 // The lists for slots have each chunk in turn, and in it each member, in whole quads.

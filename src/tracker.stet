@@ -2,7 +2,7 @@
 // changes it by a product of two rows, which is far less work than inverting it again.
 import ./grid { Grid }
 import ./information { Information }
-import ./split { chunk }
+import ./grouping { chunk }
 
 // Updates keep an inverse's rounding errors, which grow with its size. So one whose diagonal adds
 // up to more than this has to be worked out afresh after its next swap.

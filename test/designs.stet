@@ -6,7 +6,7 @@ import /src/grid { Grid }
 import /src/information { Information }
 import ./plain_selection
 import /src/pool { Pool }
-import /src/split { Splitter }
+import /src/grouping { Grouper }
 import /src/study { Study }
 import /src/study_file
 import /src/tracker { Tracker }
@@ -20,7 +20,7 @@ pub data Setting {
   design: List<Size>,
 }
 
-// Any split has to work, so this takes a random one. The design has `spare` more variants than
+// Any grouping has to work, so this takes a random one. The design has `spare` more variants than
 // effects, if the pool has that many.
 pub fn random_setting(text: Str, spare: Size, seed: Int) -> Setting {
   study = study_file.parse(text)
@@ -34,9 +34,9 @@ pub fn random_setting(text: Str, spare: Size, seed: Int) -> Setting {
     design.push_unique(rng.below(pool.count))
   }
 
-  split = Splitter.new(study, effects, pool.excluded, design.size).random_split(edit rng)
+  grouping = Grouper.new(study, effects, pool.excluded, design.size).random_grouping(edit rng)
   rows = List.filled_by(pool.count, rank => row(study, effects, pool.variant_at(rank)))
-  Setting { grid: Grid.new(study, effects, pool, split), study, effects, pool, rows, design }
+  Setting { grid: Grid.new(study, effects, pool, grouping), study, effects, pool, rows, design }
 }
 
 pub fn Setting.chosen(self) -> List<List<Bool>> { @design.map(rank => @rows[rank]) }

@@ -4,7 +4,7 @@ import exec
 import io
 import /src/effects
 import /src/pool { Pool }
-import /src/split { Splitter }
+import /src/grouping { Grouper }
 import /src/study_file
 import ./plain_selection
 import ./samples
@@ -29,7 +29,7 @@ fn cases() -> List<Case> {
     all.push(Case { name: "wide sample {seed}", study: sample.source(), wanted, seed })
   }
 
-  // Each choice interacts with the next, so these can't be split and get the full matrix product.
+  // Each choice interacts with the next, so these can't be grouped and get the full matrix product.
   for seed in 0..16 {
     var sample = samples.wide_sample(seed, most_combinations: 2000, most_effects: 16)
     sample.interactions = List.filled_by(sample.option_counts.size - 1, at => (at, at + 1))
@@ -54,8 +54,7 @@ fn plain_options(case: Case) -> List<List<Text>> {
 fn is_swept(case: Case) -> Bool {
   study = study_file.parse(case.study)
   count = Pool.of(study).count
-  Splitter.new(study, effects.requested(study), study.forbidden, min(case.wanted, count))
-      .best(count)
+  Grouper.new(study, effects.requested(study), study.forbidden, min(case.wanted, count)).best(count)
     is not none
 }
 

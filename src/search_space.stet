@@ -4,44 +4,54 @@ import ./candidates { Candidates }
 import ./effects { Effect, row }
 import ./grid { Grid }
 import ./pool { Pool }
-import ./split { Split }
+import ./grouping { Grouping }
 import ./study { Study }
 
 // A candidate is a variant's rank in the pool.
-pub data Space { study: read Study, effects: [Effect], pool: read Pool, grid: Grid }
+pub data GridSpace { study: read Study, effects: [Effect], pool: read Pool, grid: Grid }
 
-pub type Field = listed(Candidates) | on_grid(Space)
+pub type SearchSpace = listed(Candidates) | on_grid(GridSpace)
 
 // `effects` has to start with the baseline.
-pub fn Field.new(study: Study, effects: [Effect], pool: Pool, split: Split?) -> Field {
-  if split is some(groups) {
-    return :on_grid(Space { study, effects, pool, grid: Grid.new(study, effects, pool, groups) })
+pub fn SearchSpace.new(
+  study: Study,
+  effects: [Effect],
+  pool: Pool,
+  grouping: Grouping?,
+) -> SearchSpace {
+  if grouping is some(groups) {
+    return :on_grid(GridSpace {
+      study,
+      effects,
+      pool,
+      grid: Grid.new(study, effects, pool, groups),
+    })
   }
 
   :listed(Candidates.new(pool.count, effects.size, at => row(study, effects, pool.variant_at(at))))
 }
 
-pub fn Field.count(self) -> Size {
+pub fn SearchSpace.count(self) -> Size {
   match self {
     :listed(candidates) => candidates.count
     :on_grid(space) => space.pool.count
   }
 }
 
-pub fn Field.width(self) -> Size {
+pub fn SearchSpace.width(self) -> Size {
   match self {
     :listed(candidates) => candidates.width
     :on_grid(space) => space.effects.size
   }
 }
 
-pub fn Field.row(self, candidate: Size) -> List<Bool> {
+pub fn SearchSpace.row(self, candidate: Size) -> List<Bool> {
   match self {
     :listed(candidates) => candidates.row(candidate)
     :on_grid(space) => space.row(candidate)
   }
 }
 
-pub fn Space.row(self, candidate: Size) -> List<Bool> {
+pub fn GridSpace.row(self, candidate: Size) -> List<Bool> {
   row(@study, @effects, @pool.variant_at(candidate))
 }

@@ -7,7 +7,7 @@ import ./study { Pick, Study, Variant }
 // A set of choices, with a bit for each. A study has at most 22.
 pub type Choices = u32
 
-pub type Split = [Choices; 3]
+pub type Grouping = [Choices; 3]
 
 // The sweep works on this many of the design's variants at once.
 pub const chunk = 16
@@ -16,7 +16,7 @@ pub const chunk = 16
 // more entries than this, scoring the variants as one list takes far less memory.
 const most_entries = 2.5e5
 
-// The search for a good split is greedy, so it's repeated.
+// The search for a good grouping is greedy, so it's repeated.
 const attempts = 12
 
 pub fn choices_of(picks: [Pick]) -> Choices {
@@ -50,15 +50,10 @@ fn rules_of(study: Study, excluded: [List<Pick>]) -> List<Rule> {
   rules.values()
 }
 
-pub type Splitter { clusters: List<Cluster>, rules: List<Rule>, width: F64, size: Size }
+pub type Grouper { clusters: List<Cluster>, rules: List<Rule>, width: F64, size: Size }
 
 // `size` is how many variants are to be chosen.
-pub fn Splitter.new(
-  study: Study,
-  effects: [Effect],
-  excluded: [List<Pick>],
-  size: Size,
-) -> Splitter {
+pub fn Grouper.new(study: Study, effects: [Effect], excluded: [List<Pick>], size: Size) -> Grouper {
   var sets = List.filled_by(study.choices.size, choice => u32(1) << choice)
   for effect in effects {
     if effect.picks.size < 2 { continue }
@@ -72,7 +67,7 @@ pub fn Splitter.new(
     sets.push(joined)
   }
 
-  Splitter {
+  Grouper {
     clusters: sets.map(choices => Cluster { choices, combinations: combinations(study, choices) }),
     rules: rules_of(study, excluded),
     width: F64(effects.size),
@@ -89,52 +84,52 @@ fn combinations(study: Study, choices: Choices) -> F64 {
   count
 }
 
-// Returns the quickest split that it finds, or none if it's quicker to score the `count` variants
-// as one list. This only decides the speed, and never which variants are chosen.
-pub fn Splitter.best(self, count: Size) -> Split? {
-  var best: Split? = none, lowest = F64(count) * @width * F64(@size) / 16.0
+// Returns the quickest grouping that it finds, or none if it's quicker to score the `count`
+// variants as one list. This only decides the speed, and never which variants are chosen.
+pub fn Grouper.best(self, count: Size) -> Grouping? {
+  var best: Grouping? = none, lowest = F64(count) * @width * F64(@size) / 16.0
   var rng = random.new(1)
   for _ in 0..attempts {
-    (split, cost) = @descend(@random_split(edit rng))
-    if cost < lowest { (best, lowest) = (split, cost) }
+    (grouping, cost) = @descend(@random_grouping(edit rng))
+    if cost < lowest { (best, lowest) = (grouping, cost) }
   }
 
   best
 }
 
-pub fn Splitter.random_split(self, edit rng: random.Rng) -> Split {
-  var split: Split = [0; 3]
-  for cluster in @clusters { split[rng.below(3)] |= cluster.choices }
-  split
+pub fn Grouper.random_grouping(self, edit rng: random.Rng) -> Grouping {
+  var grouping: Grouping = [0; 3]
+  for cluster in @clusters { grouping[rng.below(3)] |= cluster.choices }
+  grouping
 }
 
 // Moves a cluster to another group, or trades two, for as long as that lowers the cost.
-fn Splitter.descend(self, start: Split) -> (Split, F64) {
-  var split = start, lowest = @cost(start)
+fn Grouper.descend(self, start: Grouping) -> (Grouping, F64) {
+  var grouping = start, lowest = @cost(start)
   loop {
     before = lowest
     for at, first in @clusters {
       for second in @clusters[at..] {
         for (a, b) in [(0, 1), (0, 2), (1, 2)] {
           moved = first.choices | second.choices
-          if (moved & (split[a] | split[b])) != moved { continue }
+          if (moved & (grouping[a] | grouping[b])) != moved { continue }
 
-          var next = split
+          var next = grouping
           next[a] ^= moved
           next[b] ^= moved
           cost = @cost(next)
-          if cost < lowest { (split, lowest) = (next, cost) }
+          if cost < lowest { (grouping, lowest) = (next, cost) }
         }
       }
     }
 
-    if lowest == before { return (split, lowest) }
+    if lowest == before { return (grouping, lowest) }
   }
 }
 
 // Estimates the vector instructions that it takes to score every swap once.
-fn Splitter.cost(self, split: Split) -> F64 {
-  (a, b, c) = (@members(split[0]), @members(split[1]), @members(split[2]))
+fn Grouper.cost(self, grouping: Grouping) -> F64 {
+  (a, b, c) = (@members(grouping[0]), @members(grouping[1]), @members(grouping[2]))
   if (a + b + c) * (@width + F64(@size)) > most_entries { return F64.max_value() }
 
   (quads_a, quads_b) = ((a / 4.0).ceil(), (b / 4.0).ceil())
@@ -146,12 +141,12 @@ fn Splitter.cost(self, split: Split) -> F64 {
   once = table_entries * (@width / 12.0 + 2.0) + members + 80.0 * c + 2000.0
 
   // The sweep can't see a rule that spans all three groups, so it has more false alarms.
-  spanning = @rules.count(rule => split.all(group => (group & rule.choices) != 0))
+  spanning = @rules.count(rule => grouping.all(group => (group & rule.choices) != 0))
   (chunks * per_chunk + once) * (1.0 + 0.25 * F64(min(spanning, 4)))
 }
 
 // Estimates how many ways to set the group aren't excluded. It errs high if few probes are left.
-fn Splitter.members(self, group: Choices) -> F64 {
+fn Grouper.members(self, group: Choices) -> F64 {
   var count = 1.0
   for cluster in @clusters {
     if (cluster.choices & group) != 0 { count *= cluster.combinations }

@@ -4,28 +4,28 @@ import ./pool { Pool }
 import /test/samples
 import ./study_file
 
-fn best_for(text: Str, count: Size) -> Split? {
+fn best_for(text: Str, count: Size) -> Grouping? {
   study = study_file.parse(text)
-  Splitter.new(study, requested(study), study.forbidden, 30).best(count)
+  Grouper.new(study, requested(study), study.forbidden, 30).best(count)
 }
 
 test "each choice is in one group, and so is each effect" (seed: Int) {
   study = study_file.parse(samples.random_sample(seed, most_choices: 8).source())
   effects = requested(study)
-  splitter = Splitter.new(study, effects, study.forbidden, 30)
+  grouper = Grouper.new(study, effects, study.forbidden, 30)
   var rng = random.new(seed)
-  start = splitter.random_split(edit rng)
-  for split in [start, splitter.descend(start).0] {
-    expect split.sum(group => Int(group)) == (1 << study.choices.size) - 1
-    expect (split[0] | split[1] | split[2]).count_ones() == study.choices.size
+  start = grouper.random_grouping(edit rng)
+  for grouping in [start, grouper.descend(start).0] {
+    expect grouping.sum(group => Int(group)) == (1 << study.choices.size) - 1
+    expect (grouping[0] | grouping[1] | grouping[2]).count_ones() == study.choices.size
     for effect in effects {
-      expect split.any(group => (choices_of(effect.picks) & ~group) == 0)
+      expect grouping.any(group => (choices_of(effect.picks) & ~group) == 0)
     }
   }
 }
 
-test "the example is split, and a tiny or a tangled study isn't" {
-  expect best_for(samples.example.utf8_lossy(), 4752) is some(split) and not split.has(0)
+test "the example's choices are grouped, and a tiny or a tangled study's aren't" {
+  expect best_for(samples.example.utf8_lossy(), 4752) is some(grouping) and not grouping.has(0)
   expect best_for("choice a: x, y\nchoice b: x, y", 4) is none
 
   names = List.filled_by(16, at => "c{at}")
@@ -35,12 +35,12 @@ test "the example is split, and a tiny or a tangled study isn't" {
 
 test "a repeated forbid line doesn't put most of the choices in one group" {
   choices = List.filled_by(12, at => "choice c{at}: x, y, z\n").join("")
-  split = best_for(choices + "forbid c0 = y\n".repeat(40), 354_294) else panic("not split")
-  expect split.all(group => group.count_ones() <= 6)
+  grouping = best_for(choices + "forbid c0 = y\n".repeat(40), 354_294) else panic("not grouped")
+  expect grouping.all(group => group.count_ones() <= 6)
 }
 
 // Each line names one of a few options, so the lines rule out many of the same variants.
-test "a split's tables stay near their limit, however the forbid lines overlap" (seed: Int) {
+test "a grouping's tables stay near their limit, however the forbid lines overlap" (seed: Int) {
   set_time_limit(120s)
   var rng = random.new(seed)
   (hubs, spokes, line_count) = (rng.between(1, 3), rng.between(1, 6), rng.below(150))
@@ -55,7 +55,7 @@ test "a split's tables stay near their limit, however the forbid lines overlap" 
 
   study = study_file.parse(sample.source())
   (effects, pool) = (requested(study), Pool.of(study))
-  split = best_for(sample.source(), pool.count) else return
-  members = Grid.new(study, effects, pool, split).sides.sum(side => side.members.size)
+  grouping = best_for(sample.source(), pool.count) else return
+  members = Grid.new(study, effects, pool, grouping).sides.sum(side => side.members.size)
   expect F64(members * (effects.size + 30)) <= 1.5 * most_entries
 }
