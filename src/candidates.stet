@@ -1,7 +1,5 @@
 // The model's matrix for all the variants that could be chosen, at one bit for each entry.
-
-// A panel is this many candidates, which are scored side by side.
-pub const lanes = 16
+import ./layout { lanes }
 
 // Each panel has a mask for each column, whose bit k belongs to the panel's kth candidate. The last
 // panel is filled out with 0s.

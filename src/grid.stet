@@ -1,16 +1,16 @@
-// The pool's variants as a grid with three sides, one for each group of choices.
+// The pool's variants as a grid with three sides, one for each group of choices. layout.stet
+// explains the words.
 //
 // The grid has its own model matrix. Its columns are in order of their groups, and each but the
 // baseline has its mean taken off, which keeps products small. Neither changes a swap's score.
 import math
 import ./effects { Effect }
-import ./pool { Pool }
 import ./grouping { Choices, Grouping, choices_of }
+import ./layout { Lanes, lanes }
+import ./pool { Pool }
 import ./study { Pick, Study, Variant }
 
-// A quad is four members of a side, and a panel is sixteen.
 pub type Quad = [F32; 4]
-pub type Lanes = [F32; 16]
 
 pub data Side {
   choices: Choices,
@@ -27,7 +27,7 @@ pub fn Side.quad_count(self) -> Size { @members.size.ceil_div(4) }
 
 pub fn Side.padded_count(self) -> Size { 4 * @quad_count() }
 
-pub fn Side.panel_count(self) -> Size { @members.size.ceil_div(16) }
+pub fn Side.panel_count(self) -> Size { @members.size.ceil_div(lanes) }
 
 pub fn Side.end_column(self) -> Size { @first_column + @width }
 
@@ -70,7 +70,7 @@ pub fn Grid.new(study: Study, effects: [Effect], pool: Pool, grouping: Grouping)
       values.push(ones.map(one => F32(one - mean)))
     }
 
-    (quads, panels) = (pack<4>(values, members.size), pack<16>(values, members.size))
+    (quads, panels) = (pack<4>(values, members.size), pack<lanes>(values, members.size))
     sides.push(Side { choices, members, first_column, width: values.size, quads, panels })
   }
 
@@ -115,9 +115,9 @@ fn pack<n>(columns: [List<F32>], count: Size) -> List<[F32; n]> {
   var packed = List<[F32; n]>()
   for start in 0..count by n {
     for values in columns {
-      var lanes = [F32(0); n]
-      for lane in 0..n { lanes[lane] = values[min(start + lane, count - 1)] }
-      packed.push(lanes)
+      var vector = [F32(0); n]
+      for lane in 0..n { vector[lane] = values[min(start + lane, count - 1)] }
+      packed.push(vector)
     }
   }
 

@@ -7,7 +7,7 @@ import ./study_file
 fn Side.row(self, member: Size) -> List<F64> {
   List.filled_by(@width, column => {
     value = @quads[member / 4 * @width + column][member % 4]
-    expect value == @panels[member / 16 * @width + column][member % 16]
+    expect value == @panels[member / lanes * @width + column][member % lanes]
     F64(value)
   })
 }

@@ -2,15 +2,13 @@
 // together, and its row is the sum of theirs. Choices that share an effect stay in one group.
 import random
 import ./effects { Effect }
+import ./layout { chunk_count, lanes }
 import ./study { Pick, Study, Variant }
 
 // A set of choices, with a bit for each. A study has at most 22.
 pub type Choices = u32
 
 pub type Grouping = [Choices; 3]
-
-// The sweep works on this many of the design's variants at once.
-pub const chunk = 16
 
 // Each core keeps tables of a few numbers for each member and each effect or chosen variant. With
 // more entries than this, scoring the variants as one list takes far less memory.
@@ -87,7 +85,7 @@ fn combinations(study: Study, choices: Choices) -> F64 {
 // Returns the quickest grouping that it finds, or none if it's quicker to score the `count`
 // variants as one list. This only decides the speed, and never which variants are chosen.
 pub fn Grouper.best(self, count: Size) -> Grouping? {
-  var best: Grouping? = none, lowest = F64(count) * @width * F64(@size) / 16.0
+  var best: Grouping? = none, lowest = F64(count) * @width * F64(@size) / F64(lanes)
   var rng = random.new(1)
   for _ in 0..attempts {
     (grouping, cost) = @descend(@random_grouping(edit rng))
@@ -133,7 +131,7 @@ fn Grouper.cost(self, grouping: Grouping) -> F64 {
   if (a + b + c) * (@width + F64(@size)) > most_entries { return F64.max_value() }
 
   (quads_a, quads_b) = ((a / 4.0).ceil(), (b / 4.0).ceil())
-  chunks = F64((@size - 1).ceil_div(chunk))
+  chunks = F64(chunk_count(@size))
   tiles = quads_a * quads_b * (8.0 * c + 24.0)
   table_entries = (quads_a + quads_b) * c + quads_a * b
   members = (a + b + c) * (@width / 3.0 + 16.0)

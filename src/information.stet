@@ -5,10 +5,11 @@
 // A pivot that has shrunk to this fraction of its size is mostly rounding error.
 const smallest_pivot = 1e-11
 
-// A row of a matrix is kept in whole vectors, and filled out with 0s.
-const lanes = 8
+// A row of a matrix is kept in whole vectors, and filled out with 0s. Their size has nothing to do
+// with layout.stet's.
+const vector_size = 8
 
-type Vector = [F64; lanes]
+type Vector = [F64; vector_size]
 
 pub type Information {
   pub readonly width: Size,
@@ -21,14 +22,14 @@ pub simd fn Information.of(rows: [List<Bool>], weights: [F64]) -> Information? {
   require rows.size > 0, weights.size == rows.size
 
   width = rows[0].size
-  stride = width.ceil_div(lanes)
-  var matrix = List.filled(width * stride, [0.0; lanes])
-  var weighted = List.filled(stride, [0.0; lanes])
+  stride = width.ceil_div(vector_size)
+  var matrix = List.filled(width * stride, [0.0; vector_size])
+  var weighted = List.filled(stride, [0.0; vector_size])
   var ones = List.filled(width, u32(0))
   for at, row in rows {
     var count: Size = 0
     for column, is_one in row {
-      weighted[column / lanes][column % lanes] = F64(Int(is_one)) * weights[at]
+      weighted[column / vector_size][column % vector_size] = F64(Int(is_one)) * weights[at]
       ones[count] = u32(column)
       count += Int(is_one)
     }
@@ -46,18 +47,18 @@ pub simd fn Information.of(rows: [List<Bool>], weights: [F64]) -> Information? {
 // Ties between swaps and between designs turn on the last bits of the results. So fusing or
 // reordering this arithmetic would change some reports.
 inline fn invert(edit matrix: [Vector], width: Size) -> F64? {
-  stride = width.ceil_div(lanes)
-  diagonal = List.filled_by(width, k => matrix[k * stride + k / lanes][k % lanes])
-  var log_determinant = 0.0, pivot_row = List.filled(stride, [0.0; lanes])
+  stride = width.ceil_div(vector_size)
+  diagonal = List.filled_by(width, k => matrix[k * stride + k / vector_size][k % vector_size])
+  var log_determinant = 0.0, pivot_row = List.filled(stride, [0.0; vector_size])
   for k in 0..width {
-    (home, lane) = (k / lanes, k % lanes)
+    (home, lane) = (k / vector_size, k % vector_size)
     pivot = matrix[k * stride + home][lane]
     if pivot <= smallest_pivot * diagonal[k] { return none }
 
     log_determinant += pivot.ln()
     for at, values in matrix.chunk(k, stride) {
-      var scaled = [0.0; lanes]
-      for i in 0..lanes { scaled[i] = values[i] / pivot }
+      var scaled = [0.0; vector_size]
+      for i in 0..vector_size { scaled[i] = values[i] / pivot }
       pivot_row[at] = scaled
     }
 
@@ -78,7 +79,9 @@ inline fn invert(edit matrix: [Vector], width: Size) -> F64? {
   // Every pivot can be large and M still be nearly singular. So this also tests the pivot that each
   // column would have had if it came last, which is its smallest.
   for k, size in diagonal {
-    if 1.0 / matrix[k * stride + k / lanes][k % lanes] <= smallest_pivot * size { return none }
+    if 1.0 / matrix[k * stride + k / vector_size][k % vector_size] <= smallest_pivot * size {
+      return none
+    }
   }
 
   log_determinant
@@ -88,7 +91,7 @@ inline fn add(edit total: [Vector], row: [Vector]) {
   require total.size == row.size
 
   for at, values in row {
-    for i in 0..lanes { total[at][i] += values[i] }
+    for i in 0..vector_size { total[at][i] += values[i] }
   }
 }
 
@@ -96,7 +99,7 @@ inline fn add_multiple(edit total: [Vector], factor: F64, row: [Vector]) {
   require total.size == row.size
 
   for at, values in row {
-    for i in 0..lanes { total[at][i] += factor * values[i] }
+    for i in 0..vector_size { total[at][i] += factor * values[i] }
   }
 }
 
@@ -106,19 +109,19 @@ pub fn Information.variance(self, column: Size) -> F64 { @covariance(column, col
 pub fn Information.covariance(self, a: Size, b: Size) -> F64 {
   require a < @width, b < @width
 
-  @inverse[a * @width.ceil_div(lanes) + b / lanes][b % lanes]
+  @inverse[a * @width.ceil_div(vector_size) + b / vector_size][b % vector_size]
 }
 
 // Multiplies a variant's row by the inverse of M.
 pub simd fn Information.solve(self, row: [Bool]) -> List<F64> {
   require row.size == @width
 
-  var product = List.filled(@width.ceil_div(lanes), [0.0; lanes])
+  var product = List.filled(@width.ceil_div(vector_size), [0.0; vector_size])
   for column, is_one in row {
     if is_one { add(edit product, @inverse.chunk(column, product.size)) }
   }
 
-  List.filled_by(@width, column => product[column / lanes][column % lanes])
+  List.filled_by(@width, column => product[column / vector_size][column % vector_size])
 }
 
 // Multiplies any column of numbers by the inverse of M.

@@ -8,13 +8,12 @@
 // All the d(i, j) come from multiplying the chosen rows, solved by M, by the candidates' rows. And
 // since M is made of the chosen rows, d(j, j) is just the sum of d(i, j)^2 over i. So nothing is
 // carried from one swap to the next, and errors can't build up, which lets the product use F32.
-import ./candidates { Candidates, lanes }
+import ./candidates { Candidates }
 import ./information { Information }
+import ./layout { Lanes, lanes }
 
 // This many chosen rows are multiplied at once. Their sums take 12 of AVX2's 16 registers.
 const block = 6
-
-type Lanes = [F32; lanes]
 
 // `slot` is the position in the design of the variant that would leave.
 pub data Swap { slot: Size, candidate: Size, score: F32 }

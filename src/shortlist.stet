@@ -1,10 +1,10 @@
 // Narrows all the swaps down to those that could be the best. The sweep scores them all roughly,
 // and those near the top are scored again from their F32 terms.
 import masks
-import ./grid { Grid, Lanes }
+import ./grid { Grid }
+import ./layout { Lanes, lanes }
 import ./pool { Pool }
 import ./scores { Swap }
-import ./grouping { chunk }
 import ./study { Variant }
 import ./sweep { Sweep }
 import ./terms { Terms }
@@ -107,7 +107,7 @@ inline fn Judge.rescore(
 
     done = masks.bitmask_x64(k => totals[k] < u8(from))
     for lane in 0..min(4, grid.sides[0].members.size - 4 * quad) {
-      line = u64(0xffff) << (16 * lane)
+      line = u64(0xffff) << (lanes * lane)
       if (low & line) == 0 or (done & line) != 0 { continue }
 
       a = 4 * quad + lane
@@ -148,11 +148,11 @@ inline fn Leaders.consider(
   if design.has(candidate) { return }
 
   floor = @floor
-  var lanes = u64(masks.bitmask_x16(k => scores[k] >= floor)), highest = floor
-  while lanes != 0 {
-    lane = masks.first_set_bit(lanes)
-    lanes = masks.clear_first_set_bit(lanes)
-    slot = 1 + slots * chunk + lane
+  var running = u64(masks.bitmask_x16(k => scores[k] >= floor)), highest = floor
+  while running != 0 {
+    lane = masks.first_set_bit(running)
+    running = masks.clear_first_set_bit(running)
+    slot = 1 + slots * lanes + lane
     if slot >= design.size { break }
 
     highest = max(highest, scores[lane])

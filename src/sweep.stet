@@ -4,9 +4,9 @@
 // how many whole units it's below the most that it could be. So the lowest deficit among the
 // candidates with members a and b is their face's, plus a min-plus matrix product of the other two.
 // Deficits are rounded down, so a rough score is never too low.
-import ./grid { Grid, Lanes }
-import ./grouping { chunk }
-import ./terms { Terms, highest_lane, larger }
+import ./grid { Grid }
+import ./layout { Lanes, highest_lane, lanes, larger, quads_per_panel }
+import ./terms { Terms }
 
 // Deficits for four members and one chunk of slots. Each member has 16 bytes.
 pub type Bytes = [u8; 64]
@@ -16,7 +16,7 @@ pub type Bytes = [u8; 64]
 type Words = [i16; 32]
 
 // One member's numbers for a chunk of slots.
-type Slots = [i16; chunk]
+type Slots = [i16; lanes]
 
 // Rounding moves a deficit by under 8 of those 256ths, so adding this keeps it above 0.
 const headroom = 16
@@ -56,9 +56,9 @@ pub fn Sweep.new(grid: Grid, terms: Terms) -> Sweep {
   Sweep {
     totals: List.filled(strips * second.padded_count(), [u8(0); 64]),
     lowest: List.filled(strips, u8(0)),
-    crossed: terms.faces.map(face => List.filled(face.products.size, [i16(0); 16])),
-    products: grid.sides.map(side => List.filled(side.padded_count() * chunk, i16(0))),
-    squares: grid.sides.map(side => List.filled(side.padded_count() * chunk, i16(0))),
+    crossed: terms.faces.map(face => List.filled(face.products.size, [i16(0); lanes])),
+    products: grid.sides.map(side => List.filled(side.padded_count() * lanes, i16(0))),
+    squares: grid.sides.map(side => List.filled(side.padded_count() * lanes, i16(0))),
     first_second: List.filled(2 * 64 * second.padded_count(), u8(0)),
     first_third: List.filled(2 * 64 * third, u8(0)),
     second_third: List.filled(64 * second.quad_count() * third, u8(0)),
@@ -77,14 +77,14 @@ pub fn Sweep.deficit_for(self, score: F32) -> Int {
 // two sides' squares, and the last face has the third side's.
 inline fn scale_for(terms: Terms) -> Scale {
   crossed = [terms.faces[0].largest, terms.faces[1].largest, terms.faces[2].largest]
-  lowest = [F32.min_value(); 16]
-  var highs = [lowest; 3], depths = [lowest; 3], products = lowest, slacks = [F32(1e-9); 16]
+  lowest = [F32.min_value(); lanes]
+  var highs = [lowest; 3], depths = [lowest; 3], products = lowest, slacks = [F32(1e-9); lanes]
   for at, slack in terms.slacks {
     (a, b) = (terms.sides[0].largest_products[at], terms.sides[1].largest_products[at])
     c = terms.sides[2].largest_products[at]
-    var size = [F32(0); chunk], high = [[F32(0); chunk]; 3], depth = [[F32(0); chunk]; 3]
-    for k in 0..chunk { size[k] = slack[k].abs() }
-    for k in 0..chunk {
+    var size = [F32(0); lanes], high = [[F32(0); lanes]; 3], depth = [[F32(0); lanes]; 3]
+    for k in 0..lanes { size[k] = slack[k].abs() }
+    for k in 0..lanes {
       depth[0][k] = 2.0 * (a[k] * b[k] + size[k] * crossed[0])
       depth[1][k] = 2.0 * (a[k] * c[k] + size[k] * crossed[1])
       depth[2][k] = 2.0 * (b[k] * c[k] + size[k] * crossed[2])
@@ -92,7 +92,7 @@ inline fn scale_for(terms: Terms) -> Scale {
 
     (of_a, of_b) = (terms.sides[0].largest_squares[at], terms.sides[1].largest_squares[at])
     of_c = terms.sides[2].largest_squares[at]
-    for k in 0..chunk {
+    for k in 0..lanes {
       high[0][k] = depth[0][k] + slack[k] + of_a[k] + of_b[k]
       high[1][k] = depth[1][k]
       high[2][k] = depth[2][k] + of_c[k]
@@ -150,14 +150,14 @@ pub simd fn Sweep.run(edit self, grid: Grid, terms: Terms) {
       fix_all(side.squares.chunk(slots, count), fine, edit @squares[at])
     }
 
-    var tops = [[F32(0); chunk]; 3]
+    var tops = [[F32(0); lanes]; 3]
     for face in 0..3 {
-      for k in 0..chunk {
+      for k in 0..lanes {
         tops[face][k] = @scale.tops[face] - (if face == 0 { slack[k] } else { 0.0 })
       }
     }
 
-    var bases = [[i16(0); chunk]; 3]
+    var bases = [[i16(0); lanes]; 3]
     for face in 0..3 { bases[face] = with_headroom(fixed(tops[face], fine)) }
     @run_chunk(grid, slots, fixed(slack, 32767.0 / @scale.slack), bases)
   }
@@ -171,7 +171,7 @@ inline fn Sweep.run_chunk(edit self, grid: Grid, slots: Size, slack: Slots, base
   for quad in 0..seconds / 4 {
     edit deficits = @second_third.chunk(quad, 64 * thirds)
     across = Across { products: gathered(@products[1], quad), base: repeated(bases[2], 0), slacks }
-    crossed = @crossed[2].chunk(quad / 4, padded)[..thirds]
+    crossed = @crossed[2].chunk(quad / quads_per_panel, padded)[..thirds]
     across.fill(@products[2], @squares[2], true, crossed, quad, edit deficits)
     ban(grid.faces[2].bans[quad], @scale.banned[2], edit deficits)
   }
@@ -205,7 +205,7 @@ inline fn Sweep.fill_strip(
   products = gathered(@products[0], quad)
   var across = Across { products, base: repeated(bases[1], 0), slacks }
   edit with_third = @first_third.chunk(at, 64 * thirds)
-  crossed = @crossed[1].chunk(quad / 4, grid.sides[2].padded_count())[..thirds]
+  crossed = @crossed[1].chunk(quad / quads_per_panel, grid.sides[2].padded_count())[..thirds]
   across.fill(@products[2], @squares[2], false, crossed, quad, edit with_third)
   ban(grid.faces[1].bans[quad], @scale.banned[1], edit with_third)
 
@@ -215,7 +215,7 @@ inline fn Sweep.fill_strip(
     @products[1],
     @squares[1],
     true,
-    @crossed[0].chunk(quad / 4, seconds),
+    @crossed[0].chunk(quad / quads_per_panel, seconds),
     quad,
     edit with_second,
   )
@@ -225,8 +225,8 @@ inline fn Sweep.fill_strip(
 // A deficit is a number from 0 to 65,535, and its terms have signs. So they're all added modulo
 // 2^16, which gives the right sum.
 inline fn fixed(values: Lanes, factor: F32) -> Slots {
-  var words = [i16(0); 16]
-  for k in 0..16 {
+  var words = [i16(0); lanes]
+  for k in 0..lanes {
     words[k] = i16.wrap((values[k] * factor).to_int_clamped(-(1 << 24), 1 << 24))
   }
 
@@ -234,37 +234,37 @@ inline fn fixed(values: Lanes, factor: F32) -> Slots {
 }
 
 inline fn fix_all(values: [Lanes], factor: F32, edit words: [i16]) {
-  require words.size == chunk * values.size
+  require words.size == lanes * values.size
 
   for at in 0..values.size {
     slots = fixed(values[at], factor)
-    for k in 0..chunk { words[chunk * at + k] = slots[k] }
+    for k in 0..lanes { words[lanes * at + k] = slots[k] }
   }
 }
 
 inline fn with_headroom(words: Slots) -> Slots {
-  var raised = [i16(0); chunk]
-  for k in 0..chunk { raised[k] = words[k] +% headroom }
+  var raised = [i16(0); lanes]
+  for k in 0..lanes { raised[k] = words[k] +% headroom }
   raised
 }
 
 // One member's numbers, four times over.
 inline fn repeated(members: [i16], member: Size) -> [Words; 2] {
-  require chunk * member + chunk <= members.size
+  require lanes * member + lanes <= members.size
 
   var words = [[i16(0); 32]; 2]
   for half in 0..2 {
-    for k in 0..32 { words[half][k] = members[chunk * member + 8 * half + k % 8] }
+    for k in 0..32 { words[half][k] = members[lanes * member + 8 * half + k % 8] }
   }
 
   words
 }
 
 inline fn gathered(members: [i16], quad: Size) -> [Words; 2] {
-  four = members.chunk(quad, 4 * chunk)
+  four = members.chunk(quad, 4 * lanes)
   var words = [[i16(0); 32]; 2]
   for half in 0..2 {
-    for k in 0..32 { words[half][k] = four[chunk * (k / 8) + 8 * half + k % 8] }
+    for k in 0..32 { words[half][k] = four[lanes * (k / 8) + 8 * half + k % 8] }
   }
 
   words
@@ -295,10 +295,10 @@ inline fn Across.fill(
   quad: Size,
   edit deficits: [u8],
 ) {
-  require chunk * crossed.size <= products.size, chunk * crossed.size <= squares.size
+  require lanes * crossed.size <= products.size, lanes * crossed.size <= squares.size
   require deficits.size == 64 * crossed.size
 
-  part = quad & 3
+  part = quad % quads_per_panel
   for row in 0..crossed.size {
     var four = [i16(0); 4], shared = [i16(0); 32], words = @base
     for k in 0..4 { four[k] = crossed[row][4 * part + k] }
@@ -325,8 +325,8 @@ inline fn Across.fill(
 
 inline fn ban(bans: [u32], deficit: u8, edit deficits: [u8]) {
   for pair in bans {
-    edit bytes = deficits.chunk(pair, chunk)
-    for k in 0..chunk { bytes[k] = deficit }
+    edit bytes = deficits.chunk(pair, lanes)
+    for k in 0..lanes { bytes[k] = deficit }
   }
 }
 
@@ -381,7 +381,7 @@ inline fn least_sums<n>(first: [u8], next: [u8], second: [u8]) -> [[Bytes; 4]; n
     for k in 0..64 { quads[1][k] = next[at + k] }
     for r in 0..4 {
       var member = [u8(0); 64]
-      for k in 0..64 { member[k] = second[at + 16 * r + k % 16] }
+      for k in 0..64 { member[k] = second[at + lanes * r + k % lanes] }
       for strip in 0..n {
         for k in 0..64 {
           least[strip][r][k] = min(least[strip][r][k], quads[strip][k] +% member[k])

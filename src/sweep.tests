@@ -16,7 +16,7 @@ fn check_sweep(setting: Setting) -> Int {
     for a in 0..grid.sides[0].members.size {
       strip = slots * grid.sides[0].quad_count() + a / 4
       for b in 0..grid.sides[1].members.size {
-        var highest = [F32.min_value(); 16], is_whole = true
+        var highest = [F32.min_value(); lanes], is_whole = true
         terms.score_line(grid, slots, a, b, (c, scores) => {
           is_allowed = setting.pool.has(grid.variant(a, b, c))
           if is_allowed { highest = larger(highest, scores) } else { is_whole = false }

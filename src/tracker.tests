@@ -5,9 +5,9 @@ import /test/designs
 import /test/samples
 import ./scores
 
-fn check_near(found: [Wide], expected: [Wide]) {
+fn check_near(found: [WideLanes], expected: [WideLanes]) {
   for at, values in expected {
-    for k in 0..chunk { expect found[at][k].is_near(values[k], 1e-8) }
+    for k in 0..lanes { expect found[at][k].is_near(values[k], 1e-8) }
   }
 }
 
