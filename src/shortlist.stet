@@ -98,7 +98,7 @@ inline fn Judge.rescore(
   if limit < max(from, @sweep.lowest[strip]) { return }
 
   quads = grid.sides[0].quad_count()
-  (slots, quad) = (strip / quads, strip % quads)
+  (chunk, quad) = (strip / quads, strip % quads)
   seconds = grid.sides[1].members.size
   for b, totals in @sweep.totals.chunk(strip, grid.sides[1].padded_count())[..seconds] {
     most = u8(limit)
@@ -106,15 +106,15 @@ inline fn Judge.rescore(
     if low == 0 { continue }
 
     done = masks.bitmask_x64(k => totals[k] < u8(from))
-    for lane in 0..min(4, grid.sides[0].members.size - 4 * quad) {
-      line = u64(0xffff) << (lanes * lane)
+    for member in 0..min(4, grid.sides[0].members.size - 4 * quad) {
+      line = u64(0xffff) << (lanes * member)  // These bits are for the member's bytes.
       if (low & line) == 0 or (done & line) != 0 { continue }
 
-      a = 4 * quad + lane
-      @terms.score_line(grid, slots, a, b, (c, scores) => {
+      a = 4 * quad + member
+      @terms.score_line(grid, chunk, a, b, (c, scores) => {
         floor = @leaders.floor
         if masks.bitmask_x16(k => scores[k] >= floor) != 0 {
-          @leaders.consider(pool, design, grid.variant(a, b, c), slots, scores)
+          @leaders.consider(pool, design, grid.variant(a, b, c), chunk, scores)
         }
       })
     }
@@ -137,7 +137,7 @@ inline fn Leaders.consider(
   pool: Pool,
   design: [Size],
   variant: Variant,
-  slots: Size,
+  chunk: Size,
   scores: Lanes,
 ) {
   claim if (old self).are_open(design) { @are_open(design) }
@@ -152,7 +152,7 @@ inline fn Leaders.consider(
   while running != 0 {
     lane = masks.first_set_bit(running)
     running = masks.clear_first_set_bit(running)
-    slot = 1 + slots * lanes + lane
+    slot = 1 + chunk * lanes + lane
     if slot >= design.size { break }
 
     highest = max(highest, scores[lane])

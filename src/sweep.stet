@@ -8,15 +8,21 @@ import ./grid { Grid }
 import ./layout { Lanes, highest_lane, lanes, larger, quads_per_panel }
 import ./terms { Terms }
 
-// Deficits for four members and one chunk of slots. Each member has 16 bytes.
-pub type Bytes = [u8; 64]
+const half_lanes = lanes / 2
+const quad_words = 4 * half_lanes
+const quad_bytes = 4 * lanes
 
-// Deficits are worked out in 256ths of a unit. Each member has 8 of these lanes, so it takes two
-// vectors to make one of Bytes.
-type Words = [i16; 32]
+// Deficits for a quad and one chunk of slots. Each member has `lanes` bytes in a row. Within those,
+// the chunk's two halves take turns, so its lanes come in the order 0, 8, 1, 9 and so on to 7, 15.
+// Lane k of member m is at `lanes * m + 2 * (k % half_lanes) + k / half_lanes`.
+pub type Bytes = [u8; quad_bytes]
 
-// One member's numbers for a chunk of slots.
-type Slots = [i16; lanes]
+// Deficits are worked out in 256ths of a unit. One of these has half of the chunk for each member
+// of a quad in turn, so the high bytes of two are interleaved to make one Bytes.
+type Words = [i16; quad_words]
+
+// Lanes, in fixed point.
+type FixedLanes = [i16; lanes]
 
 // Rounding moves a deficit by under 8 of those 256ths, so adding this keeps it above 0.
 const headroom = 16
@@ -26,13 +32,14 @@ const overshoot = 0.3
 
 pub type Sweep {
   // The lowest deficit over the third side. For each chunk, then for each quad of the first side,
-  // which makes a strip, and then for each member of the second, in whole quads.
+  // which makes a strip, and then for each member of the second, in whole quads. Bytes has the
+  // order within each entry.
   pub readonly totals: List<Bytes>,
   pub readonly lowest: List<u8>,  // For each strip.
   scale: Scale = Scale {},
 
   // The terms in fixed point. The sides' are for one chunk at a time.
-  crossed: List<List<Slots>>,
+  crossed: List<List<FixedLanes>>,
   products: List<List<i16>>,
   squares: List<List<i16>>,
 
@@ -54,14 +61,14 @@ pub fn Sweep.new(grid: Grid, terms: Terms) -> Sweep {
   strips = terms.slacks.size * grid.sides[0].quad_count()
   (second, third) = (grid.sides[1], grid.sides[2].members.size)
   Sweep {
-    totals: List.filled(strips * second.padded_count(), [u8(0); 64]),
+    totals: List.filled(strips * second.padded_count(), [u8(0); quad_bytes]),
     lowest: List.filled(strips, u8(0)),
     crossed: terms.faces.map(face => List.filled(face.products.size, [i16(0); lanes])),
     products: grid.sides.map(side => List.filled(side.padded_count() * lanes, i16(0))),
     squares: grid.sides.map(side => List.filled(side.padded_count() * lanes, i16(0))),
-    first_second: List.filled(2 * 64 * second.padded_count(), u8(0)),
-    first_third: List.filled(2 * 64 * third, u8(0)),
-    second_third: List.filled(64 * second.quad_count() * third, u8(0)),
+    first_second: List.filled(2 * quad_bytes * second.padded_count(), u8(0)),
+    first_third: List.filled(2 * quad_bytes * third, u8(0)),
+    second_third: List.filled(quad_bytes * second.quad_count() * third, u8(0)),
   }
 }
 
@@ -143,11 +150,11 @@ pub simd fn Sweep.run(edit self, grid: Grid, terms: Terms) {
     for row, edit words in @crossed[at] { words = fixed(face.products[row], factor) }
   }
 
-  for slots, slack in terms.slacks {
+  for chunk, slack in terms.slacks {
     for at, side in terms.sides {
       count = grid.sides[at].padded_count()
-      fix_all(side.products.chunk(slots, count), 256.0 * fine.sqrt(), edit @products[at])
-      fix_all(side.squares.chunk(slots, count), fine, edit @squares[at])
+      fix_all(side.products.chunk(chunk, count), 256.0 * fine.sqrt(), edit @products[at])
+      fix_all(side.squares.chunk(chunk, count), fine, edit @squares[at])
     }
 
     var tops = [[F32(0); lanes]; 3]
@@ -159,17 +166,23 @@ pub simd fn Sweep.run(edit self, grid: Grid, terms: Terms) {
 
     var bases = [[i16(0); lanes]; 3]
     for face in 0..3 { bases[face] = with_headroom(fixed(tops[face], fine)) }
-    @run_chunk(grid, slots, fixed(slack, 32767.0 / @scale.slack), bases)
+    @run_chunk(grid, chunk, fixed(slack, 32767.0 / @scale.slack), bases)
   }
 }
 
 // `bases` has what each face's deficits would be if their terms were 0.
-inline fn Sweep.run_chunk(edit self, grid: Grid, slots: Size, slack: Slots, bases: [Slots; 3]) {
+inline fn Sweep.run_chunk(
+  edit self,
+  grid: Grid,
+  chunk: Size,
+  slack: FixedLanes,
+  bases: [FixedLanes; 3],
+) {
   (quads, seconds) = (grid.sides[0].quad_count(), grid.sides[1].padded_count())
   (thirds, padded) = (grid.sides[2].members.size, grid.sides[2].padded_count())
   slacks = repeated(slack, 0)
   for quad in 0..seconds / 4 {
-    edit deficits = @second_third.chunk(quad, 64 * thirds)
+    edit deficits = @second_third.chunk(quad, quad_bytes * thirds)
     across = Across { products: gathered(@products[1], quad), base: repeated(bases[2], 0), slacks }
     crossed = @crossed[2].chunk(quad / quads_per_panel, padded)[..thirds]
     across.fill(@products[2], @squares[2], true, crossed, quad, edit deficits)
@@ -181,7 +194,7 @@ inline fn Sweep.run_chunk(edit self, grid: Grid, slots: Size, slack: Slots, base
     count = min(2, quads - first)
     for at in 0..count { @fill_strip(grid, first + at, at, slacks, bases) }
 
-    strip = slots * quads + first
+    strip = chunk * quads + first
     edit totals = @totals[strip * seconds..(strip + count) * seconds]
     edit lowest = @lowest[strip..strip + count]
     if count == 2 {
@@ -199,18 +212,18 @@ inline fn Sweep.fill_strip(
   quad: Size,
   at: Size,
   slacks: [Words; 2],
-  bases: [Slots; 3],
+  bases: [FixedLanes; 3],
 ) {
   (seconds, thirds) = (grid.sides[1].padded_count(), grid.sides[2].members.size)
   products = gathered(@products[0], quad)
   var across = Across { products, base: repeated(bases[1], 0), slacks }
-  edit with_third = @first_third.chunk(at, 64 * thirds)
+  edit with_third = @first_third.chunk(at, quad_bytes * thirds)
   crossed = @crossed[1].chunk(quad / quads_per_panel, grid.sides[2].padded_count())[..thirds]
   across.fill(@products[2], @squares[2], false, crossed, quad, edit with_third)
   ban(grid.faces[1].bans[quad], @scale.banned[1], edit with_third)
 
   across.base = less(repeated(bases[0], 0), gathered(@squares[0], quad))
-  edit with_second = @first_second.chunk(at, 64 * seconds)
+  edit with_second = @first_second.chunk(at, quad_bytes * seconds)
   across.fill(
     @products[1],
     @squares[1],
@@ -224,7 +237,7 @@ inline fn Sweep.fill_strip(
 
 // A deficit is a number from 0 to 65,535, and its terms have signs. So they're all added modulo
 // 2^16, which gives the right sum.
-inline fn fixed(values: Lanes, factor: F32) -> Slots {
+inline fn fixed(values: Lanes, factor: F32) -> FixedLanes {
   var words = [i16(0); lanes]
   for k in 0..lanes {
     words[k] = i16.wrap((values[k] * factor).to_int_clamped(-(1 << 24), 1 << 24))
@@ -237,12 +250,12 @@ inline fn fix_all(values: [Lanes], factor: F32, edit words: [i16]) {
   require words.size == lanes * values.size
 
   for at in 0..values.size {
-    slots = fixed(values[at], factor)
-    for k in 0..lanes { words[lanes * at + k] = slots[k] }
+    member = fixed(values[at], factor)
+    for k in 0..lanes { words[lanes * at + k] = member[k] }
   }
 }
 
-inline fn with_headroom(words: Slots) -> Slots {
+inline fn with_headroom(words: FixedLanes) -> FixedLanes {
   var raised = [i16(0); lanes]
   for k in 0..lanes { raised[k] = words[k] +% headroom }
   raised
@@ -252,9 +265,11 @@ inline fn with_headroom(words: Slots) -> Slots {
 inline fn repeated(members: [i16], member: Size) -> [Words; 2] {
   require lanes * member + lanes <= members.size
 
-  var words = [[i16(0); 32]; 2]
+  var words = [[i16(0); quad_words]; 2]
   for half in 0..2 {
-    for k in 0..32 { words[half][k] = members[lanes * member + 8 * half + k % 8] }
+    for k in 0..quad_words {
+      words[half][k] = members[lanes * member + half_lanes * half + k % half_lanes]
+    }
   }
 
   words
@@ -262,9 +277,11 @@ inline fn repeated(members: [i16], member: Size) -> [Words; 2] {
 
 inline fn gathered(members: [i16], quad: Size) -> [Words; 2] {
   four = members.chunk(quad, 4 * lanes)
-  var words = [[i16(0); 32]; 2]
+  var words = [[i16(0); quad_words]; 2]
   for half in 0..2 {
-    for k in 0..32 { words[half][k] = four[lanes * (k / 8) + 8 * half + k % 8] }
+    for k in 0..quad_words {
+      words[half][k] = four[lanes * (k / half_lanes) + half_lanes * half + k % half_lanes]
+    }
   }
 
   words
@@ -273,7 +290,7 @@ inline fn gathered(members: [i16], quad: Size) -> [Words; 2] {
 inline fn less(a: [Words; 2], b: [Words; 2]) -> [Words; 2] {
   var words = a
   for half in 0..2 {
-    for k in 0..32 { words[half][k] = a[half][k] -% b[half][k] }
+    for k in 0..quad_words { words[half][k] = a[half][k] -% b[half][k] }
   }
 
   words
@@ -291,35 +308,35 @@ inline fn Across.fill(
   products: [i16],
   squares: [i16],
   has_squares: Bool,
-  crossed: [Slots],
+  crossed: [FixedLanes],
   quad: Size,
   edit deficits: [u8],
 ) {
   require lanes * crossed.size <= products.size, lanes * crossed.size <= squares.size
-  require deficits.size == 64 * crossed.size
+  require deficits.size == quad_bytes * crossed.size
 
   part = quad % quads_per_panel
   for row in 0..crossed.size {
-    var four = [i16(0); 4], shared = [i16(0); 32], words = @base
+    var four = [i16(0); 4], shared = [i16(0); quad_words], words = @base
     for k in 0..4 { four[k] = crossed[row][4 * part + k] }
-    for k in 0..32 { shared[k] = four[k / 8] }
+    for k in 0..quad_words { shared[k] = four[k / half_lanes] }
     if has_squares { words = less(words, repeated(squares, row)) }
 
     down = repeated(products, row)
     for half in 0..2 {
-      for k in 0..32 {
+      for k in 0..quad_words {
         words[half][k] -%= high_product(@products[half][k], down[half][k])
         words[half][k] -%= high_product(@slacks[half][k], shared[k])
       }
     }
 
-    var bytes = [u8(0); 64]
-    for k in 0..32 {
+    var bytes = [u8(0); quad_bytes]
+    for k in 0..quad_words {
       bytes[2 * k] = u8.wrap(words[0][k] >> 8)
       bytes[2 * k + 1] = u8.wrap(words[1][k] >> 8)
     }
 
-    for k in 0..64 { deficits[64 * row + k] = bytes[k] }
+    for k in 0..quad_bytes { deficits[quad_bytes * row + k] = bytes[k] }
   }
 }
 
@@ -339,7 +356,7 @@ simd fn add_strips<n>(
   edit lowest: [u8],
 ) {
   (seconds, size) = (totals.size / n, first_third.size / 2)
-  var lows = [[u8(255); 64]; n]
+  var lows = [[u8(255); quad_bytes]; n]
   for quad in 0..seconds / 4 {
     least = least_sums<n>(
       first_third[..size],
@@ -348,15 +365,15 @@ simd fn add_strips<n>(
     )
     for strip in 0..n {
       at = strip * seconds + 4 * quad
-      own = first_second[64 * at..64 * at + 256]
+      own = first_second[quad_bytes * at..quad_bytes * (at + 4)]
       edit four = totals[at..at + 4]
       for r in 0..4 {
-        var total = [u8(0); 64]
-        for k in 0..64 {
-          total[k] = least[strip][r][k].saturating_add(own[64 * r + k])
+        var total = [u8(0); quad_bytes]
+        for k in 0..quad_bytes {
+          total[k] = least[strip][r][k].saturating_add(own[quad_bytes * r + k])
         }
 
-        for k in 0..64 { lows[strip][k] = min(lows[strip][k], total[k]) }
+        for k in 0..quad_bytes { lows[strip][k] = min(lows[strip][k], total[k]) }
         four[r] = total
       }
     }
@@ -364,7 +381,7 @@ simd fn add_strips<n>(
 
   for strip in 0..n {
     var least: u8 = 255
-    for k in 0..64 { least = min(least, lows[strip][k]) }
+    for k in 0..quad_bytes { least = min(least, lows[strip][k]) }
     lowest[strip] = least
   }
 }
@@ -374,16 +391,16 @@ simd fn add_strips<n>(
 inline fn least_sums<n>(first: [u8], next: [u8], second: [u8]) -> [[Bytes; 4]; n] {
   require first.size == second.size, next.size == second.size
 
-  var least = [[[u8(255); 64]; 4]; n]
-  for at in 0..second.size - 63 by 64 {
-    var quads = [[u8(0); 64]; 2]
-    for k in 0..64 { quads[0][k] = first[at + k] }
-    for k in 0..64 { quads[1][k] = next[at + k] }
+  var least = [[[u8(255); quad_bytes]; 4]; n]
+  for at in 0..second.size - (quad_bytes - 1) by quad_bytes {
+    var quads = [[u8(0); quad_bytes]; 2]
+    for k in 0..quad_bytes { quads[0][k] = first[at + k] }
+    for k in 0..quad_bytes { quads[1][k] = next[at + k] }
     for r in 0..4 {
-      var member = [u8(0); 64]
-      for k in 0..64 { member[k] = second[at + lanes * r + k % lanes] }
+      var member = [u8(0); quad_bytes]
+      for k in 0..quad_bytes { member[k] = second[at + lanes * r + k % lanes] }
       for strip in 0..n {
-        for k in 0..64 {
+        for k in 0..quad_bytes {
           least[strip][r][k] = min(least[strip][r][k], quads[strip][k] +% member[k])
         }
       }

@@ -12,19 +12,19 @@ fn check_sweep(setting: Setting) -> Int {
   sweep.run(grid, terms)
 
   var worst = 0
-  for slots in 0..terms.slacks.size {
+  for chunk in 0..terms.slacks.size {
     for a in 0..grid.sides[0].members.size {
-      strip = slots * grid.sides[0].quad_count() + a / 4
+      strip = chunk * grid.sides[0].quad_count() + a / 4
       for b in 0..grid.sides[1].members.size {
         var highest = [F32.min_value(); lanes], is_whole = true
-        terms.score_line(grid, slots, a, b, (c, scores) => {
+        terms.score_line(grid, chunk, a, b, (c, scores) => {
           is_allowed = setting.pool.has(grid.variant(a, b, c))
           if is_allowed { highest = larger(highest, scores) } else { is_whole = false }
         })
 
         totals = sweep.totals[strip * grid.sides[1].padded_count() + b]
         for lane, score in highest {
-          total = totals[16 * (a % 4) + 2 * (lane % 8) + lane / 8]
+          total = totals[lanes * (a % 4) + 2 * (lane % half_lanes) + lane / half_lanes]
           expect sweep.lowest[strip] <= total <= sweep.deficit_for(score)
           if is_whole { worst = max(worst, sweep.deficit_for(score) - total) }
         }

@@ -83,9 +83,9 @@ pub simd fn Terms.update(edit self, grid: Grid, tracker: Tracker) {
   for edit face in @faces { face.largest = 0.0 }
   for at, side in grid.sides {
     for panel in 0..side.panel_count() { @pair_members(grid, at, panel) }
-    for slots in 0..@slacks.size {
-      solved = @solved.chunk(slots, tracker.width)[side.first_column..side.end_column()]
-      @sides[at].pair_with_slots(side, slots, solved, @slacks[slots])
+    for chunk in 0..@slacks.size {
+      solved = @solved.chunk(chunk, tracker.width)[side.first_column..side.end_column()]
+      @sides[at].pair_with_chunk(side, chunk, solved, @slacks[chunk])
     }
   }
 }
@@ -128,15 +128,15 @@ inline fn Terms.pair_members(edit self, grid: Grid, across: Size, panel: Size) {
 }
 
 // `solved` has the side's columns of the inverse times the rows of one chunk of slots.
-inline fn SideTerms.pair_with_slots(
+inline fn SideTerms.pair_with_chunk(
   edit self,
   side: Side,
-  slots: Size,
+  chunk: Size,
   solved: [Lanes],
   slack: Lanes,
 ) {
-  edit products = @products.chunk(slots, side.padded_count())
-  edit squares = @squares.chunk(slots, side.padded_count())
+  edit products = @products.chunk(chunk, side.padded_count())
+  edit squares = @squares.chunk(chunk, side.padded_count())
   var largest_product = zeros, largest_square = zeros
   for quad in 0..side.quad_count() {
     factors = side.quads.chunk(quad, side.width)
@@ -157,11 +157,11 @@ inline fn SideTerms.pair_with_slots(
     largest_square = larger(larger(largest_square, squared[2]), squared[3])
   }
 
-  @largest_products[slots] = largest_product
-  @largest_squares[slots] = largest_square
+  @largest_products[chunk] = largest_product
+  @largest_squares[chunk] = largest_square
 }
 
-// Multiplies four rows, whose entries are `factor(column, row)`, by a vector of them.
+// Multiplies four rows, whose entries are `factor(column, row)`, by a vector of rows.
 inline fn multiply(panel: [Lanes], factor: fn(Int, Int) -> F32) -> [Lanes; 4] {
   var sums = [zeros; 4]
   for column in 0..panel.size {
@@ -194,7 +194,7 @@ inline fn largest_size(rows: [Lanes; 4]) -> Lanes {
 pub inline fn Terms.score_line(
   self,
   grid: Grid,
-  slots: Size,
+  chunk: Size,
   a: Size,
   b: Size,
   visit: fn(Int, Lanes),
@@ -204,16 +204,16 @@ pub inline fn Terms.score_line(
   (lane_a, lane_b) = (a % lanes, b % lanes)
   with_a = @faces[1].products.chunk(a / lanes, size_c)[..count]
   with_b = @faces[2].products.chunk(b / lanes, size_c)[..count]
-  products = @sides[2].products.chunk(slots, size_c)[..count]
-  squares = @sides[2].squares.chunk(slots, size_c)[..count]
+  products = @sides[2].products.chunk(chunk, size_c)[..count]
+  squares = @sides[2].squares.chunk(chunk, size_c)[..count]
 
   // These are the parts that c has no share in.
   leverage = 1.0
     + @sides[0].own[a / lanes][lane_a]
     + @sides[1].own[b / lanes][lane_b]
     + 2.0 * @faces[0].products[a / lanes * size_b + b][lane_a]
-  (of_a, of_b) = (@sides[0].products[slots * size_a + a], @sides[1].products[slots * size_b + b])
-  var slack = @slacks[slots], product = zeros, base = zeros
+  (of_a, of_b) = (@sides[0].products[chunk * size_a + a], @sides[1].products[chunk * size_b + b])
+  var slack = @slacks[chunk], product = zeros, base = zeros
   for k in 0..lanes { product[k] = of_a[k] + of_b[k] }
   for k in 0..lanes {
     base[k] = product[k].mul_add(product[k], slack[k] * leverage)

@@ -7,19 +7,21 @@ const tolerance = 1e-4
 
 // Returns each slot's score, from slot 1 on, for each variant in the pool.
 fn scores_from_terms(setting: Setting) -> List<List<F32>> {
-  (grid, slots) = (setting.grid, setting.design.size - 1)
+  (grid, slot_count) = (setting.grid, setting.design.size - 1)
   tracker = setting.tracker()
   var terms = Terms.new(grid, tracker.leverages.size)
   terms.update(grid, tracker)
 
   var found = List.filled(setting.pool.count, List<F32>())
-  for at in 0..slots.ceil_div(lanes) {
+  for chunk in 0..slot_count.ceil_div(lanes) {
     for a in 0..grid.sides[0].members.size {
       for b in 0..grid.sides[1].members.size {
-        terms.score_line(grid, at, a, b, (c, scores) => {
+        terms.score_line(grid, chunk, a, b, (c, scores) => {
           variant = grid.variant(a, b, c)
           if setting.pool.has(variant) {
-            found[setting.pool.rank_of(variant)].extend(scores.first_items(slots - at * lanes))
+            found[setting.pool.rank_of(variant)].extend(
+              scores.first_items(slot_count - chunk * lanes)
+            )
           }
         })
       }
