@@ -163,20 +163,21 @@ fn read_variant(study: Study, columns: [Size], cells: [Text]) -> Variant {
   variant
 }
 
-fn read_visitors(cell: Str) -> Size {
+// These three are inline, since the calls slowed the reading of a long sheet by 4%.
+inline fn read_visitors(cell: Str) -> Size {
   check_digits("visitors", cell)
   if cell.parse_digits(10) is some(visitors) and visitors <= max_visitors { return Size(visitors) }
   fail Unusable.too_many_visitors
 }
 
-fn read_orders(cell: Str, visitors: Size) -> Size {
+inline fn read_orders(cell: Str, visitors: Size) -> Size {
   check_digits("orders", cell)
   if cell.parse_digits(10) is some(orders) and orders <= visitors { return Size(orders) }
   fail Problem { message: "there are more orders than visitors" }
 }
 
 // After this, a cell only fails to parse if its number is too large.
-fn check_digits(heading: Str, cell: Str) {
+inline fn check_digits(heading: Str, cell: Str) {
   if cell.is_empty() or not cell.bytes.all(byte => byte.is_digit()) {
     fail Problem { message: "expected plain digits for {heading}, but found \"{cell}\"" }
   }
