@@ -4,13 +4,7 @@ import random
 pub const example: [u8] = embed "../examples/checkout.txt"
 
 // The study that README.md takes from a plan to a decision.
-pub const small = """
-  choice login: required, guest
-  choice button: bottom, top, sticky
-  choice cards: saved, typed
-  forbid login = guest, cards = saved
-  interact login, button
-  """
+pub const small: [u8] = embed "../examples/small.txt"
 
 // A study as plain numbers, from which a test can work out what to expect. Choice 2's option 1 is
 // named c2=o1.

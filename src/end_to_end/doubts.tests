@@ -88,7 +88,7 @@ test "README.md's results are clear, and in doubt if a digit is dropped from a c
     """
 
   with_tool(() => {
-    expect results_of(samples.small, filled).stdout.ends_with("\nGain: {ending}")
+    expect results_of(samples.small.utf8_lossy(), filled).stdout.ends_with("\nGain: {ending}")
   })
 }
 

@@ -326,7 +326,7 @@ test "README.md's plan would round to 101%, so its largest share loses a point" 
   with_tool(() => {
     expect run_command(
       "- --variants 8 --visitors 50000 --conversion 4.5 --whole-percents",
-      input: samples.small,
+      input: samples.small.utf8_lossy(),
     ) == CommandResult { stdout: expected }
   })
 }
@@ -341,7 +341,8 @@ test "a sheet in whole percents still sends its warning to standard error" with 
     """
 
   with_tool(() => {
-    result = run_command("- --variants 3 --whole-percents --sheet", input: samples.small)
+    result =
+      run_command("- --variants 3 --whole-percents --sheet", input: samples.small.utf8_lossy())
     expect result.exit_code == 0 and result.stdout == expected
     expect result.stderr.starts_with("WARNING")
   })
