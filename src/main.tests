@@ -2,7 +2,7 @@
 // on a simulated machine, and look only at what it prints.
 import server/scenarios { CommandResult, run_command, write_file }
 import /test/plain
-import /test/printed { has_effect, rough_line, table_below }
+import /test/printed { rough_line }
 import /test/samples { Sample }
 
 pub fn with_tool(scene: fn()) { scenarios.run(main, autostart: false, scene) }
@@ -21,6 +21,27 @@ pub fn too_few_visitors(needed: Int) -> CommandResult {
     1,
     "there are too few visitors: it takes at least {needed}, which is two for each variant",
   )
+}
+
+// The words of each line of a table, from below its heading to its last row.
+pub fn table_below(output: Str, heading: Str) -> List<List<Text>> {
+  lines = output.replace(" (current)", "").replace(" x ", "*").lines().map(line => "{line}")
+  start = lines.find_where(line => line.starts_with(heading)) else panic("no such table")
+  rest = lines[start + 1..]
+  end = rest.find_where(line => line.is_empty() or line.starts_with("With so few")) else rest.size
+  rest[..end].map(line => line.words().map(word => "{word}"))
+}
+
+pub fn digits_in(cell: Str) -> Int {
+  cell.bytes.filter(byte => byte.is_digit()).parse_digits(10) else panic("no number")
+}
+
+// Whether a variant has an effect with a name such as c0=o1*c2=o1.
+pub fn has_effect(options: [Int], name: Str) -> Bool {
+  name.split('*').all(pick => {
+    (choice, option) = pick.cut('=')
+    options[digits_in(choice)] == digits_in(option else panic("no option"))
+  })
 }
 
 // Checks a plan's PRECISION table, and its warnings, against plain algebra on its printed variants.

@@ -1,9 +1,10 @@
 // The plan's report: its variants, its visitors and what it can't separate.
 import random
 import server/scenarios { CommandResult, run_command }
-import /src/main { check_precision, refusal, too_few_visitors, with_tool }
+import /src/main {
+  check_precision, digits_in, has_effect, refusal, table_below, too_few_visitors, with_tool,
+}
 import /test/plain
-import /test/printed { digits_in, has_effect, table_below }
 import /test/samples { Sample }
 
 type Wanted = Int where 2 <= it <= 20

@@ -1,8 +1,8 @@
 // The plan's margins, and when they're called rough.
 import random
 import server/scenarios { CommandResult, run_command }
-import /src/main { with_tool }
-import /test/printed { rough_line, table_below }
+import /src/main { table_below, with_tool }
+import /test/printed { rough_line }
 
 // The chance of each number of orders, from none up.
 fn order_chances(visitors: Int, rate: F64) -> List<F64> {

@@ -1,7 +1,6 @@
 // The report on results: its effects, and the checkout that it names best.
 import server/scenarios { CommandResult, run_command, write_file }
-import /src/main { refusal, results_of, with_tool }
-import /test/printed { table_below }
+import /src/main { refusal, results_of, table_below, with_tool }
 import /test/samples
 
 test "results warn of effects that the tested variants can't separate" with scenarios {

@@ -1,7 +1,7 @@
 // Printing a plan as a sheet, and reading a filled one.
 import server/scenarios { CommandResult, run_command, write_file }
-import /src/main { refusal, results_of, with_tool }
-import /test/printed { added_up_line, table_below }
+import /src/main { refusal, results_of, table_below, with_tool }
+import /test/printed { added_up_line }
 import /test/samples
 
 type Wanted = Int where 2 <= it <= 20

@@ -1,7 +1,6 @@
 // Reading a study, and the options on the command line.
 import server/scenarios { CommandResult, run_command }
-import /src/main { refusal, too_few_visitors, with_tool }
-import /test/printed { table_below }
+import /src/main { refusal, table_below, too_few_visitors, with_tool }
 
 test "each refusal of a study or an option has its exit code" with scenarios {
   with_tool(() => {

@@ -1,8 +1,9 @@
 // The option --whole-percents.
 import random
 import server/scenarios { CommandResult, run_command }
-import /src/main { check_precision, refusal, results_of, too_few_visitors, with_tool }
-import /test/printed { digits_in, table_below }
+import /src/main {
+  check_precision, digits_in, refusal, results_of, table_below, too_few_visitors, with_tool,
+}
 import /test/samples
 
 type Wanted = Int where 2 <= it <= 20
